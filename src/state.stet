@@ -1,0 +1,63 @@
+// The stored data, and the rules that every change to it has to pass.
+import error
+import server/saved_state { Tx }
+import server/store
+
+// Roles aren't ranked. Each may read the catalog, and make only its own kind of change.
+pub type Role = reader | network | analyst | administrator
+
+// The number that the server library knows a role by.
+pub fn Role.number(self) -> Int { Int(self) }
+
+const name_letters = ascii_set_where(c => c is 'a'..='z' | '0'..='9' | '-' | '_')
+
+// Names have one spelling, so that "US" can't pass for the network "us".
+pub type Name = Text
+  where 1 <= it.size <= 64 and it.bytes.all(c => name_letters.has(c)),
+    "must be 1 to 64 lower-case letters, digits, - or _"
+
+pub data Token { name: Name, role: Role, hash: Text, issued_by: Text, issued_at: Moment }
+pub data TokenIndexes { hash: store.Index<Text>, name: store.Index<Text> }
+
+pub TokenIndexes is store.Indexes<Text, Token> {
+  fn add_keys(edit self, _id: Text, token: Token) {
+    @hash.add_unique(token.hash)
+    @name.add(token.name)
+  }
+}
+
+pub type State {
+  pub tokens: store.Table<Text, Token, store.InMemory, TokenIndexes> = store.Table(),
+}
+
+pub State is store.Tables
+
+pub const database = saved_state.Database<State>.new()
+
+// The role that this name's tokens have, or none if it was never issued one.
+pub fn State.role_of(self, name: Str) -> Role? {
+  @tokens.all_with_key(it => it.name, name).limit(1).values().first()?.role
+}
+
+pub fn State.token_with_hash(self, hash: Str) -> Token? {
+  (_, token) = try @tokens.find(it => it.hash, hash)
+  token
+}
+
+pub State is saved_state.Stored {
+  fn check_caller(self, user: saved_state.AppUser, _now: Moment) {
+    hash = user.key_hash else return
+    if @token_with_hash(hash) is none { fail error.new(401, code: "token_revoked") }
+  }
+
+  fn rules(before: State, after: State, edit tx: Tx) {
+    // A new table won't compile until it's listed here.
+    State { tokens } = after
+
+    is_administrator = tx.role == Role.administrator.number()
+    tx.guard_rule(
+      "only an administrator changes tokens",
+      tokens.all_changes(before.tokens, (_, _, _) => is_administrator),
+    )
+  }
+}
