@@ -15,7 +15,7 @@ pub fn sign_in(administrators: config.Tokens, request: http.SignInRequest) -> au
   }
 
   auth.by_hash(request.bearer(), hash => {
-    token = database.state().token_with_hash(codec.hex(hash)) else return :unknown
+    token = database.state().live_token(codec.hex(hash)) else return :unknown
     :found(token.name, token.role.number())
   })
 }

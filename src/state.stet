@@ -16,7 +16,16 @@ pub type Name = Text
   where 1 <= it.size <= 64 and it.bytes.all(c => name_letters.has(c)),
     "must be 1 to 64 lower-case letters, digits, - or _"
 
-pub data Token { name: Name, role: Role, hash: Text, issued_by: Text, issued_at: Moment }
+// A revoked token's row is kept, so that its name keeps its role.
+pub data Token {
+  name: Name,
+  role: Role,
+  hash: Text,
+  issued_by: Text,
+  issued_at: Moment,
+  revoked_at: Moment? = none,
+}
+
 pub data TokenIndexes { hash: store.Index<Text>, name: store.Index<Text> }
 
 pub TokenIndexes is store.Indexes<Text, Token> {
@@ -39,15 +48,15 @@ pub fn State.role_of(self, name: Str) -> Role? {
   @tokens.all_with_key(it => it.name, name).limit(1).values().first()?.role
 }
 
-pub fn State.token_with_hash(self, hash: Str) -> Token? {
+pub fn State.live_token(self, hash: Str) -> Token? {
   (_, token) = try @tokens.find(it => it.hash, hash)
-  token
+  if token.revoked_at is none { token } else { none }
 }
 
 pub State is saved_state.Stored {
   fn check_caller(self, user: saved_state.AppUser, _now: Moment) {
     hash = user.key_hash else return
-    if @token_with_hash(hash) is none { fail error.new(401, code: "token_revoked") }
+    if @live_token(hash) is none { fail error.new(401, code: "token_revoked") }
   }
 
   fn rules(before: State, after: State, edit tx: Tx) {

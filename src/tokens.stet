@@ -6,15 +6,27 @@ import server/auth
 import server/http { Created, Reply, Request, Response }
 import server/verbs { Verbs }
 import ./access { Administrator }
+import ./paging { Page, Wanted }
 import ./state { database, Name, Role, Token }
 
-pub fn add_routes(edit router: http.Router<Text>) { router.write("POST /tokens", issue) }
+pub fn add_routes(edit router: http.Router<Text>) {
+  router.write("POST /tokens", issue)
+  router.read("GET /tokens", list)
+  router.write("DELETE /tokens/:id", revoke)
+}
 
-data TokenView is Json { id: Text, name: Text, role: Role, issued_by: Text, issued_at: Moment }
+data TokenView is Json {
+  id: Text,
+  name: Text,
+  role: Role,
+  issued_by: Text,
+  issued_at: Moment,
+  revoked_at: Moment?,
+}
 
 fn view(id: Str, token: Token) -> TokenView {
-  Token { name, role, issued_by, issued_at, .. } = token
-  TokenView { id, name, role, issued_by, issued_at }
+  Token { name, role, issued_by, issued_at, revoked_at, hash: _ } = token
+  TokenView { id, name, role, issued_by, issued_at, revoked_at }
 }
 
 data NewToken is Json { name: Name, role: Role }
@@ -39,5 +51,20 @@ fn issue(caller: Administrator, request: Request, new: NewToken) -> Response {
 
     state.tokens.insert(id, token)
     Created(view(id, token)).respond().with_token("token", secret)
+  })
+}
+
+fn list(_: Administrator, request: Request, wanted: Wanted) -> Page<TokenView> {
+  database.read(request, state => {
+    page = state.tokens.all().page(wanted.cursor, wanted.limit, (id, token) => view(id, token))
+    Page { items: page.items, next: page.next }
+  })
+}
+
+fn revoke(caller: Administrator, request: Request, id: Str) -> Response {
+  database.write(request, caller.by, (state, tx) => {
+    token = error.found(state.tokens.get(id))
+    state.tokens.put(id, Token { ..token, revoked_at: token.revoked_at else tx.now })
+    http.empty(204)
   })
 }

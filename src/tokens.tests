@@ -1,5 +1,5 @@
 import server/scenarios { anonymous, count_writes_containing, kill, start }
-import ./scenes { issue_token, signed_in, with_server }
+import ./scenes { admin, issue_token, signed_in, with_server }
 
 with scenarios
 
@@ -38,5 +38,34 @@ test "a name has one spelling and one role, which is never an administrator's" {
     }
 
     expect issue_token("eve", "administrator").status() == 400
+  })
+}
+
+test "a revoked token stops working, and the name keeps its role and its other tokens" {
+  with_server(() => {
+    first = issue_token("us", "network")
+    second = signed_in("us", "network")
+    path = "/tokens/{first.text_at("id")}"
+    expect second.delete(path).status() == 403
+    expect admin().delete(path).status() == 204
+    expect admin().delete("/tokens/unknown").status() == 404
+
+    expect anonymous().with_login(first, token_at: "token").get("/tokens").status() == 401
+    expect second.get("/tokens").status() == 403
+    expect issue_token("us", "reader").status() == 409
+  })
+}
+
+test "tokens are listed in pages, without their secrets" {
+  with_server(() => {
+    secret = issue_token("us", "network").text_at("token")
+    _ = issue_token("ann", "analyst")
+
+    first = admin().get("/tokens?limit=1")
+    expect first.text_at("items.0.name") == "us"
+    expect not first.contains(secret) and not first.contains("hash")
+
+    second = admin().get("/tokens?limit=1&cursor={first.text_at("next")}")
+    expect second.text_at("items.0.name") == "ann" and second.json_at("next") == "null"
   })
 }
