@@ -37,3 +37,14 @@ pub Administrator is verbs.Caller<Text> {
     Administrator { by }
   }
 }
+
+// Its id is the network's name.
+pub check Network { pub readonly by: SignedIn<Text> }
+
+pub Network is verbs.Caller<Text> {
+  checks = ["network"]
+  fn admit(take by: SignedIn<Text>, _given: (), edit _tx: verbs.NoDatabase) -> Network {
+    require_role(by, :network)
+    Network { by }
+  }
+}

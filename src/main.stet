@@ -8,11 +8,13 @@ import server/config
 import server/http
 import server/saved_state
 import ./access
+import ./solutions
 import ./state { database }
 import ./tokens
 
 fn add_routes(edit router: http.Router<Text>) {
   tokens.add_routes(edit router)
+  solutions.add_routes(edit router)
   router.health("/healthz", () => true)
 }
 

@@ -1,5 +1,6 @@
 // What the scenes share. They run the real server on a simulated network, disk and clock.
 import json
+import time
 import server/scenarios { Reply, TestClient, as_user }
 import ./main
 
@@ -19,4 +20,28 @@ pub fn issue_token(name: Str, role: Str) -> Reply {
 
 pub fn signed_in(name: Str, role: Str) -> TestClient {
   as_user(name).with_login(issue_token(name, role), token_at: "token")
+}
+
+// `second` counts from the start of 2027.
+pub data Quake {
+  second: Int = 0,
+  latitude: F64 = 35.0,
+  longitude: F64 = -118.0,
+  depth_km: F64 = 10.0,
+  magnitude: F64 = 5.0,
+  stations: Int = 0,
+}
+
+pub fn time_at(second: Int) -> Text { time.format(Moment.from_seconds(1_798_761_600 + second)) }
+
+// The members of a JSON object, without its braces.
+fn Quake.members(self) -> Text {
+  """
+    "time":"{time_at(@second)}","latitude":{@latitude},"longitude":{@longitude},
+    "depth_km":{@depth_km},"magnitude":{@magnitude},"stations":{@stations}
+    """
+}
+
+pub fn report(network: TestClient, code: Str, quake: Quake) -> Reply {
+  network.post("/solutions", "\{\"code\":\"{code}\",{quake.members()}}")
 }

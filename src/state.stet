@@ -2,6 +2,7 @@
 import error
 import server/saved_state { Tx }
 import server/store
+import ./estimate { Estimate }
 
 // Roles aren't ranked. Each may read the catalog, and make only its own kind of change.
 pub type Role = reader | network | analyst | administrator
@@ -35,8 +36,14 @@ pub TokenIndexes is store.Indexes<Text, Token> {
   }
 }
 
+// `estimate` repeats that of the latest revision, whose number is `revision`.
+pub data Solution { network: Text, revision: Int, estimate: Estimate }
+pub data Revision { estimate: Estimate, received_at: Moment }
+
 pub type State {
   pub tokens: store.Table<Text, Token, store.InMemory, TokenIndexes> = store.Table(),
+  pub solutions: store.Table<Text, Solution> = store.Table(),
+  pub revisions: store.Table<(Text, Int), Revision> = store.Table(),  // by solution and number
 }
 
 pub State is store.Tables
@@ -53,6 +60,11 @@ pub fn State.live_token(self, hash: Str) -> Token? {
   if token.revoked_at is none { token } else { none }
 }
 
+// For an id that came from the store. A caller's id may name nothing, so use `get` for that.
+pub fn State.solution(self, id: Str) -> Solution {
+  @solutions.get(id) else panic("a solution is never removed")
+}
+
 pub State is saved_state.Stored {
   fn check_caller(self, user: saved_state.AppUser, _now: Moment) {
     hash = user.key_hash else return
@@ -61,12 +73,25 @@ pub State is saved_state.Stored {
 
   fn rules(before: State, after: State, edit tx: Tx) {
     // A new table won't compile until it's listed here.
-    State { tokens } = after
+    State { tokens, solutions, revisions } = after
 
     is_administrator = tx.role == Role.administrator.number()
     tx.guard_rule(
       "only an administrator changes tokens",
       tokens.all_changes(before.tokens, (_, _, _) => is_administrator),
+    )
+
+    is_network = tx.role == Role.network.number()
+    tx.guard_rule(
+      "only its own network submits or revises a solution",
+      revisions.all_changes(before.revisions, ((id, _), _, _) => {
+        is_network and solutions.get(id)?.network == tx.user_id
+      }),
+    )
+
+    tx.guard_rule(
+      "a revision is never changed or removed",
+      revisions.all_old_rows(before.revisions, _ => false),
     )
   }
 }
