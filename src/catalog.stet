@@ -16,3 +16,20 @@ pub fn submit(edit state: State, edit tx: Tx, code: Str, estimate: Estimate) -> 
   state.solutions.insert(id, Solution { network: tx.user_id, revision: 1, estimate })
   id
 }
+
+// Adds a revision. With `based_on`, it's refused unless that revision is still the latest, so that
+// a delayed request can't undo a newer one.
+pub fn revise(edit state: State, edit tx: Tx, id: Str, estimate: Estimate, based_on: Int?) {
+  solution = error.found(state.solutions.get(id))
+  if solution.network != tx.user_id {
+    fail error.forbidden("that solution is another network's", code: "not_your_solution")
+  }
+
+  if based_on is some(number) and number != solution.revision {
+    fail error.conflict("that isn't the latest revision", code: "stale_revision")
+  }
+
+  revision = solution.revision + 1
+  state.revisions.insert((id, revision), Revision { estimate, received_at: tx.now })
+  state.solutions.put(id, Solution { ..solution, revision, estimate })
+}

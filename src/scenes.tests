@@ -45,3 +45,7 @@ fn Quake.members(self) -> Text {
 pub fn report(network: TestClient, code: Str, quake: Quake) -> Reply {
   network.post("/solutions", "\{\"code\":\"{code}\",{quake.members()}}")
 }
+
+pub fn correct(network: TestClient, id: Str, quake: Quake) -> Reply {
+  network.put("/solutions/{id}", "\{{quake.members()}}")
+}

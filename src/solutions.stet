@@ -7,11 +7,15 @@ import server/verbs { Verbs }
 import ./access { Network }
 import ./catalog
 import ./estimate { Estimate }
-import ./state { database, Solution }
+import ./paging { Page, Wanted }
+import ./state { database, Revision, Solution }
 
 pub fn add_routes(edit router: http.Router<Text>) {
   router.write("POST /solutions", submit)
   router.read("GET /solutions/:id", show)
+  router.write("PUT /solutions/:id", revise)
+  router.read("GET /solutions/:id/revisions", list_revisions)
+  router.read("GET /solutions/:id/revisions/:number", show_revision)
 }
 
 pub data SolutionView is Json { id: Text, network: Text, revision: Int, estimate: Flat<Estimate> }
@@ -39,4 +43,47 @@ fn submit(caller: Network, request: Request, new: NewSolution) -> Response {
 
 fn show(_: SignedIn<Text>, request: Request, id: Str) -> SolutionView {
   database.read(request, state => view(id, error.found(state.solutions.get(id))))
+}
+
+data NewRevision is Json { based_on: Int?, estimate: Flat<Estimate> }
+
+fn revise(caller: Network, request: Request, id: Str, new: NewRevision) -> Response {
+  database.write(request, caller.by, (state, tx) => {
+    catalog.revise(edit state, edit tx, id, new.estimate.value, new.based_on)
+    http.json_of(200, view(id, state.solution(id)))
+  })
+}
+
+// Researchers cite this, so it has nothing that could change later.
+data RevisionView is Json {
+  solution: Text,
+  revision: Int,
+  received_at: Moment,
+  estimate: Flat<Estimate>,
+}
+
+fn revision_view(solution: Str, number: Int, revision: Revision) -> RevisionView {
+  Revision { estimate, received_at } = revision
+  RevisionView { solution, revision: number, received_at, estimate: Flat(estimate) }
+}
+
+fn list_revisions(
+  _: SignedIn<Text>,
+  request: Request,
+  id: Str,
+  wanted: Wanted,
+) -> Page<RevisionView> {
+  database.read(request, state => {
+    if not state.solutions.has(id) { fail error.not_found() }
+    page = state.revisions.all()
+      .under(id)
+      .page(wanted.cursor, wanted.limit, ((_, number), row) => revision_view(id, number, row))
+    Page { items: page.items, next: page.next }
+  })
+}
+
+fn show_revision(_: SignedIn<Text>, request: Request, id: Str, number: Int) -> RevisionView {
+  database.read(request, state => {
+    revision_view(id, number, error.found(state.revisions.get((id, number))))
+  })
 }

@@ -1,5 +1,6 @@
-import server/scenarios { anonymous }
-import ./scenes { Quake, admin, report, signed_in, with_server }
+import tasks
+import server/scenarios { anonymous, day, power_loss, start, wait }
+import ./scenes { Quake, admin, correct, report, signed_in, with_server }
 
 with scenarios
 
@@ -54,5 +55,52 @@ test "a bad solution is refused, and the reply names its field" {
       refused = ci.post("/solutions", ridgecrest.replace(right, wrong))
       expect refused.status() == 400 and refused.text_at("field") == field
     }
+  })
+}
+
+test "a cited revision reads the same after later ones and a power failure" {
+  with_server(() => {
+    ci = signed_in("ci", "network")
+    _ = report(ci, "a", Quake { magnitude: 6.9 })
+    cited = ci.get("/solutions/ci.a/revisions/1").body
+
+    wait(day)
+    expect correct(ci, "ci.a", Quake { magnitude: 7.1 }).int_at("revision") == 2
+    power_loss()
+    start([])
+
+    expect ci.get("/solutions/ci.a/revisions/1").body == cited
+    expect ci.get("/solutions/ci.a").json_at("magnitude") == "7.1"
+    listed = ci.get("/solutions/ci.a/revisions")
+    expect listed.int_at("items.size") == 2 and listed.json_at("items.0") == cited
+    expect ci.get("/solutions/ci.a/revisions/3").status() == 404
+    expect ci.get("/solutions/ci.b/revisions").status() == 404
+  })
+}
+
+test "only its own network revises a solution" {
+  with_server(() => {
+    ci = signed_in("ci", "network")
+    _ = report(ci, "a", Quake {})
+    for other in [signed_in("us", "network"), signed_in("ann", "analyst"), admin()] {
+      expect correct(other, "ci.a", Quake { magnitude: 1.0 }).status() == 403
+    }
+
+    expect ci.get("/solutions/ci.a").int_at("revision") == 1
+    expect correct(ci, "ci.b", Quake {}).status() == 404
+  })
+}
+
+test "of two revisions that are based on the same one, only one is saved" {
+  with_server(() => {
+    ci = signed_in("ci", "network")
+    _ = ci.post("/solutions", ridgecrest)
+    body = ridgecrest.replace(`"code":"38457511"`, `"based_on":1`)
+    statuses = simulate(only: [], () => {
+      tasks.map_index(2, _ => ci.put("/solutions/ci.38457511", body).status())
+    })
+
+    expect statuses.sorted() == [200, 409]
+    expect ci.get("/solutions/ci.38457511").int_at("revision") == 2
   })
 }

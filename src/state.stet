@@ -93,5 +93,19 @@ pub State is saved_state.Stored {
       "a revision is never changed or removed",
       revisions.all_old_rows(before.revisions, _ => false),
     )
+
+    tx.guard_rule(
+      "a solution stays with its network, and shows its latest revision",
+      solutions.all_changes(before.solutions, (id, was, now) => {
+        solution = now else return false
+        if was is some(earlier) {
+          if earlier.network != solution.network or earlier.revision > solution.revision {
+            return false
+          }
+        }
+
+        revisions.get((id, solution.revision))?.estimate == solution.estimate
+      }),
+    )
   }
 }

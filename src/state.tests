@@ -1,0 +1,66 @@
+// These tests break each rule in `State.rules` on purpose. The routes never do, so nothing else
+// would notice if a rule were weakened or removed.
+import ./catalog
+
+const quake = Estimate {
+  time: Moment.epoch(),
+  latitude: 35.0,
+  longitude: -118.0,
+  depth_km: 10.0,
+  magnitude: 5.0,
+}
+
+const larger_quake = Estimate { ..quake, magnitude: 6.0 }
+
+// The network "ci" has submitted the solution "ci.a", and revised it once.
+fn sample() -> State {
+  var state = State {}, tx = saved_state.fake_tx("ci", Moment.epoch())
+  _ = catalog.submit(edit state, edit tx, "a", quake)
+  catalog.revise(edit state, edit tx, "ci.a", larger_quake, none)
+  state
+}
+
+// Makes this edit to the sample, and returns the name of the rule that it breaks, or "".
+fn broken_rule(name: Str, role: Role, make_edit: fn(edit State)) -> Text {
+  before = sample()
+  var after = copy before, tx = saved_state.fake_tx(name, Moment.epoch(), role.number())
+  make_edit(edit after)
+  saved_state.run_rules(before, after, edit tx)
+  if tx.broken_rule is some(broken) { "{broken.text()}" } else { "" }
+}
+
+test "only an administrator changes tokens" {
+  token = Token { name: "eve", role: :analyst, hash: "", issued_by: "", issued_at: Moment.epoch() }
+  role = each(Role.all)
+  broken = broken_rule("eve", role, state => state.tokens.insert("1", token))
+  expect broken.contains("tokens") == (role is not :administrator)
+}
+
+test "only its own network submits or revises a solution" {
+  revision = Revision { estimate: quake, received_at: Moment.epoch() }
+  (name, role) = (each("ci", "us"), each(Role.all))
+  broken = broken_rule(name, role, state => state.revisions.insert(("ci.a", 3), revision))
+  expect broken.contains("its own network") == (name != "ci" or role is not :network)
+}
+
+test "a revision is never changed or removed" {
+  forged = Revision { estimate: larger_quake, received_at: Moment.epoch() }
+  expect broken_rule("ci", :network, state => state.revisions.put(("ci.a", 1), forged))
+    .contains("a revision is never")
+  expect broken_rule("ci", :network, state => state.revisions.remove(("ci.a", 1)))
+    .contains("a revision is never")
+}
+
+test "a solution stays with its network, and shows its latest revision" {
+  original = sample().solution("ci.a")
+  forged = each(
+    Solution { ..original, network: "us" },
+    Solution { ..original, estimate: quake },
+    Solution { ..original, revision: 1, estimate: quake },
+  )
+
+  expect broken_rule("ci", :network, state => state.solutions.put("ci.a", forged))
+    .contains("a solution stays")
+  expect broken_rule("ci", :network, state => state.solutions.remove("ci.a"))
+    .contains("a solution stays")
+}
