@@ -1,0 +1,82 @@
+// The shape of a region: a polygon on a flat map of longitude and latitude. Its corners are whole
+// millionths of a degree, about 11 cm, so that whether it covers a point is decided exactly.
+import json { Json }
+import ./estimate { Latitude, Longitude }
+
+const per_degree = 1_000_000
+const full_turn = 360 * per_degree
+
+// Corners may run on past 180, so a region over the date line is drawn as from 170 to 190.
+pub type MapLongitude = F64 where -360.0 <= it <= 360.0
+pub data Corner is Json { latitude: Latitude, longitude: MapLongitude }
+
+type Coordinate = Int where -2 * full_turn <= it <= 2 * full_turn
+pub data Point { x: Coordinate, y: Coordinate }
+pub data Outline { points: List<Point> }
+
+pub type Flaw = no_area | long_edge
+
+fn to_coordinate(degrees: F64) -> Coordinate {
+  (degrees * F64(per_degree)).round().to_int(-full_turn, full_turn)
+    else panic("an angle is at most a full turn")
+}
+
+fn to_degrees(coordinate: Coordinate) -> F64 { F64(coordinate) / F64(per_degree) }
+
+fn point_at(latitude: F64, longitude: F64) -> Point {
+  Point { x: to_coordinate(longitude), y: to_coordinate(latitude) }
+}
+
+// Positive if `point` is to the left of the line from `from` to `to`, and 0 if it's on that line.
+fn side(from: Point, to: Point, point: Point) -> Int {
+  (to.x - from.x) * (point.y - from.y) - (to.y - from.y) * (point.x - from.x)
+}
+
+// The last corner is joined to the first.
+pub fn Outline.through(corners: [Corner]) -> Outline {
+  points = corners.map(corner => point_at(corner.latitude, corner.longitude))
+  first = points.first() else fail Flaw.no_area
+  second = points.first_where(point => point != first) else fail Flaw.no_area
+  if points.all(point => side(first, second, point) == 0) { fail Flaw.no_area }
+
+  // Whoever joins 170 to -170 means to cross the date line, but would get the rest of the world.
+  // An edge that goes exactly all the way round, as a polar cap's does, can't be misread.
+  for i, point in points {
+    width = (point.x - points[(i + 1) % points.size].x).abs()
+    if width > full_turn / 2 and width != full_turn { fail Flaw.long_edge }
+  }
+
+  Outline { points }
+}
+
+pub fn Outline.corners(self) -> List<Corner> {
+  @points.map(point => Corner { latitude: to_degrees(point.y), longitude: to_degrees(point.x) })
+}
+
+// A point on the border is covered.
+pub fn Outline.covers(self, latitude: Latitude, longitude: Longitude) -> Bool {
+  Point { x, y } = point_at(latitude, longitude)
+  @encloses(Point { x, y })
+    or (x <= 0 and @encloses(Point { x: x + full_turn, y }))
+    or (x >= 0 and @encloses(Point { x: x - full_turn, y }))
+}
+
+// Counts the edges that a ray going east from the point crosses. An odd number means it's inside.
+fn Outline.encloses(self, point: Point) -> Bool {
+  var from = @points.last() else return false
+  var is_inside = false
+  for to in @points {
+    if min(from.y, to.y) <= point.y <= max(from.y, to.y) {
+      turn = side(from, to, point)
+      if turn == 0 and min(from.x, to.x) <= point.x <= max(from.x, to.x) { return true }
+
+      // An edge doesn't include its upper end, so a ray through a corner isn't counted twice.
+      spans_ray = (from.y > point.y) != (to.y > point.y)
+      if spans_ray and (turn > 0) == (to.y > from.y) { is_inside = not is_inside }
+    }
+
+    from = to
+  }
+
+  is_inside
+}

@@ -1,0 +1,77 @@
+// Each pair is a latitude and a longitude.
+fn drawn(pairs: [(F64, F64)]) -> Outline {
+  Outline.through(pairs.map(((latitude, longitude)) => Corner { latitude, longitude }))
+}
+
+fn box(south: F64, north: F64, west: F64, east: F64) -> Outline {
+  drawn([(south, west), (south, east), (north, east), (north, west)])
+}
+
+test "a box covers its inside and its border, and nothing beyond" {
+  california = box(32.5, 42.0, -124.4, -114.1)
+  expect california.covers(35.0, -118.0)
+  expect california.covers(each(32.5, 35.0, 42.0), each(-124.4, -118.0, -114.1))
+  expect not california.covers(each(32.499999, 42.000001), -118.0)
+  expect not california.covers(35.0, each(-124.400001, -114.099999, 118.0))
+}
+
+test "a region can cross the date line, from either side" {
+  fiji = each(box(-25.0, -10.0, 170.0, 190.0), box(-25.0, -10.0, -190.0, -170.0))
+  expect fiji.covers(-18.0, each(170.0, 179.9, 180.0, -180.0, -179.9, -170.0))
+  expect not fiji.covers(-18.0, each(169.9, -169.9, 0.0))
+}
+
+test "180 and -180 are one meridian" {
+  expect box(0.0, 10.0, 170.0, 180.0).covers(5.0, -180.0)
+  expect box(0.0, 10.0, -180.0, -170.0).covers(5.0, 180.0)
+}
+
+test "a box can cover the whole world" (latitude: Latitude, longitude: Longitude) {
+  expect box(-90.0, 90.0, -180.0, 180.0).covers(latitude, longitude)
+  expect box(-90.0, 90.0, 0.0, 360.0).covers(latitude, longitude)
+}
+
+test "an outline that's surely a mistake is refused" {
+  expect box(-25.0, -10.0, 170.0, -170.0) fails :long_edge
+  expect box(10.0, 10.0, 0.0, 20.0) fails :no_area
+  expect drawn([(0.0, 0.0), (1.0, 1.0), (3.0, 3.0)]) fails :no_area
+  expect drawn([(1.0, 1.0), (1.0, 1.0), (1.0, 1.0)]) fails :no_area
+  expect drawn([]) fails :no_area
+}
+
+test "corners read back as they were drawn" {
+  expect box(32.5, 42.0, -124.412345, -114.1).corners()[0]
+    == Corner { latitude: 32.5, longitude: -124.412345 }
+}
+
+type Small = Int where 0 <= it <= 6
+
+fn length(a: (F64, F64), b: (F64, F64)) -> F64 {
+  ((a.0 - b.0).powi(2) + (a.1 - b.1).powi(2)).sqrt()
+}
+
+// This model casts no ray. It adds up the angles that the edges take up as seen from the point,
+// which come to an odd number of whole turns if the point is inside.
+fn model_covers(corners: [(F64, F64)], point: (F64, F64)) -> Bool {
+  var angle = 0.0
+  for i, from in corners {
+    to = corners[(i + 1) % corners.size]
+    if length(from, point) + length(point, to) - length(from, to) < 1e-9 { return true }
+    a = (from.0 - point.0, from.1 - point.1)
+    b = (to.0 - point.0, to.1 - point.1)
+    angle += (a.0 * b.1 - a.1 * b.0).atan2(a.0 * b.0 + a.1 * b.1)
+  }
+
+  (angle / 2.0).cos() < 0.0
+}
+
+// On so small a grid, points often lie on edges, and level with corners.
+test "any polygon covers what a model says it does" (corners: List<(Small, Small)>) {
+  pairs = corners.map(((y, x)) => (F64(y), F64(x)))
+  outline = drawn(pairs) catch :no_area { return }
+  for y in -1..8 {
+    for x in -1..8 {
+      expect outline.covers(F64(y), F64(x)) == model_covers(pairs, (F64(y), F64(x)))
+    }
+  }
+}
