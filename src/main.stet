@@ -8,6 +8,7 @@ import server/config
 import server/http
 import server/saved_state
 import ./access
+import ./regions
 import ./solutions
 import ./state { database }
 import ./tokens
@@ -15,6 +16,7 @@ import ./tokens
 fn add_routes(edit router: http.Router<Text>) {
   tokens.add_routes(edit router)
   solutions.add_routes(edit router)
+  regions.add_routes(edit router)
   router.health("/healthz", () => true)
 }
 
@@ -23,7 +25,7 @@ fn main() {
   host = settings.host("HOST") else "127.0.0.1"
   port = settings.port("PORT") else 8080
   administrators = config.tokens_from_env("ADMIN_TOKENS")
-  http_config = http.Config { max_body: 65_536 }
+  http_config = http.Config { max_body: 256 << 10 }
 
   // Check the settings first, since opening the data may upgrade it, and that can't be undone.
   http_config.validate(host)

@@ -49,3 +49,23 @@ pub fn report(network: TestClient, code: Str, quake: Quake) -> Reply {
 pub fn correct(network: TestClient, id: Str, quake: Quake) -> Reply {
   network.put("/solutions/{id}", "\{{quake.members()}}")
 }
+
+// A box, which by default is around a default Quake.
+pub data Area {
+  south: F64 = 30.0,
+  north: F64 = 40.0,
+  west: F64 = -125.0,
+  east: F64 = -110.0,
+  priority: Int = 0,
+}
+
+pub fn Area.body(self) -> Text {
+  corners = [(@south, @west), (@south, @east), (@north, @east), (@north, @west)].map(
+    ((latitude, longitude)) => "\{\"latitude\":{latitude},\"longitude\":{longitude}}"
+  )
+  "\{\"priority\":{@priority},\"corners\":[{corners.join(",")}]}"
+}
+
+pub fn grant(network: Str, name: Str, area: Area) -> Reply {
+  admin().put("/regions/{network}/{name}", area.body())
+}

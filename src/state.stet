@@ -3,6 +3,7 @@ import error
 import server/saved_state { Tx }
 import server/store
 import ./estimate { Estimate }
+import ./outline { Outline }
 
 // Roles aren't ranked. Each may read the catalog, and make only its own kind of change.
 pub type Role = reader | network | analyst | administrator
@@ -40,10 +41,19 @@ pub TokenIndexes is store.Indexes<Text, Token> {
 pub data Solution { network: Text, revision: Int, estimate: Estimate }
 pub data Revision { estimate: Estimate, received_at: Moment }
 
+// Where regions overlap, all of their networks have authority, and a higher priority ranks first.
+pub type Priority = Int where 0 <= it <= 1_000
+pub data Region { priority: Priority, outline: Outline }
+
+// One change to one region. `region` is none if it was erased.
+pub data Redrawing { by: Text, at: Moment, network: Text, name: Text, region: Region? }
+
 pub type State {
   pub tokens: store.Table<Text, Token, store.InMemory, TokenIndexes> = store.Table(),
   pub solutions: store.Table<Text, Solution> = store.Table(),
   pub revisions: store.Table<(Text, Int), Revision> = store.Table(),  // by solution and number
+  pub regions: store.Table<(Text, Text), Region> = store.Table(),     // by network and name
+  pub redrawings: store.Table<Text, Redrawing> = store.Table(),       // oldest first
 }
 
 pub State is store.Tables
@@ -73,12 +83,25 @@ pub State is saved_state.Stored {
 
   fn rules(before: State, after: State, edit tx: Tx) {
     // A new table won't compile until it's listed here.
-    State { tokens, solutions, revisions } = after
+    State { tokens, solutions, revisions, regions, redrawings } = after
 
     is_administrator = tx.role == Role.administrator.number()
     tx.guard_rule(
       "only an administrator changes tokens",
       tokens.all_changes(before.tokens, (_, _, _) => is_administrator),
+    )
+
+    tx.guard_rule(
+      "only an administrator changes regions",
+      regions.all_changes(before.regions, (_, _, _) => is_administrator),
+    )
+
+    tx.guard_rule(
+      "the regions' history only grows, and names the true author",
+      redrawings.all_changes(
+        before.redrawings,
+        (_, was, now) => was is none and now?.by == tx.user_id,
+      ),
     )
 
     is_network = tx.role == Role.network.number()

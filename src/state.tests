@@ -12,9 +12,18 @@ const quake = Estimate {
 
 const larger_quake = Estimate { ..quake, magnitude: 6.0 }
 
+const erasure = Redrawing {
+  by: "root",
+  at: Moment.epoch(),
+  network: "ci",
+  name: "south",
+  region: none,
+}
+
 // The network "ci" has submitted the solution "ci.a", and revised it once.
 fn sample() -> State {
   var state = State {}, tx = saved_state.fake_tx("ci", Moment.epoch())
+  state.redrawings.insert("1", erasure)
   _ = catalog.submit(edit state, edit tx, "a", quake)
   catalog.revise(edit state, edit tx, "ci.a", larger_quake, none)
   state
@@ -63,4 +72,19 @@ test "a solution stays with its network, and shows its latest revision" {
     .contains("a solution stays")
   expect broken_rule("ci", :network, state => state.solutions.remove("ci.a"))
     .contains("a solution stays")
+}
+
+test "only an administrator changes regions" {
+  region = Region { priority: 0, outline: Outline { points: [] } }
+  role = each(Role.all)
+  broken = broken_rule("ci", role, state => state.regions.put(("ci", "south"), region))
+  expect broken.contains("changes regions") == (role is not :administrator)
+}
+
+test "the regions' history only grows, and names the true author" {
+  expect broken_rule("root", :administrator, state => state.redrawings.insert("2", erasure)) == ""
+  expect broken_rule("eve", :administrator, state => state.redrawings.insert("2", erasure))
+    .contains("regions' history")
+  expect broken_rule("root", :administrator, state => state.redrawings.remove("1"))
+    .contains("regions' history")
 }

@@ -1,0 +1,135 @@
+// The routes by which administrators say where each network is the authority.
+import error
+import json { Json }
+import server/http { Request, Response, SignedIn }
+import server/saved_state { Tx }
+import server/verbs { Verbs }
+import ./access { Administrator }
+import ./outline { Corner, Outline }
+import ./paging { Page, Wanted }
+import ./state { database, Name, Priority, Redrawing, Region, State }
+
+pub fn add_routes(edit router: http.Router<Text>) {
+  router.write("PUT /regions/:network/:name", draw)
+  router.write("DELETE /regions/:network/:name", erase)
+  router.read("GET /regions/:network/:name", show)
+  router.read("GET /regions", list)
+  router.read("GET /regions/history", list_redrawings)
+}
+
+// With the limit on corners, this bounds the work of finding one solution's authority.
+const max_regions_per_network = 100
+
+type Corners = List<Corner> where 3 <= it.size <= 1_000
+
+data NewRegion is Json { priority: Priority = 0, corners: Corners }
+data RegionView is Json { network: Text, name: Text, priority: Int, corners: List<Corner> }
+
+fn view(network: Str, name: Str, region: Region) -> RegionView {
+  RegionView { network, name, priority: region.priority, corners: region.outline.corners() }
+}
+
+fn checked_outline(corners: [Corner]) -> Outline {
+  Outline.through(corners) catch flaw {
+    fail match flaw {
+      :no_area => error.bad_request("the corners are all in one line", code: "no_area")
+      :long_edge => error.bad_request(
+        "an edge spans over 180 degrees of longitude. To cross the date line, write -170 as 190",
+        code: "long_edge",
+      )
+    }
+  }
+}
+
+// Replaces a region, or with none erases it, and records who did.
+fn redraw(edit state: State, edit tx: Tx, network: Str, name: Str, region: Region?) {
+  match region {
+    some(drawn) => state.regions.put((network, name), drawn)
+    none => state.regions.remove((network, name))
+  }
+
+  state.redrawings.insert(tx.new_id(), Redrawing {
+    by: tx.user_id,
+    at: tx.now,
+    network,
+    name,
+    region,
+  })
+}
+
+fn draw(
+  caller: Administrator,
+  request: Request,
+  network: Str,
+  name: Name,
+  new: NewRegion,
+) -> Response {
+  region = Region { priority: new.priority, outline: checked_outline(new.corners) }
+  database.write(request, caller.by, (state, tx) => {
+    if state.role_of(network) != :network { fail error.not_found("no network has that name") }
+
+    is_new = not state.regions.has((network, name))
+    if is_new and state.regions.count_under(network) >= max_regions_per_network {
+      fail error.conflict("that network has too many regions", code: "too_many_regions")
+    }
+
+    redraw(edit state, edit tx, network, name, region)
+    http.json_of(if is_new { 201 } else { 200 }, view(network, name, region))
+  })
+}
+
+fn erase(caller: Administrator, request: Request, network: Str, name: Name) -> Response {
+  database.write(request, caller.by, (state, tx) => {
+    if not state.regions.has((network, name)) { fail error.not_found() }
+    redraw(edit state, edit tx, network, name, none)
+    http.empty(204)
+  })
+}
+
+fn show(_: SignedIn<Text>, request: Request, network: Str, name: Name) -> RegionView {
+  database.read(
+    request,
+    state => view(network, name, error.found(state.regions.get((network, name)))),
+  )
+}
+
+fn list(_: SignedIn<Text>, request: Request, wanted: Wanted) -> Page<RegionView> {
+  database.read(request, state => {
+    page = state.regions.all()
+      .page(wanted.cursor, wanted.limit, ((network, name), region) => view(network, name, region))
+    Page { items: page.items, next: page.next }
+  })
+}
+
+// An erased region has no priority or corners.
+data RedrawingView is Json {
+  change: Text,
+  by: Text,
+  at: Moment,
+  network: Text,
+  name: Text,
+  is_erased: Bool,
+  priority: Int?,
+  corners: List<Corner>?,
+}
+
+fn redrawing_view(change: Str, redrawing: Redrawing) -> RedrawingView {
+  Redrawing { by, at, network, name, region } = redrawing
+  RedrawingView {
+    change,
+    by,
+    at,
+    network,
+    name,
+    is_erased: region is none,
+    priority: region?.priority,
+    corners: region?.outline.corners(),
+  }
+}
+
+fn list_redrawings(_: SignedIn<Text>, request: Request, wanted: Wanted) -> Page<RedrawingView> {
+  database.read(request, state => {
+    page = state.redrawings.all().page(wanted.cursor, wanted.limit, redrawing_view)
+    Page { items: page.items, next: page.next }
+  })
+}

@@ -1,0 +1,58 @@
+import server/scenarios
+import ./scenes { Area, admin, grant, signed_in, with_server }
+
+with scenarios
+
+test "an administrator draws, redraws and erases a region, and anyone can see who did" {
+  with_server(() => {
+    ci = signed_in("ci", "network")
+    expect grant("ci", "south", Area {}).status() == 201
+    expect grant("ci", "south", Area { south: 32.5, priority: 7 }).status() == 200
+
+    shown = ci.get("/regions/ci/south")
+    expect shown.int_at("priority") == 7 and shown.json_at("corners.0.latitude") == "32.5"
+    expect ci.get("/regions").json_at("items") == "[{shown.body}]"
+
+    expect admin().delete("/regions/ci/south").status() == 204
+    expect admin().delete("/regions/ci/south").status() == 404
+    expect ci.get("/regions/ci/south").status() == 404
+
+    history = ci.get("/regions/history")
+    expect history.int_at("items.size") == 3 and history.text_at("items.0.by") == "admin:root"
+    expect history.json_at("items.0.corners.0.latitude") == "30"
+    expect history.json_at("items.2.is_erased") == "true"
+  })
+}
+
+test "nobody else changes a region" {
+  with_server(() => {
+    others = ["network", "analyst", "reader"].map(role => signed_in(role, role))
+    _ = grant("network", "home", Area {})
+    for other in others {
+      expect other.put("/regions/network/home", Area {}.body()).status() == 403
+      expect other.delete("/regions/network/home").status() == 403
+    }
+  })
+}
+
+test "a region needs a known network and a sound outline" {
+  with_server(() => {
+    _ = signed_in("ci", "network")
+    _ = signed_in("ann", "analyst")
+    expect grant("cj", "south", Area {}).status() == 404
+    expect grant("ann", "south", Area {}).status() == 404
+    expect grant("ci", "fiji", Area { west: 170.0, east: -170.0 }).text_at("error") == "long_edge"
+    expect grant("ci", "line", Area { south: 40.0 }).text_at("error") == "no_area"
+    expect grant("ci", "south", Area { north: 91.0 }).status() == 400
+    expect admin().get("/regions/history").int_at("items.size") == 0
+  })
+}
+
+test "a network at its limit of regions can still have one redrawn" {
+  with_server(() => {
+    _ = signed_in("ci", "network")
+    for i in 0..100 { expect grant("ci", "r{i}", Area {}).status() == 201 }
+    expect grant("ci", "more", Area {}).text_at("error") == "too_many_regions"
+    expect grant("ci", "r0", Area {}).status() == 200
+  })
+}
