@@ -2,9 +2,10 @@
 import error
 import server/saved_state { Tx }
 import ./estimate { Estimate }
-import ./state { Revision, Solution, State }
+import ./grouping
+import ./state { Event, Revision, Solution, State }
 
-// Stores the calling network's new solution, and returns its id.
+// Stores the calling network's new solution in a nearby event or a new one, and returns its id.
 pub fn submit(edit state: State, edit tx: Tx, code: Str, estimate: Estimate) -> Text {
   // Neither part can have a dot, so two networks' ids never collide.
   id = "{tx.user_id}.{code}"
@@ -12,8 +13,17 @@ pub fn submit(edit state: State, edit tx: Tx, code: Str, estimate: Estimate) -> 
     fail error.conflict("you've already used that code, so revise its solution", code: "code_taken")
   }
 
+  nearby = grouping.event_for(state, estimate)
+  event = nearby else tx.new_id()
   state.revisions.insert((id, 1), Revision { estimate, received_at: tx.now })
-  state.solutions.insert(id, Solution { network: tx.user_id, revision: 1, estimate })
+  state.solutions.insert(id, Solution { network: tx.user_id, revision: 1, estimate, event })
+  if nearby is none {
+    state.events.insert(event, Event { solutions: [id] })
+  } else {
+    joined = state.event(event)
+    state.events.put(event, Event { solutions: joined.solutions + [id] })
+  }
+
   id
 }
 

@@ -92,6 +92,16 @@ pub fn choose(state: State, ids: [Text]) -> Candidate {
   best_of(ids.map(id => candidate(state, id)))
 }
 
+// Remembers each event's choice during one walk over a state that isn't changing, since the walk
+// meets an event once for each of its solutions.
+pub type Choices { known: Map<Text, Candidate> = Map() }
+
+pub fn Choices.of_event(edit self, state: State, event: Str) -> Candidate {
+  @known.get_or_insert_by(event, () => choose(state, state.event(event).solutions))
+}
+
+pub fn Choices.new() -> Choices { Choices {} }
+
 // An event lists its solutions as they arrived, and that order makes no difference.
 pub proof fn order_is_ignored(state: State, ids: [Text], shuffled: [Text]) {
   require not ids.is_empty(), is_permutation(ids, shuffled)

@@ -21,7 +21,7 @@ fn State.add(edit self, network: Str, latitude: F64, stations: Size = 0) {
     stations,
   }
 
-  @solutions.put(network, Solution { network, revision: 1, estimate })
+  @solutions.put(network, Solution { network, revision: 1, estimate, event: "" })
 }
 
 // The preferred solution, which has to be the same in the opposite order.

@@ -69,3 +69,5 @@ pub fn Area.body(self) -> Text {
 pub fn grant(network: Str, name: Str, area: Area) -> Reply {
   admin().put("/regions/{network}/{name}", area.body())
 }
+
+pub fn preferred_in(event: Str) -> Text { admin().get("/events/{event}").text_at("preferred.id") }

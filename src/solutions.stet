@@ -8,7 +8,7 @@ import ./access { Network }
 import ./catalog
 import ./estimate { Estimate }
 import ./paging { Page, Wanted }
-import ./state { database, Revision, Solution }
+import ./state { database, Revision, Solution, State }
 
 pub fn add_routes(edit router: http.Router<Text>) {
   router.write("POST /solutions", submit)
@@ -18,11 +18,17 @@ pub fn add_routes(edit router: http.Router<Text>) {
   router.read("GET /solutions/:id/revisions/:number", show_revision)
 }
 
-pub data SolutionView is Json { id: Text, network: Text, revision: Int, estimate: Flat<Estimate> }
+pub data SolutionView is Json {
+  id: Text,
+  network: Text,
+  event: Text,
+  revision: Int,
+  estimate: Flat<Estimate>,
+}
 
-pub fn view(id: Str, solution: Solution) -> SolutionView {
-  Solution { network, revision, estimate } = solution
-  SolutionView { id, network, revision, estimate: Flat(estimate) }
+pub fn view(state: State, id: Str) -> SolutionView {
+  Solution { network, event, revision, estimate } = state.solution(id)
+  SolutionView { id, network, event, revision, estimate: Flat(estimate) }
 }
 
 const code_letters = ascii_set_where(c => c is 'a'..='z' | 'A'..='Z' | '0'..='9' | '-' | '_')
@@ -37,12 +43,15 @@ data NewSolution is Json { code: Code, estimate: Flat<Estimate> }
 fn submit(caller: Network, request: Request, new: NewSolution) -> Response {
   database.write(request, caller.by, (state, tx) => {
     id = catalog.submit(edit state, edit tx, new.code, new.estimate.value)
-    Created(view(id, state.solution(id))).respond()
+    Created(view(state, id)).respond()
   })
 }
 
 fn show(_: SignedIn<Text>, request: Request, id: Str) -> SolutionView {
-  database.read(request, state => view(id, error.found(state.solutions.get(id))))
+  database.read(request, state => {
+    if not state.solutions.has(id) { fail error.not_found() }
+    view(state, id)
+  })
 }
 
 data NewRevision is Json { based_on: Int?, estimate: Flat<Estimate> }
@@ -50,7 +59,7 @@ data NewRevision is Json { based_on: Int?, estimate: Flat<Estimate> }
 fn revise(caller: Network, request: Request, id: Str, new: NewRevision) -> Response {
   database.write(request, caller.by, (state, tx) => {
     catalog.revise(edit state, edit tx, id, new.estimate.value, new.based_on)
-    http.json_of(200, view(id, state.solution(id)))
+    http.json_of(200, view(state, id))
   })
 }
 

@@ -38,8 +38,20 @@ pub TokenIndexes is store.Indexes<Text, Token> {
 }
 
 // `estimate` repeats that of the latest revision, whose number is `revision`.
-pub data Solution { network: Text, revision: Int, estimate: Estimate }
+pub data Solution { network: Text, revision: Int, estimate: Estimate, event: Text }
+pub data SolutionIndexes { time: store.Index<Moment> }
+
+pub SolutionIndexes is store.Indexes<Text, Solution> {
+  fn add_keys(edit self, _id: Text, solution: Solution) { @time.add(solution.estimate.time) }
+}
+
 pub data Revision { estimate: Estimate, received_at: Moment }
+
+// Far more than any real quake gets. It bounds the work of choosing among them.
+pub const max_event_size = 1_000
+
+pub type Members = List<Text> where 1 <= it.size <= max_event_size
+pub data Event { solutions: Members }
 
 // Where regions overlap, all of their networks have authority, and a higher priority ranks first.
 pub type Priority = Int where 0 <= it <= 1_000
@@ -50,7 +62,8 @@ pub data Redrawing { by: Text, at: Moment, network: Text, name: Text, region: Re
 
 pub type State {
   pub tokens: store.Table<Text, Token, store.InMemory, TokenIndexes> = store.Table(),
-  pub solutions: store.Table<Text, Solution> = store.Table(),
+  pub solutions: store.Table<Text, Solution, store.InMemory, SolutionIndexes> = store.Table(),
+  pub events: store.Table<Text, Event> = store.Table(),
   pub revisions: store.Table<(Text, Int), Revision> = store.Table(),  // by solution and number
   pub regions: store.Table<(Text, Text), Region> = store.Table(),     // by network and name
   pub redrawings: store.Table<Text, Redrawing> = store.Table(),       // oldest first
@@ -70,9 +83,13 @@ pub fn State.live_token(self, hash: Str) -> Token? {
   if token.revoked_at is none { token } else { none }
 }
 
-// For an id that came from the store. A caller's id may name nothing, so use `get` for that.
+// These two are for ids that came from the store. A caller's id may name nothing, so use `get`.
 pub fn State.solution(self, id: Str) -> Solution {
   @solutions.get(id) else panic("a solution is never removed")
+}
+
+pub fn State.event(self, id: Str) -> Event {
+  @events.get(id) else panic("an event is never removed")
 }
 
 pub State is saved_state.Stored {
@@ -83,7 +100,7 @@ pub State is saved_state.Stored {
 
   fn rules(before: State, after: State, edit tx: Tx) {
     // A new table won't compile until it's listed here.
-    State { tokens, solutions, revisions, regions, redrawings } = after
+    State { tokens, solutions, events, revisions, regions, redrawings } = after
 
     is_administrator = tx.role == Role.administrator.number()
     tx.guard_rule(
@@ -128,6 +145,15 @@ pub State is saved_state.Stored {
         }
 
         revisions.get((id, solution.revision))?.estimate == solution.estimate
+      }),
+    )
+
+    tx.guard_rule(
+      "an event is never removed, and keeps every solution that it has had",
+      events.all_changes(before.events, (_, was, now) => {
+        event = now else return false
+        earlier = was else return true
+        event.solutions.starts_with(earlier.solutions)
       }),
     )
   }

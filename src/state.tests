@@ -88,3 +88,11 @@ test "the regions' history only grows, and names the true author" {
   expect broken_rule("root", :administrator, state => state.redrawings.remove("1"))
     .contains("regions' history")
 }
+
+test "an event is never removed, and keeps every solution that it has had" {
+  expect broken_rule("ann", :analyst, state => state.events.remove(state.solution("ci.a").event))
+    .contains("an event is never")
+  expect broken_rule("ann", :analyst, state => {
+    _ = state.events.update(state.solution("ci.a").event, event => { event.solutions = ["ci.b"] })
+  }).contains("an event is never")
+}

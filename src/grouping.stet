@@ -1,0 +1,49 @@
+// Which event a new solution belongs to.
+import ./estimate { Estimate }
+import ./preference
+import ./state { max_event_size, State }
+
+const max_time_apart = 16s
+const max_km_apart = 100.0
+const earth_radius_km = 6_371.0
+
+// The distance between two epicenters along the surface, by the haversine formula.
+fn km_apart(a: Estimate, b: Estimate) -> F64 {
+  north = ((b.latitude - a.latitude).to_radians() / 2.0).sin()
+  east = ((b.longitude - a.longitude).to_radians() / 2.0).sin()
+  haversine =
+    north * north + a.latitude.to_radians().cos() * b.latitude.to_radians().cos() * east * east
+
+  // Rounding can take this just past 1 for opposite points.
+  2.0 * earth_radius_km * min(haversine, 1.0).sqrt().asin()
+}
+
+// How far apart two estimates are, with time and distance each as a share of its limit. It's none
+// if they're too far apart to be one quake.
+fn separation(a: Estimate, b: Estimate) -> F64? {
+  in_time = (a.time - b.time).float_seconds().abs() / max_time_apart.float_seconds()
+  in_space = km_apart(a, b) / max_km_apart
+  if in_time <= 1.0 and in_space <= 1.0 { in_time + in_space } else { none }
+}
+
+// The event whose preferred solution is closest to the estimate, if any is close enough. Its other
+// solutions don't count, or a swarm of quakes would be chained into one event.
+pub fn event_for(state: State, estimate: Estimate) -> Text? {
+  var closest: (F64, Text)? = none, choices = preference.Choices()
+  around = state.solutions
+    .all_by(it => it.time)
+    .from(estimate.time - max_time_apart)
+    .through(estimate.time + max_time_apart)
+
+  for row in around {
+    solution = row.value()
+    apart = separation(estimate, solution.estimate) else continue
+    if closest is some((least, _)) and least <= apart { continue }
+    if choices.of_event(state, solution.event).id != row.key() { continue }
+    if state.event(solution.event).solutions.size < max_event_size {
+      closest = (apart, solution.event)
+    }
+  }
+
+  closest?.1
+}
