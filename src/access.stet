@@ -48,3 +48,13 @@ pub Network is verbs.Caller<Text> {
     Network { by }
   }
 }
+
+pub check Analyst { pub readonly by: SignedIn<Text> }
+
+pub Analyst is verbs.Caller<Text> {
+  checks = ["analyst"]
+  fn admit(take by: SignedIn<Text>, _given: (), edit _tx: verbs.NoDatabase) -> Analyst {
+    require_role(by, :analyst)
+    Analyst { by }
+  }
+}

@@ -3,7 +3,7 @@ import error
 import server/saved_state { Tx }
 import ./estimate { Estimate }
 import ./grouping
-import ./state { Event, Revision, Solution, State }
+import ./state { Event, Members, Revision, Solution, State }
 
 // Stores the calling network's new solution in a nearby event or a new one, and returns its id.
 pub fn submit(edit state: State, edit tx: Tx, code: Str, estimate: Estimate) -> Text {
@@ -42,4 +42,39 @@ pub fn revise(edit state: State, edit tx: Tx, id: Str, estimate: Estimate, based
   revision = solution.revision + 1
   state.revisions.insert((id, revision), Revision { estimate, received_at: tx.now })
   state.solutions.put(id, Solution { ..solution, revision, estimate })
+}
+
+// A retired identifier isn't followed here. The analyst judged an event that's gone, so they have
+// to look again.
+fn current_event(state: State, id: Str) -> Event {
+  event = state.events.get(id) else fail error.not_found("no event has that identifier")
+  if event.status is not :current {
+    fail error.conflict("an event has already been merged or split", code: "event_retired")
+  }
+
+  event
+}
+
+fn move_solutions(edit state: State, ids: [Text], event: Str) {
+  for id in ids {
+    state.solutions.put(id, Solution { ..state.solution(id), event })
+  }
+}
+
+// Moves the duplicates' solutions to the survivor, which keeps its identifier, and retires them.
+pub fn merge(edit state: State, survivor: Str, duplicates: [Text]) {
+  if duplicates.has(survivor) or Set.of(duplicates).size < duplicates.size {
+    fail error.bad_request("an event is named twice", code: "repeated_event")
+  }
+
+  var members = current_event(state, survivor).solutions
+  for id in duplicates {
+    duplicate = current_event(state, id)
+    members = Members.of(members + duplicate.solutions)
+      else fail error.conflict("the event would have too many solutions", code: "event_too_large")
+    move_solutions(edit state, duplicate.solutions, survivor)
+    state.events.put(id, Event { ..duplicate, status: :merged })
+  }
+
+  state.events.put(survivor, Event { solutions: members })
 }

@@ -1,18 +1,26 @@
 // The routes for events.
 import error
 import json { Json }
-import server/http { Request, SignedIn }
+import server/http { Request, Response, SignedIn }
 import server/verbs { Verbs }
+import ./access { Analyst }
+import ./catalog
+import ./identifiers
 import ./preference { Authority }
 import ./solutions { SolutionView }
-import ./state { database, State }
+import ./state { database, max_event_size, State, Status }
 
-pub fn add_routes(edit router: http.Router<Text>) { router.read("GET /events/:id", show) }
+pub fn add_routes(edit router: http.Router<Text>) {
+  router.read("GET /events/:id", show)
+  router.write("POST /events/:id/merge", merge)
+}
 
-// `authority` is null if the preferred solution is only the fallback.
+// `preferred` is null for a retired event. `authority` is too, and also for a fallback.
 data EventView {
   id: Text,
-  preferred: SolutionView,
+  status: Status,
+  current_events: List<Text>,
+  preferred: SolutionView?,
   authority: Authority?,
   solutions: List<SolutionView>,
 }
@@ -21,15 +29,32 @@ EventView is Json { writes_null = true }
 
 fn view(state: State, id: Str) -> EventView {
   event = error.found(state.events.get(id))
-  choice = preference.choose(state, event.solutions)
+  choice = if event.status is :current {
+    some(preference.choose(state, event.solutions))
+  } else {
+    none
+  }
+
   EventView {
     id,
-    preferred: solutions.view(state, choice.id),
-    authority: choice.authority,
+    status: event.status,
+    current_events: identifiers.current_events(state, event),
+    preferred: choice.map(chosen => solutions.view(state, chosen.id)),
+    authority: choice?.authority,
     solutions: event.solutions.map(member => solutions.view(state, member)),
   }
 }
 
 fn show(_: SignedIn<Text>, request: Request, id: Str) -> EventView {
   database.read(request, state => view(state, id))
+}
+
+type Duplicates = List<Text> where 1 <= it.size <= max_event_size
+data Merge is Json { duplicates: Duplicates }
+
+fn merge(caller: Analyst, request: Request, id: Str, asked: Merge) -> Response {
+  database.write(request, caller.by, (state, _) => {
+    catalog.merge(edit state, id, asked.duplicates)
+    http.json_of(200, view(state, id))
+  })
 }

@@ -1,6 +1,9 @@
 import tasks
 import server/scenarios
-import ./scenes { Area, Quake, admin, correct, grant, preferred_in, report, signed_in, with_server }
+import ./scenes {
+  Area, Quake, admin, correct, event_at, grant, leads_to, merge_into, preferred_in, report,
+  signed_in, with_server,
+}
 
 with scenarios
 
@@ -52,5 +55,58 @@ test "networks that report at the same moment get one event" {
     })
 
     expect events.all(event => event == events[0]) and preferred_in(events[0]) == "nc.a"
+  })
+}
+
+test "a merge chooses again, and the duplicates' identifiers lead to the survivor" {
+  with_server(() => {
+    (ci, us) = (signed_in("ci", "network"), signed_in("us", "network"))
+    ann = signed_in("ann", "analyst")
+    _ = grant("ci", "south", Area {})
+    (a, b, c) = (event_at(us, "a", 0), event_at(ci, "b", 100), event_at(us, "c", 200))
+
+    merged = merge_into(ann, a, [b])
+    expect merged.text_at("preferred.id") == "ci.b" and merged.int_at("solutions.size") == 2
+    expect merge_into(ann, c, [a]).text_at("preferred.id") == "ci.b"
+
+    for id in [a, b, c] { expect leads_to(id) == [c] }
+    retired = us.get("/events/{b}")
+    expect retired.text_at("status") == "merged" and retired.json_at("preferred") == "null"
+    expect us.get("/solutions/ci.b").text_at("event") == c
+    expect event_at(us, "late", 101) == c
+  })
+}
+
+test "a merge that can't be done whole changes nothing" {
+  with_server(() => {
+    (us, ann) = (signed_in("us", "network"), signed_in("ann", "analyst"))
+    (a, b, c) = (event_at(us, "a", 0), event_at(us, "b", 100), event_at(us, "c", 200))
+    _ = merge_into(ann, a, [c])
+
+    for other in [us, admin(), signed_in("rae", "reader")] {
+      expect merge_into(other, a, [b]).status() == 403
+    }
+
+    expect merge_into(ann, a, []).status() == 400
+    expect merge_into(ann, a, [b, a]).text_at("error") == "repeated_event"
+    expect merge_into(ann, a, [b, b]).text_at("error") == "repeated_event"
+    expect merge_into(ann, a, [b, "unknown"]).status() == 404
+    expect merge_into(ann, a, [b, c]).text_at("error") == "event_retired"
+    expect merge_into(ann, c, [b]).text_at("error") == "event_retired"
+    expect leads_to(b) == [b]
+  })
+}
+
+test "two analysts can't merge two events into each other" {
+  with_server(() => {
+    us = signed_in("us", "network")
+    analysts = [signed_in("ann", "analyst"), signed_in("bo", "analyst")]
+    ids = [event_at(us, "a", 0), event_at(us, "b", 100)]
+    statuses = simulate(only: [], () => {
+      tasks.map_index(2, i => merge_into(analysts[i], ids[i], [ids[1 - i]]).status())
+    })
+
+    expect statuses.sorted() == [200, 409]
+    expect leads_to(ids[0]) == leads_to(ids[1])
   })
 }

@@ -71,3 +71,16 @@ pub fn grant(network: Str, name: Str, area: Area) -> Reply {
 }
 
 pub fn preferred_in(event: Str) -> Text { admin().get("/events/{event}").text_at("preferred.id") }
+
+// Reports a quake, and returns its event.
+pub fn event_at(network: TestClient, code: Str, second: Int) -> Text {
+  report(network, code, Quake { second }).text_at("event")
+}
+
+pub fn merge_into(analyst: TestClient, survivor: Str, duplicates: List<Text>) -> Reply {
+  analyst.post("/events/{survivor}/merge", json.object().put("duplicates", duplicates).finish())
+}
+
+pub fn leads_to(event: Str) -> List<Text> {
+  json.decode<List<Text>>(admin().get("/events/{event}").json_at("current_events"))
+}

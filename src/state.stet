@@ -51,7 +51,10 @@ pub data Revision { estimate: Estimate, received_at: Moment }
 pub const max_event_size = 1_000
 
 pub type Members = List<Text> where 1 <= it.size <= max_event_size
-pub data Event { solutions: Members }
+
+// An event that's no longer current is retired. It lists the solutions that it had at the end.
+pub type Status = current | merged
+pub data Event { solutions: Members, status: Status = :current }
 
 // Where regions overlap, all of their networks have authority, and a higher priority ranks first.
 pub type Priority = Int where 0 <= it <= 1_000
@@ -90,6 +93,12 @@ pub fn State.solution(self, id: Str) -> Solution {
 
 pub fn State.event(self, id: Str) -> Event {
   @events.get(id) else panic("an event is never removed")
+}
+
+// Whether there's such an event, and it's current and lists the solution.
+fn State.is_listed_by(self, solution: Str, event: Text?) -> Bool {
+  id = event else return false
+  @events.read(id, row => row.status is :current and row.solutions.has(solution)) else false
 }
 
 pub State is saved_state.Stored {
@@ -149,12 +158,34 @@ pub State is saved_state.Stored {
     )
 
     tx.guard_rule(
-      "an event is never removed, and keeps every solution that it has had",
+      "an event is never removed, never loses a solution, and is fixed once it's retired",
       events.all_changes(before.events, (_, was, now) => {
         event = now else return false
         earlier = was else return true
-        event.solutions.starts_with(earlier.solutions)
+        earlier.status is :current and event.solutions.starts_with(earlier.solutions)
       }),
+    )
+
+    tx.guard_rule(
+      "only an analyst retires an event",
+      events.all_changes(before.events, (_, _, now) => {
+        now?.status == :current or tx.role == Role.analyst.number()
+      }),
+    )
+
+    tx.guard_rule(
+      "each solution is in exactly one current event",
+      solutions.all_changes(before.solutions, (id, was, now) => {
+        after.is_listed_by(id, now?.event)
+          and (was?.event == now?.event or not after.is_listed_by(id, was?.event))
+      })
+        and events.all_changes(before.events, (id, _, now) => {
+          event = now else return false
+          event.solutions.all(member => {
+            solutions.get(member) is some(solution)
+              and (solution.event == id) == (event.status is :current)
+          })
+        }),
     )
   }
 }

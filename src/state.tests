@@ -26,6 +26,7 @@ fn sample() -> State {
   state.redrawings.insert("1", erasure)
   _ = catalog.submit(edit state, edit tx, "a", quake)
   catalog.revise(edit state, edit tx, "ci.a", larger_quake, none)
+  state.events.insert("retired", Event { solutions: ["ci.a"], status: :merged })
   state
 }
 
@@ -89,10 +90,47 @@ test "the regions' history only grows, and names the true author" {
     .contains("regions' history")
 }
 
-test "an event is never removed, and keeps every solution that it has had" {
+fn State.edit_event_of(edit self, solution: Str, change: fn(edit Event)) {
+  expect @events.update(@solution(solution).event, change)
+}
+
+test "an event is never removed, never loses a solution, and is fixed once it's retired" {
   expect broken_rule("ann", :analyst, state => state.events.remove(state.solution("ci.a").event))
     .contains("an event is never")
   expect broken_rule("ann", :analyst, state => {
-    _ = state.events.update(state.solution("ci.a").event, event => { event.solutions = ["ci.b"] })
+    state.edit_event_of("ci.a", event => { event.solutions = ["ci.b"] })
   }).contains("an event is never")
+
+  expect broken_rule("ann", :analyst, state => {
+    state.events.put("retired", Event { solutions: ["ci.a"], status: :current })
+  }).contains("an event is never")
+}
+
+test "only an analyst retires an event" {
+  role = each(Role.all)
+  broken = broken_rule("eve", role, state => {
+    state.events.insert("new", Event { solutions: ["ci.a"], status: :merged })
+  })
+
+  expect broken.contains("retires") == (role is not :analyst)
+}
+
+test "each solution is in exactly one current event" {
+  mistake = each("stranded", "listed twice", "left behind", "unlisted")
+  broken = broken_rule("ann", :analyst, state => {
+    solution = state.solution("ci.a")
+    if mistake == "stranded" {
+      state.edit_event_of("ci.a", event => { event.status = :merged })
+    }
+
+    if mistake is "listed twice" | "left behind" {
+      state.events.insert("new", Event { solutions: ["ci.a"] })
+    }
+
+    if mistake is "left behind" | "unlisted" {
+      state.solutions.put("ci.a", Solution { ..solution, event: "new" })
+    }
+  })
+
+  expect broken.contains("exactly one")
 }

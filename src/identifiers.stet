@@ -1,0 +1,13 @@
+// Where an event's identifier leads.
+//
+// An event keeps its list of solutions when it's merged away or split, and each solution knows the
+// event that it's in now. So a lookup takes one step, however many changes there have been, and it
+// leads only to events that really have one of those solutions.
+import ./state { Event, State }
+
+// For an event that's still current, this is just that event.
+pub fn current_events(state: State, event: Event) -> List<Text> {
+  var found = Set<Text>()
+  for id in event.solutions { found.add(state.solution(id).event) }
+  found.keys()
+}
