@@ -78,3 +78,25 @@ pub fn merge(edit state: State, survivor: Str, duplicates: [Text]) {
 
   state.events.put(survivor, Event { solutions: members })
 }
+
+// Retires the event, and makes a new one of each part. No part keeps the identifier, since a paper
+// that cites it may mean any of them.
+pub fn split(edit state: State, edit tx: Tx, id: Str, parts: [Members]) {
+  event = current_event(state, id)
+
+  // This also catches a solution that arrived after the analyst looked.
+  if parts.flat_map(part => part).sorted() != event.solutions.sorted() {
+    fail error.conflict(
+      "the parts must list each of the event's solutions exactly once",
+      code: "parts_mismatch",
+    )
+  }
+
+  for part in parts {
+    part_id = tx.new_id()
+    state.events.insert(part_id, Event { solutions: part })
+    move_solutions(edit state, part, part_id)
+  }
+
+  state.events.put(id, Event { ..event, status: :split })
+}

@@ -8,11 +8,12 @@ import ./catalog
 import ./identifiers
 import ./preference { Authority }
 import ./solutions { SolutionView }
-import ./state { database, max_event_size, State, Status }
+import ./state { database, max_event_size, Members, State, Status }
 
 pub fn add_routes(edit router: http.Router<Text>) {
   router.read("GET /events/:id", show)
   router.write("POST /events/:id/merge", merge)
+  router.write("POST /events/:id/split", split)
 }
 
 // `preferred` is null for a retired event. `authority` is too, and also for a fallback.
@@ -55,6 +56,16 @@ data Merge is Json { duplicates: Duplicates }
 fn merge(caller: Analyst, request: Request, id: Str, asked: Merge) -> Response {
   database.write(request, caller.by, (state, _) => {
     catalog.merge(edit state, id, asked.duplicates)
+    http.json_of(200, view(state, id))
+  })
+}
+
+type Parts = List<Members> where 2 <= it.size <= max_event_size
+data Split is Json { parts: Parts }
+
+fn split(caller: Analyst, request: Request, id: Str, asked: Split) -> Response {
+  database.write(request, caller.by, (state, tx) => {
+    catalog.split(edit state, edit tx, id, asked.parts)
     http.json_of(200, view(state, id))
   })
 }

@@ -1,8 +1,8 @@
 import tasks
 import server/scenarios
 import ./scenes {
-  Area, Quake, admin, correct, event_at, grant, leads_to, merge_into, preferred_in, report,
-  signed_in, with_server,
+  Area, Quake, admin, correct, event_at, event_of, split_into, grant, leads_to, merge_into,
+  preferred_in, report, signed_in, with_server,
 }
 
 with scenarios
@@ -108,5 +108,80 @@ test "two analysts can't merge two events into each other" {
 
     expect statuses.sorted() == [200, 409]
     expect leads_to(ids[0]) == leads_to(ids[1])
+  })
+}
+
+test "a split chooses again in each part, and the identifier leads to them all" {
+  with_server(() => {
+    (ci, us) = (signed_in("ci", "network"), signed_in("us", "network"))
+    _ = grant("ci", "south", Area {})
+    joined = event_at(ci, "a", 0)
+    _ = report(us, "a", Quake { second: 1, stations: 90 })
+    _ = report(us, "b", Quake { second: 12 })
+
+    reply = split_into(signed_in("ann", "analyst"), joined, [["us.a", "ci.a"], ["us.b"]])
+    expect reply.text_at("status") == "split"
+    (first, second) = (event_of("ci.a"), event_of("us.b"))
+    expect leads_to(joined) == [first, second] and first != joined and second != joined
+    expect preferred_in(first) == "ci.a" and preferred_in(second) == "us.b"
+
+    // Neither a revision nor a newcomer undoes the analyst's work.
+    expect correct(us, "us.b", Quake {}).text_at("event") == second
+    _ = report(ci, "c", Quake {})
+    expect leads_to(joined) == [first, second]
+  })
+}
+
+test "after a wrong merge is undone, the duplicate's identifier leads only to its own quake" {
+  with_server(() => {
+    (us, ann) = (signed_in("us", "network"), signed_in("ann", "analyst"))
+    (a, b) = (event_at(us, "a", 0), event_at(us, "b", 100))
+    _ = merge_into(ann, a, [b])
+    _ = split_into(ann, a, [["us.a"], ["us.b"]])
+    expect leads_to(b) == [event_of("us.b")]
+    expect leads_to(a) == [event_of("us.a"), event_of("us.b")]
+  })
+}
+
+test "a split has to account for each solution once" {
+  with_server(() => {
+    (us, ann) = (signed_in("us", "network"), signed_in("ann", "analyst"))
+    event = event_at(us, "a", 0)
+    for code in ["b", "c"] { expect event_at(us, code, 0) == event }
+    _ = event_at(us, "far", 100)
+
+    expect split_into(us, event, [["us.a"], ["us.b", "us.c"]]).status() == 403
+    expect split_into(ann, event, [["us.a", "us.b", "us.c"]]).status() == 400
+    expect split_into(ann, event, [["us.a", "us.b", "us.c"], []]).status() == 400
+    wrong: List<List<Text>> = [
+      ["us.b"],
+      ["us.b", "us.a"],
+      ["us.b", "us.far"],
+      ["us.b", "us.c", "us.c"],
+    ]
+    for rest in wrong {
+      expect split_into(ann, event, [["us.a"], rest]).text_at("error") == "parts_mismatch"
+    }
+
+    expect leads_to(event) == [event]
+    expect split_into(ann, event, [["us.a"], ["us.b", "us.c"]]).status() == 200
+    expect split_into(ann, event, [["us.a"], ["us.b", "us.c"]]).text_at("error") == "event_retired"
+  })
+}
+
+test "a solution that arrives during a split isn't lost" {
+  with_server(() => {
+    (us, ann) = (signed_in("us", "network"), signed_in("ann", "analyst"))
+    event = event_at(us, "a", 0)
+    _ = event_at(us, "b", 1)
+    (arrived_in, status) = simulate(only: [], () => {
+      tasks.all(
+        () => event_at(us, "c", 2),
+        () => split_into(ann, event, [["us.a"], ["us.b"]]).status(),
+      )
+    })
+
+    expect status == if arrived_in == event { 409 } else { 200 }
+    expect leads_to(arrived_in) == [arrived_in] and event_of("us.c") == arrived_in
   })
 }

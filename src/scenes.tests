@@ -84,3 +84,9 @@ pub fn merge_into(analyst: TestClient, survivor: Str, duplicates: List<Text>) ->
 pub fn leads_to(event: Str) -> List<Text> {
   json.decode<List<Text>>(admin().get("/events/{event}").json_at("current_events"))
 }
+
+pub fn split_into(analyst: TestClient, event: Str, parts: List<List<Text>>) -> Reply {
+  analyst.post("/events/{event}/split", json.object().put("parts", parts).finish())
+}
+
+pub fn event_of(solution: Str) -> Text { admin().get("/solutions/{solution}").text_at("event") }

@@ -53,7 +53,7 @@ pub const max_event_size = 1_000
 pub type Members = List<Text> where 1 <= it.size <= max_event_size
 
 // An event that's no longer current is retired. It lists the solutions that it had at the end.
-pub type Status = current | merged
+pub type Status = current | merged | split
 pub data Event { solutions: Members, status: Status = :current }
 
 // Where regions overlap, all of their networks have authority, and a higher priority ranks first.
