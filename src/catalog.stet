@@ -1,8 +1,10 @@
 // The changes that callers make to the catalog. Each runs inside one change to the store.
 import error
 import server/saved_state { Tx }
+import ./entry { Absorbed, Cited, MergedInto, Reason, SplitFrom, SplitInto }
 import ./estimate { Estimate }
 import ./grouping
+import ./history
 import ./state { Event, Members, Revision, Solution, State }
 
 // Stores the calling network's new solution in a nearby event or a new one, and returns its id.
@@ -17,11 +19,14 @@ pub fn submit(edit state: State, edit tx: Tx, code: Str, estimate: Estimate) -> 
   event = nearby else tx.new_id()
   state.revisions.insert((id, 1), Revision { estimate, received_at: tx.now })
   state.solutions.insert(id, Solution { network: tx.user_id, revision: 1, estimate, event })
+  cited = Cited { solution: id, revision: 1 }
   if nearby is none {
     state.events.insert(event, Event { solutions: [id] })
+    history.record(edit state, edit tx, event, :created(cited))
   } else {
     joined = state.event(event)
     state.events.put(event, Event { solutions: joined.solutions + [id] })
+    history.record(edit state, edit tx, event, :joined(cited))
   }
 
   id
@@ -42,6 +47,7 @@ pub fn revise(edit state: State, edit tx: Tx, id: Str, estimate: Estimate, based
   revision = solution.revision + 1
   state.revisions.insert((id, revision), Revision { estimate, received_at: tx.now })
   state.solutions.put(id, Solution { ..solution, revision, estimate })
+  history.record(edit state, edit tx, solution.event, :revised(Cited { solution: id, revision }))
 }
 
 // A retired identifier isn't followed here. The analyst judged an event that's gone, so they have
@@ -62,7 +68,7 @@ fn move_solutions(edit state: State, ids: [Text], event: Str) {
 }
 
 // Moves the duplicates' solutions to the survivor, which keeps its identifier, and retires them.
-pub fn merge(edit state: State, survivor: Str, duplicates: [Text]) {
+pub fn merge(edit state: State, edit tx: Tx, survivor: Str, duplicates: [Text], reason: Reason) {
   if duplicates.has(survivor) or Set.of(duplicates).size < duplicates.size {
     fail error.bad_request("an event is named twice", code: "repeated_event")
   }
@@ -74,14 +80,16 @@ pub fn merge(edit state: State, survivor: Str, duplicates: [Text]) {
       else fail error.conflict("the event would have too many solutions", code: "event_too_large")
     move_solutions(edit state, duplicate.solutions, survivor)
     state.events.put(id, Event { ..duplicate, status: :merged })
+    history.record(edit state, edit tx, id, :merged_into(MergedInto { survivor, reason }))
   }
 
   state.events.put(survivor, Event { solutions: members })
+  history.record(edit state, edit tx, survivor, :absorbed(Absorbed { duplicates, reason }))
 }
 
 // Retires the event, and makes a new one of each part. No part keeps the identifier, since a paper
 // that cites it may mean any of them.
-pub fn split(edit state: State, edit tx: Tx, id: Str, parts: [Members]) {
+pub fn split(edit state: State, edit tx: Tx, id: Str, parts: [Members], reason: Reason) {
   event = current_event(state, id)
 
   // This also catches a solution that arrived after the analyst looked.
@@ -92,11 +100,13 @@ pub fn split(edit state: State, edit tx: Tx, id: Str, parts: [Members]) {
     )
   }
 
-  for part in parts {
-    part_id = tx.new_id()
-    state.events.insert(part_id, Event { solutions: part })
-    move_solutions(edit state, part, part_id)
-  }
-
+  part_ids = parts.map(_ => tx.new_id())
   state.events.put(id, Event { ..event, status: :split })
+  history.record(edit state, edit tx, id, :split_into(SplitInto { parts: part_ids, reason }))
+  for i, solutions in parts {
+    state.events.insert(part_ids[i], Event { solutions })
+    move_solutions(edit state, solutions, part_ids[i])
+    origin = SplitFrom { source: id, solutions, reason }
+    history.record(edit state, edit tx, part_ids[i], :split_from(origin))
+  }
 }

@@ -5,6 +5,7 @@ import server/http { Request, Response, SignedIn }
 import server/verbs { Verbs }
 import ./access { Analyst }
 import ./catalog
+import ./entry { Reason }
 import ./identifiers
 import ./preference { Authority }
 import ./solutions { SolutionView }
@@ -51,21 +52,21 @@ fn show(_: SignedIn<Text>, request: Request, id: Str) -> EventView {
 }
 
 type Duplicates = List<Text> where 1 <= it.size <= max_event_size
-data Merge is Json { duplicates: Duplicates }
+data Merge is Json { duplicates: Duplicates, reason: Reason = "" }
 
 fn merge(caller: Analyst, request: Request, id: Str, asked: Merge) -> Response {
-  database.write(request, caller.by, (state, _) => {
-    catalog.merge(edit state, id, asked.duplicates)
+  database.write(request, caller.by, (state, tx) => {
+    catalog.merge(edit state, edit tx, id, asked.duplicates, asked.reason)
     http.json_of(200, view(state, id))
   })
 }
 
 type Parts = List<Members> where 2 <= it.size <= max_event_size
-data Split is Json { parts: Parts }
+data Split is Json { parts: Parts, reason: Reason = "" }
 
 fn split(caller: Analyst, request: Request, id: Str, asked: Split) -> Response {
   database.write(request, caller.by, (state, tx) => {
-    catalog.split(edit state, edit tx, id, asked.parts)
+    catalog.split(edit state, edit tx, id, asked.parts, asked.reason)
     http.json_of(200, view(state, id))
   })
 }

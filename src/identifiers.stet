@@ -11,3 +11,14 @@ pub fn current_events(state: State, event: Event) -> List<Text> {
   for id in event.solutions { found.add(state.solution(id).event) }
   found.keys()
 }
+
+// Every event that has ever had one of this event's solutions. That's the event itself, those that
+// it came from, and those on the way to its current events.
+pub fn lineage(state: State, event: Event) -> List<Text> {
+  var found = Set<Text>()
+  for id in event.solutions {
+    found.extend(state.events.all_with_key(it => it.solution, id).keys())
+  }
+
+  found.keys()
+}

@@ -9,6 +9,7 @@ import server/http
 import server/saved_state
 import ./access
 import ./events
+import ./history
 import ./regions
 import ./solutions
 import ./state { database }
@@ -19,6 +20,7 @@ fn add_routes(edit router: http.Router<Text>) {
   solutions.add_routes(edit router)
   regions.add_routes(edit router)
   events.add_routes(edit router)
+  history.add_routes(edit router)
   router.health("/healthz", () => true)
 }
 

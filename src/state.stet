@@ -2,6 +2,7 @@
 import error
 import server/saved_state { Tx }
 import server/store
+import ./entry { Entry }
 import ./estimate { Estimate }
 import ./outline { Outline }
 
@@ -55,6 +56,13 @@ pub type Members = List<Text> where 1 <= it.size <= max_event_size
 // An event that's no longer current is retired. It lists the solutions that it had at the end.
 pub type Status = current | merged | split
 pub data Event { solutions: Members, status: Status = :current }
+pub data EventIndexes { solution: store.Index<Text> }
+
+pub EventIndexes is store.Indexes<Text, Event> {
+  fn add_keys(edit self, _id: Text, event: Event) {
+    for id in event.solutions { @solution.add(id) }
+  }
+}
 
 // Where regions overlap, all of their networks have authority, and a higher priority ranks first.
 pub type Priority = Int where 0 <= it <= 1_000
@@ -66,7 +74,8 @@ pub data Redrawing { by: Text, at: Moment, network: Text, name: Text, region: Re
 pub type State {
   pub tokens: store.Table<Text, Token, store.InMemory, TokenIndexes> = store.Table(),
   pub solutions: store.Table<Text, Solution, store.InMemory, SolutionIndexes> = store.Table(),
-  pub events: store.Table<Text, Event> = store.Table(),
+  pub events: store.Table<Text, Event, store.InMemory, EventIndexes> = store.Table(),
+  pub history: store.Table<(Text, Text), Entry> = store.Table(),      // by event, oldest first
   pub revisions: store.Table<(Text, Int), Revision> = store.Table(),  // by solution and number
   pub regions: store.Table<(Text, Text), Region> = store.Table(),     // by network and name
   pub redrawings: store.Table<Text, Redrawing> = store.Table(),       // oldest first
@@ -101,6 +110,10 @@ fn State.is_listed_by(self, solution: Str, event: Text?) -> Bool {
   @events.read(id, row => row.status is :current and row.solutions.has(solution)) else false
 }
 
+fn has_new_entry(before: State, after: State, event: Str) -> Bool {
+  after.history.count_under(event) > before.history.count_under(event)
+}
+
 pub State is saved_state.Stored {
   fn check_caller(self, user: saved_state.AppUser, _now: Moment) {
     hash = user.key_hash else return
@@ -109,7 +122,7 @@ pub State is saved_state.Stored {
 
   fn rules(before: State, after: State, edit tx: Tx) {
     // A new table won't compile until it's listed here.
-    State { tokens, solutions, events, revisions, regions, redrawings } = after
+    State { tokens, solutions, events, history, revisions, regions, redrawings } = after
 
     is_administrator = tx.role == Role.administrator.number()
     tx.guard_rule(
@@ -185,6 +198,19 @@ pub State is saved_state.Stored {
             solutions.get(member) is some(solution)
               and (solution.event == id) == (event.status is :current)
           })
+        }),
+    )
+
+    tx.guard_rule(
+      "an event's history only grows, and names the true author",
+      history.all_changes(before.history, (_, was, now) => was is none and now?.by == tx.user_id),
+    )
+
+    tx.guard_rule(
+      "each change to an event or its solutions is in its history",
+      events.all_changes(before.events, (id, _, _) => has_new_entry(before, after, id))
+        and solutions.all_changes(before.solutions, (_, _, now) => {
+          now is some(solution) and has_new_entry(before, after, solution.event)
         }),
     )
   }

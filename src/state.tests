@@ -134,3 +134,23 @@ test "each solution is in exactly one current event" {
 
   expect broken.contains("exactly one")
 }
+
+test "an event's history only grows, and names the true author" {
+  entry = copy sample().history.all().values()[0]
+  expect broken_rule("ci", :network, state => state.history.insert(("new", "1"), entry)) == ""
+  expect broken_rule("us", :network, state => state.history.insert(("new", "1"), entry))
+    .contains("event's history")
+  expect broken_rule("ci", :network, state => state.history.remove(state.history.all().keys()[0]))
+    .contains("event's history")
+}
+
+test "each change to an event or its solutions is in its history" {
+  expect broken_rule("ci", :network, state => {
+    state.revisions.insert(("ci.a", 3), Revision { estimate: quake, received_at: Moment.epoch() })
+    state.solutions.put("ci.a", Solution { ..state.solution("ci.a"), revision: 3, estimate: quake })
+  }).contains("is in its history")
+
+  expect broken_rule("ann", :analyst, state => {
+    state.events.insert("new", Event { solutions: ["ci.a"], status: :merged })
+  }).contains("is in its history")
+}

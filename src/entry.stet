@@ -1,0 +1,25 @@
+// An entry in an event's history.
+import json { Json }
+
+// An analyst's own words, which may be empty.
+pub type Reason = Text where it.size <= 2_000
+
+pub data Cited is Json { solution: Text, revision: Int }
+pub data Absorbed { duplicates: List<Text>, reason: Reason }
+pub data MergedInto { survivor: Text, reason: Reason }
+pub data SplitInto { parts: List<Text>, reason: Reason }
+pub data SplitFrom { source: Text, solutions: List<Text>, reason: Reason }
+
+pub type Action =
+  | created(Cited)
+  | joined(Cited)
+  | revised(Cited)
+  | absorbed(Absorbed)
+  | merged_into(MergedInto)
+  | split_into(SplitInto)
+  | split_from(SplitFrom)
+
+pub Action is Json { tag = :member("action") }
+
+// `preferred` is the choice just after the action, and none if that retired the event.
+pub data Entry { by: Text, at: Moment, action: Action, preferred: Cited? }
