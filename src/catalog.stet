@@ -24,7 +24,7 @@ pub fn submit(edit state: State, edit tx: Tx, code: Str, estimate: Estimate) -> 
     state.events.insert(event, Event { solutions: [id] })
     history.record(edit state, edit tx, event, :created(cited))
   } else {
-    joined = state.event(event)
+    joined = event_to_change(edit state, event)
     state.events.put(event, Event { solutions: joined.solutions + [id] })
     history.record(edit state, edit tx, event, :joined(cited))
   }
@@ -44,6 +44,7 @@ pub fn revise(edit state: State, edit tx: Tx, id: Str, estimate: Estimate, based
     fail error.conflict("that isn't the latest revision", code: "stale_revision")
   }
 
+  history.settle(edit state, solution.event)
   revision = solution.revision + 1
   state.revisions.insert((id, revision), Revision { estimate, received_at: tx.now })
   state.solutions.put(id, Solution { ..solution, revision, estimate })
@@ -52,12 +53,13 @@ pub fn revise(edit state: State, edit tx: Tx, id: Str, estimate: Estimate, based
 
 // A retired identifier isn't followed here. The analyst judged an event that's gone, so they have
 // to look again.
-fn current_event(state: State, id: Str) -> Event {
+fn event_to_change(edit state: State, id: Str) -> Event {
   event = state.events.get(id) else fail error.not_found("no event has that identifier")
   if event.status is not :current {
     fail error.conflict("an event has already been merged or split", code: "event_retired")
   }
 
+  history.settle(edit state, id)
   event
 }
 
@@ -73,9 +75,9 @@ pub fn merge(edit state: State, edit tx: Tx, survivor: Str, duplicates: [Text], 
     fail error.bad_request("an event is named twice", code: "repeated_event")
   }
 
-  var members = current_event(state, survivor).solutions
+  var members = event_to_change(edit state, survivor).solutions
   for id in duplicates {
-    duplicate = current_event(state, id)
+    duplicate = event_to_change(edit state, id)
     members = Members.of(members + duplicate.solutions)
       else fail error.conflict("the event would have too many solutions", code: "event_too_large")
     move_solutions(edit state, duplicate.solutions, survivor)
@@ -90,7 +92,7 @@ pub fn merge(edit state: State, edit tx: Tx, survivor: Str, duplicates: [Text], 
 // Retires the event, and makes a new one of each part. No part keeps the identifier, since a paper
 // that cites it may mean any of them.
 pub fn split(edit state: State, edit tx: Tx, id: Str, parts: [Members], reason: Reason) {
-  event = current_event(state, id)
+  event = event_to_change(edit state, id)
 
   // This also catches a solution that arrived after the analyst looked.
   if parts.flat_map(part => part).sorted() != event.solutions.sorted() {

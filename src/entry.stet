@@ -9,6 +9,7 @@ pub data Absorbed { duplicates: List<Text>, reason: Reason }
 pub data MergedInto { survivor: Text, reason: Reason }
 pub data SplitInto { parts: List<Text>, reason: Reason }
 pub data SplitFrom { source: Text, solutions: List<Text>, reason: Reason }
+pub data RegionChanged { network: Text, region: Text }
 
 pub type Action =
   | created(Cited)
@@ -18,6 +19,7 @@ pub type Action =
   | merged_into(MergedInto)
   | split_into(SplitInto)
   | split_from(SplitFrom)
+  | region_changed(RegionChanged)
 
 pub Action is Json { tag = :member("action") }
 

@@ -1,15 +1,20 @@
 // Who changed what: writing an event's history, and the route that reads it.
+//
+// Redrawing a region can change the preferred solution of more events than one change to the store
+// could write. So the entries for that are *owed* at first. An owed entry is worked out when it's
+// read, and saved before its event or any region next changes, and a reader can't tell the two
+// apart.
 import error
 import format { Flat }
 import json { Json }
 import server/http { Request, SignedIn }
 import server/saved_state { Tx }
 import server/verbs { Verbs }
-import ./entry { Action, Cited, Entry }
+import ./entry { Action, Cited, Entry, RegionChanged }
 import ./identifiers
 import ./paging { Page, Wanted }
 import ./preference
-import ./state { database, State }
+import ./state { database, Redrawing, State }
 
 pub fn add_routes(edit router: http.Router<Text>) { router.read("GET /events/:id/history", show) }
 
@@ -24,6 +29,47 @@ fn preferred_now(state: State, id: Str) -> Cited? {
 pub fn record(edit state: State, edit tx: Tx, event: Str, action: Action) {
   entry = Entry { by: tx.user_id, at: tx.now, action, preferred: preferred_now(state, event) }
   state.history.insert((event, tx.new_id()), entry)
+}
+
+// The entry that the latest redrawing owes this event, if any, with that redrawing's change id.
+fn owed_entry(state: State, event: Str) -> (Text, Entry)? {
+  if state.unsettled_from is none { return none }
+  latest = try state.redrawings.all().reversed().limit(1).keys().first()
+  rows = state.history.all().under(event).reversed().limit(1).to_list()
+  ((_, last_change), last) = rows.first() else panic("an event begins with an entry")
+  if last_change >= latest { return none }
+
+  preferred = preferred_now(state, event)
+  if preferred == last.preferred { return none }
+  Redrawing { by, at, network, name, .. } =
+    state.redrawings.get(latest) else panic("its key was just read")
+  action: Action = :region_changed(RegionChanged { network, region: name })
+  (copy latest, Entry { by, at, action, preferred })
+}
+
+// Call this before changing an event or its solutions, while what it's owed can still be worked
+// out.
+pub fn settle(edit state: State, event: Str) {
+  (change, entry) = owed_entry(state, event) else return
+  state.history.insert((event, change), entry)
+}
+
+// Settles the next events, until they come to `max_solutions`. Returns true if none are left.
+pub fn settle_some(edit state: State, max_solutions: Int = 1_000) -> Bool {
+  from = copy (state.unsettled_from else return true)
+  var done = 0
+  for id in state.events.all().from(from).limit(max_solutions + 1).keys() {
+    if done >= max_solutions {
+      state.unsettled_from = id
+      return false
+    }
+
+    settle(edit state, id)
+    done += state.event(id).solutions.size
+  }
+
+  state.unsettled_from = none
+  true
 }
 
 data EntryView {
@@ -47,17 +93,22 @@ fn merged_page(state: State, events: [Text], wanted: Wanted) -> Page<EntryView> 
   (last_change, last_event) = wanted.cursor.cut('.')
   last_sent: (Text, Text) = (last_change, last_event else "")
 
-  var places = List<(Text, Text)>()
+  var places = List<(Text, Text)>(), owed = Map<(Text, Text), Entry>()
   for event in events {
     // The first of these may have been sent already, and one past the page shows that there's more.
     rows = state.history.all().under(event).from((event, last_change)).limit(wanted.limit + 2)
     for (_, change) in rows.keys() { places.push((change, event)) }
+    if owed_entry(state, event) is some((change, entry)) {
+      places.push((change, event))
+      owed[(change, event)] = entry
+    }
   }
 
   places.retain(place => place > last_sent)
   places.sort()
   items = places.first_items(wanted.limit).map(((change, event)) => {
-    view(change, event, state.history.get((event, change)) else panic("its key was just read"))
+    entry = state.history.get((event, change)) else owed.get((change, event))
+    view(change, event, entry else panic("each place is saved or owed"))
   })
 
   next = if places.size > wanted.limit { items.last() } else { none }

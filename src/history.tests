@@ -1,6 +1,13 @@
-import server/scenarios
-import ./scenes { Quake, admin, correct, event_at, event_of, merge_into, report, signed_in }
-import ./scenes { split_into, with_server }
+import tasks
+import server/scenarios { kill, start }
+import ./catalog
+import ./estimate { Estimate }
+import ./outline { Corner, Outline }
+import ./state { Region }
+import ./scenes {
+  Area, Quake, admin, correct, event_at, event_of, grant, merge_into, report, signed_in, split_into,
+  with_server,
+}
 
 with scenarios
 
@@ -72,4 +79,93 @@ test "an entry says what was changed, when and why" {
       and history.text_at("items.6.solutions.0") == "us.b"
     expect history.text_at("items.6.reason") == "two after all"
   })
+}
+
+test "a region that changes the choice is in the history, and reads the same once it's saved" {
+  next_change = each("join", "revise", "absorb", "be absorbed", "split", "redraw")
+  with_server(() => {
+    (ci, us) = (signed_in("ci", "network"), signed_in("us", "network"))
+    ann = signed_in("ann", "analyst")
+    event = event_at(ci, "a", 0)
+    _ = report(us, "a", Quake { stations: 5 })
+    _ = grant("ci", "south", Area {})
+    other = event_at(us, "other", 100)
+
+    expect story(event, limit: 1)[2..] == ["admin:root region_changed, preferring ci.a/1"]
+    owed = us.get("/events/{event}/history").json_at("items.2")
+    expect owed.contains(us.get("/regions/history").text_at("items.0.change"))
+
+    kill()
+    start([])
+    reply = match next_change {
+      "join" => report(ci, "b", Quake { stations: 9 })
+      "revise" => correct(ci, "ci.a", Quake { latitude: 50.0 })
+      "absorb" => merge_into(ann, event, [other])
+      "be absorbed" => merge_into(ann, other, [event])
+      "split" => split_into(ann, event, [["ci.a"], ["us.a"]])
+      else => admin().delete("/regions/ci/south")
+    }
+
+    expect reply.status() < 300
+    expect us.get("/events/{event}/history").json_at("items.2") == owed
+  })
+}
+
+test "a region that changes no choice isn't in an event's history" {
+  with_server(() => {
+    event = event_at(signed_in("ci", "network"), "a", 0)
+    for name in ["first", "second"] { _ = grant("ci", name, Area {}) }
+    expect story(event).size == 1
+  })
+}
+
+test "regions that are drawn at the same moment each answer for their own effect" {
+  with_server(() => {
+    names = ["ci", "nc"]
+    event = report(signed_in("us", "network"), "a", Quake { stations: 5 }).text_at("event")
+    for name in names { _ = report(signed_in(name, "network"), "a", Quake {}) }
+    statuses = simulate(only: [], () => {
+      tasks.map_index(2, i => grant(names[i], "home", Area { priority: i }).status())
+    })
+
+    expect statuses == [201, 201]
+    first = admin().get("/regions/history").text_at("items.0.network")
+    winners = if first == "ci" { names[..] } else { names[1..] }
+    expect story(event)[3..]
+      == winners.map(name => "admin:root region_changed, preferring {name}.a/1")
+  })
+}
+
+test "settling in batches reaches every event once" {
+  var state = State {}, tx = saved_state.fake_tx("ci", Moment.epoch())
+  for i in 0..5 {
+    time = Moment.epoch() + 1h * i
+    quake = Estimate { time, latitude: 0.0, longitude: 0.0, depth_km: 0.0, magnitude: 1.0 }
+    _ = catalog.submit(edit state, edit tx, "inside{i}", quake)
+    _ = catalog.submit(edit state, edit tx, "outside{i}", Estimate {
+      ..quake,
+      latitude: -0.1,
+      stations: 1,
+    })
+  }
+
+  corners =
+    [(0.0, 0.0), (1.0, 0.0), (0.0, 1.0)].map(((y, x)) => Corner { latitude: y, longitude: x })
+  region = Region { priority: 0, outline: Outline.through(corners) }
+  state.regions.put(("ci", "north"), region)
+  state.redrawings.insert(tx.new_id(), Redrawing {
+    by: "root",
+    at: tx.now,
+    network: "ci",
+    name: "north",
+    region,
+  })
+
+  state.unsettled_from = ""
+
+  batch = each(1, 3, 4, 10)
+  var batches = 1
+  while not settle_some(edit state, batch) { batches += 1 }
+  expect batches == 5.ceil_div(batch.ceil_div(2))
+  expect state.events.all().keys().all(id => state.history.count_under(id) == 3)
 }

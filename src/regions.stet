@@ -5,13 +5,18 @@ import server/http { Request, Response, SignedIn }
 import server/saved_state { Tx }
 import server/verbs { Verbs }
 import ./access { Administrator }
+import ./history
 import ./outline { Corner, Outline }
 import ./paging { Page, Wanted }
 import ./state { database, Name, Priority, Redrawing, Region, State }
 
 pub fn add_routes(edit router: http.Router<Text>) {
-  router.write("PUT /regions/:network/:name", draw)
-  router.write("DELETE /regions/:network/:name", erase)
+  // These may go through the whole catalog first.
+  router.with(http.Options { time_limit: 10m, cpu: 60s }, group => {
+    group.write("PUT /regions/:network/:name", draw)
+    group.write("DELETE /regions/:network/:name", erase)
+  })
+
   router.read("GET /regions/:network/:name", show)
   router.read("GET /regions", list)
   router.read("GET /regions/history", list_redrawings)
@@ -41,8 +46,21 @@ fn checked_outline(corners: [Corner]) -> Outline {
   }
 }
 
+// Saves the history that the last redrawing still owes, in batches that let other writers in.
+fn settle_history(caller: Administrator) {
+  while database.state().unsettled_from is not none {
+    _ = database.change(caller.by, (state, _) => history.settle_some(edit state))
+  }
+}
+
 // Replaces a region, or with none erases it, and records who did.
 fn redraw(edit state: State, edit tx: Tx, network: Str, name: Str, region: Region?) {
+  // Something is owed here only if another redrawing came after `settle_history`.
+  if not history.settle_some(edit state) {
+    fail error.conflict("another region has just changed, so try again", code: "regions_busy")
+  }
+
+  state.unsettled_from = ""
   match region {
     some(drawn) => state.regions.put((network, name), drawn)
     none => state.regions.remove((network, name))
@@ -65,6 +83,7 @@ fn draw(
   new: NewRegion,
 ) -> Response {
   region = Region { priority: new.priority, outline: checked_outline(new.corners) }
+  settle_history(caller)
   database.write(request, caller.by, (state, tx) => {
     if state.role_of(network) != :network { fail error.not_found("no network has that name") }
 
@@ -79,6 +98,7 @@ fn draw(
 }
 
 fn erase(caller: Administrator, request: Request, network: Str, name: Name) -> Response {
+  settle_history(caller)
   database.write(request, caller.by, (state, tx) => {
     if not state.regions.has((network, name)) { fail error.not_found() }
     redraw(edit state, edit tx, network, name, none)

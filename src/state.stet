@@ -79,6 +79,9 @@ pub type State {
   pub revisions: store.Table<(Text, Int), Revision> = store.Table(),  // by solution and number
   pub regions: store.Table<(Text, Text), Region> = store.Table(),     // by network and name
   pub redrawings: store.Table<Text, Redrawing> = store.Table(),       // oldest first
+
+  // Events from this id on may be owed an entry for the latest redrawing (see history.stet).
+  pub unsettled_from: Text? = none,
 }
 
 pub State is store.Tables
@@ -122,7 +125,16 @@ pub State is saved_state.Stored {
 
   fn rules(before: State, after: State, edit tx: Tx) {
     // A new table won't compile until it's listed here.
-    State { tokens, solutions, events, history, revisions, regions, redrawings } = after
+    State {
+      tokens,
+      solutions,
+      events,
+      history,
+      revisions,
+      regions,
+      redrawings,
+      unsettled_from: _,
+    } = after
 
     is_administrator = tx.role == Role.administrator.number()
     tx.guard_rule(
@@ -203,7 +215,13 @@ pub State is saved_state.Stored {
 
     tx.guard_rule(
       "an event's history only grows, and names the true author",
-      history.all_changes(before.history, (_, was, now) => was is none and now?.by == tx.user_id),
+      history.all_changes(before.history, ((_, change), was, now) => {
+        entry = now else return false
+        was is none and match entry.action {
+          :region_changed(_) => before.redrawings.get(change)?.by == entry.by
+          else => entry.by == tx.user_id
+        }
+      }),
     )
 
     tx.guard_rule(

@@ -1,6 +1,7 @@
 // These tests break each rule in `State.rules` on purpose. The routes never do, so nothing else
 // would notice if a rule were weakened or removed.
 import ./catalog
+import ./entry { RegionChanged }
 
 const quake = Estimate {
   time: Moment.epoch(),
@@ -142,6 +143,17 @@ test "an event's history only grows, and names the true author" {
     .contains("event's history")
   expect broken_rule("ci", :network, state => state.history.remove(state.history.all().keys()[0]))
     .contains("event's history")
+
+  // An entry for a redrawing names whoever made that, and not whoever's change saves it.
+  by = each("root", "ci")
+  owed = Entry {
+    ..entry,
+    by,
+    action: :region_changed(RegionChanged { network: "ci", region: "south" }),
+  }
+
+  broken = broken_rule("ci", :network, state => state.history.insert(("new", "1"), owed))
+  expect broken.contains("event's history") == (by != "root")
 }
 
 test "each change to an event or its solutions is in its history" {
