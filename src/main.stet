@@ -11,6 +11,7 @@ import ./access
 import ./events
 import ./history
 import ./regions
+import ./search
 import ./solutions
 import ./state { database }
 import ./tokens
@@ -21,6 +22,7 @@ fn add_routes(edit router: http.Router<Text>) {
   regions.add_routes(edit router)
   events.add_routes(edit router)
   history.add_routes(edit router)
+  search.add_routes(edit router)
   router.health("/healthz", () => true)
 }
 

@@ -1,0 +1,75 @@
+// Searching the current events by their preferred solutions.
+import json { Json }
+import server/http { Request, SignedIn }
+import server/verbs { Verbs }
+import ./estimate { Depth, Latitude, Longitude, Magnitude }
+import ./paging { Page, PageSize }
+import ./preference { Authority }
+import ./solutions { SolutionView }
+import ./state { database, Solution, State }
+
+pub fn add_routes(edit router: http.Router<Text>) { router.read("GET /events", search) }
+
+type Order = newest | oldest
+
+// Every bound is included, except for `end`, so that consecutive periods don't overlap.
+data Search is http.Query {
+  start: Moment?,
+  end: Moment?,
+  min_latitude: Latitude?,
+  max_latitude: Latitude?,
+  min_longitude: Longitude = -180.0,
+  max_longitude: Longitude = 180.0,
+  min_depth_km: Depth?,
+  max_depth_km: Depth?,
+  min_magnitude: Magnitude?,
+  max_magnitude: Magnitude?,
+  network: Text?,
+  order: Order = :newest,
+  cursor: Text = "",
+  limit: PageSize = paging.usual_page_size,
+}
+
+fn is_between(value: F64, low: F64?, high: F64?) -> Bool {
+  (low else value) <= value <= (high else value)
+}
+
+// The span runs east from `west`, so it crosses the date line if `west` is the greater.
+fn is_in_span(longitude: F64, west: F64, east: F64) -> Bool {
+  if west > east { return longitude >= west or longitude <= east }
+  west <= longitude <= east or (longitude.abs() == 180.0 and west <= -longitude <= east)
+}
+
+// The time isn't tested here, since the index does that.
+fn Search.matches(self, solution: Solution) -> Bool {
+  quake = solution.estimate
+  is_between(quake.latitude, @min_latitude, @max_latitude)
+    and is_in_span(quake.longitude, @min_longitude, @max_longitude)
+    and is_between(quake.depth_km, @min_depth_km, @max_depth_km)
+    and is_between(quake.magnitude, @min_magnitude, @max_magnitude)
+    and (@network is none or @network == solution.network)
+}
+
+data Found { id: Text, preferred: SolutionView, authority: Authority? }
+Found is Json { writes_null = true }
+
+// Goes through the solutions by time, and keeps those that match and are their event's choice.
+fn find(state: State, asked: Search) -> Page<Found> {
+  var rows = state.solutions.all_by(it => it.time).before(asked.end)
+  if asked.start is some(start) { rows = rows.from(start) }
+  if asked.order is :newest { rows = rows.reversed() }
+
+  var choices = preference.Choices()
+  page = rows.page(asked.cursor, asked.limit, (id, solution) => {
+    if not asked.matches(solution) { return none }
+    choice = choices.of_event(state, solution.event)
+    if choice.id != id { return none }
+    Found { id: solution.event, preferred: solutions.view(state, id), authority: choice.authority }
+  })
+
+  Page { items: page.items, next: page.next }
+}
+
+fn search(_: SignedIn<Text>, request: Request, asked: Search) -> Page<Found> {
+  database.read(request, state => find(state, asked))
+}

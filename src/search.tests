@@ -1,0 +1,74 @@
+import server/scenarios
+import ./scenes {
+  Area, Quake, admin, correct, event_at, grant, merge_into, report, signed_in, split_into, time_at,
+  with_server,
+}
+
+with scenarios
+
+// Reads every page, and returns the events' preferred solutions.
+fn hits(query: Str) -> Text {
+  var ids = List<Text>(), cursor = ""
+  loop {
+    page = json.decode<Page<Found>>(admin().get("/events?{query}&cursor={cursor}").body)
+    for item in page.items { ids.push(item.preferred.id) }
+    cursor = page.next else return ids.join(" ")
+  }
+}
+
+test "each filter narrows the catalog, and pages leave nothing out" {
+  with_server(() => {
+    (ci, us) = (signed_in("ci", "network"), signed_in("us", "network"))
+    _ = report(us, "deep", Quake {
+      second: 200,
+      latitude: -18.0,
+      longitude: -180.0,
+      depth_km: 600.0,
+    })
+
+    _ = report(ci, "small", Quake { second: 0, magnitude: 2.0 })
+    _ = report(us, "large", Quake { second: 100, latitude: 38.0, longitude: 142.0, magnitude: 9.1 })
+
+    expect hits("limit=1") == "us.deep us.large ci.small"
+    expect hits("limit=2&order=oldest") == "ci.small us.large us.deep"
+    expect hits("start={time_at(100)}") == "us.deep us.large"
+    expect hits("start={time_at(0)}&end={time_at(200)}&limit=1") == "us.large ci.small"
+    expect hits("start={time_at(200)}&end={time_at(0)}") == ""
+    expect hits("min_magnitude=5") == "us.deep us.large"
+    expect hits("max_magnitude=5") == "us.deep ci.small"
+    expect hits("min_depth_km=11") == "us.deep" and hits("max_depth_km=10") == "us.large ci.small"
+    expect hits("min_latitude=0&max_latitude=35") == "ci.small"
+    expect hits("min_longitude=-120&max_longitude=0") == "ci.small"
+    expect hits("min_longitude=140&max_longitude=-170") == "us.deep us.large"
+    expect hits("min_longitude=170&max_longitude=180") == "us.deep"
+    expect hits("network=ci") == "ci.small"
+  })
+}
+
+test "an event is found once, by its preferred solution alone, and only while it's current" {
+  with_server(() => {
+    (ci, us) = (signed_in("ci", "network"), signed_in("us", "network"))
+    ann = signed_in("ann", "analyst")
+    event = report(ci, "a", Quake { magnitude: 4.0 }).text_at("event")
+    _ = report(us, "a", Quake { second: 5, magnitude: 6.0, stations: 9 })
+    expect hits("") == "us.a" and hits("max_magnitude=5") == ""
+
+    _ = grant("ci", "south", Area {})
+    expect hits("max_magnitude=5") == "ci.a" and hits("min_magnitude=5") == ""
+    _ = correct(ci, "ci.a", Quake { second: -50 })
+    expect hits("end={time_at(0)}") == "ci.a" and hits("start={time_at(0)}") == ""
+
+    _ = merge_into(ann, event, [event_at(us, "b", 100)])
+    expect hits("") == "ci.a" and us.get("/events").text_at("items.0.id") == event
+    _ = split_into(ann, event, [["ci.a"], ["us.a", "us.b"]])
+    expect hits("") == "us.a ci.a"
+  })
+}
+
+test "a filter that makes no sense is refused" {
+  with_server(() => {
+    for query in ["start=today", "min_magnitude=NaN", "max_latitude=91", "order=big", "limit=0"] {
+      expect admin().get("/events?{query}").status() == 400
+    }
+  })
+}
