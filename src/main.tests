@@ -1,0 +1,101 @@
+// Scenes about the whole server: crashes, long chains of changes, and every route at once.
+import server/access_test { Customer }
+import server/request_search
+import server/scenarios { Reply, TestClient, kill, start }
+import ./scenes {
+  Area, Quake, admin, correct, event_at, event_of, grant, leads_to, merge_into, preferred_in,
+  report, signed_in, split_into, with_server,
+}
+
+with scenarios
+
+test "the first identifiers still resolve after a long chain of merges and splits" {
+  set_time_limit(120s)
+  with_server(() => {
+    (us, ann) = (signed_in("us", "network"), signed_in("ann", "analyst"))
+    (a, b) = (event_at(us, "a", 0), event_at(us, "b", 100))
+    for _ in 0..100 {
+      survivor = event_of("us.a")
+      expect merge_into(ann, survivor, [event_of("us.b")]).status() == 200
+      expect split_into(ann, survivor, [["us.a"], ["us.b"]]).status() == 200
+    }
+
+    kill()
+    start([])
+    expect leads_to(a) == [event_of("us.a"), event_of("us.b")] and leads_to(b) == [event_of("us.b")]
+    expect us.get("/events/{a}/history?limit=1000").int_at("items.size") == 2 + 100 * 5
+  })
+}
+
+fn keyed(client: TestClient, key: Str) -> TestClient { client.with_header("idempotency-key", key) }
+
+// This runs many times, with a crash, a power loss or a bad disk at each write and sync in turn.
+test "whatever fails, what was acknowledged is kept, and a retry does nothing twice" {
+  set_time_limit(5m)
+  with_server(() => {
+    (ci, us) = (signed_in("ci", "network"), signed_in("us", "network"))
+    ann = signed_in("ann", "analyst")
+    a = event_at(ci, "a", 0)
+    b = report(us, "b", Quake { second: 100, stations: 9 }).text_at("event")
+
+    first_tries = simulate(() => make_changes(us, ann, a, b))
+    retries = make_changes(us, ann, a, b)
+    for i, retry in retries {
+      expect retry.status() < 300
+      if first_tries[i].end is :status(200 | 201) { expect retry.body == first_tries[i].body }
+    }
+
+    expect leads_to(b) == [a] and preferred_in(a) == "ci.a"
+    expect us.get("/solutions/us.b").int_at("revision") == 2
+    expect us.get("/regions/history").int_at("items.size") == 2
+    history = us.get("/events/{a}/history").body
+    expect ["absorbed", "merged_into", "revised"].all(action => history.count(action) == 1)
+  })
+}
+
+fn make_changes(us: TestClient, ann: TestClient, a: Text, b: Text) -> List<Reply> {
+  [
+    merge_into(keyed(ann, "merge"), a, [b]),
+    keyed(admin(), "first").put("/regions/ci/first", Area {}.body()),
+    keyed(admin(), "second").put("/regions/ci/second", Area {}.body()),
+    correct(keyed(us, "revise"), "us.b", Quake { second: 100, stations: 10 }),
+  ]
+}
+
+// Everyone shares one catalog, so a "customer" here is just one caller in each role.
+fn set_up_callers(name: Str) -> Customer {
+  network = signed_in("{name}-net", "network")
+  analyst = signed_in("{name}-analyst", "analyst")
+  reader = signed_in("{name}-reader", "reader")
+
+  _ = grant("{name}-net", "home", Area {})
+  second = (access_test.names.find(name) else panic("it's one of those")) * 1_000
+  (a, b) = (event_at(network, "a", second), event_at(network, "b", second + 100))
+  _ = correct(network, "{name}-net.a", Quake { second, stations: 1 })
+  revision = `{"based_on":1,"time":"2020-01-01T00:00:00Z","latitude":1,"longitude":2,"depth_km":3,"magnitude":4}`
+  _ = network.put("/solutions/{name}-net.b", revision)
+  _ = merge_into(analyst, a, [b])
+  _ = split_into(analyst, a, [["{name}-net.a"], ["{name}-net.b"]])
+
+  Customer {
+    people: [admin(), analyst, network, reader],
+    refused: [
+      (reader, "POST PUT DELETE /*"),
+      (network, "POST PUT DELETE /* except /solutions/*"),
+      (analyst, "POST PUT DELETE /* except /events/*"),
+      (admin(), "POST PUT DELETE /* except /regions/* /tokens/*"),
+      (reader, "/tokens/*"),
+      (network, "/tokens/*"),
+      (analyst, "/tokens/*"),
+    ],
+  }
+}
+
+test "each route refuses strangers, and the roles that it isn't for" {
+  set_time_limit(5m)
+  access_test.run(with_server, set_up_callers, [:shared("/*")])
+}
+
+test "no sequence of requests breaks a rule or gets a 500" (seed: request_search.Seed) {
+  request_search.run(with_server, seed, set_up_callers)
+}
