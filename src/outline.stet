@@ -12,7 +12,9 @@ pub data Corner is Json { latitude: Latitude, longitude: MapLongitude }
 
 type Coordinate = Int where -2 * full_turn <= it <= 2 * full_turn
 pub data Point { x: Coordinate, y: Coordinate }
-pub data Outline { points: List<Point> }
+
+// The two corners of the box around the points let most places be ruled out without testing edges.
+pub data Outline { points: List<Point>, south_west: Point, north_east: Point }
 
 pub type Flaw = no_area | long_edge
 
@@ -46,7 +48,13 @@ pub fn Outline.through(corners: [Corner]) -> Outline {
     if width > full_turn / 2 and width != full_turn { fail Flaw.long_edge }
   }
 
-  Outline { points }
+  var south_west = first, north_east = first
+  for point in points {
+    south_west = Point { x: min(south_west.x, point.x), y: min(south_west.y, point.y) }
+    north_east = Point { x: max(north_east.x, point.x), y: max(north_east.y, point.y) }
+  }
+
+  Outline { points, south_west, north_east }
 }
 
 pub fn Outline.corners(self) -> List<Corner> {
@@ -56,13 +64,15 @@ pub fn Outline.corners(self) -> List<Corner> {
 // A point on the border is covered.
 pub fn Outline.covers(self, latitude: Latitude, longitude: Longitude) -> Bool {
   Point { x, y } = point_at(latitude, longitude)
-  @encloses(Point { x, y })
-    or (x <= 0 and @encloses(Point { x: x + full_turn, y }))
-    or (x >= 0 and @encloses(Point { x: x - full_turn, y }))
+  [0, full_turn, -full_turn].any(shift => @encloses(Point { x: x + shift, y }))
 }
 
 // Counts the edges that a ray going east from the point crosses. An odd number means it's inside.
 fn Outline.encloses(self, point: Point) -> Bool {
+  is_in_box =
+    @south_west.x <= point.x <= @north_east.x and @south_west.y <= point.y <= @north_east.y
+  if not is_in_box { return false }
+
   var from = @points.last() else return false
   var is_inside = false
   for to in @points {

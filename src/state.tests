@@ -2,6 +2,7 @@
 // would notice if a rule were weakened or removed.
 import ./catalog
 import ./entry { RegionChanged }
+import ./outline { Corner }
 
 const quake = Estimate {
   time: Moment.epoch(),
@@ -77,7 +78,9 @@ test "a solution stays with its network, and shows its latest revision" {
 }
 
 test "only an administrator changes regions" {
-  region = Region { priority: 0, outline: Outline { points: [] } }
+  corners =
+    [(0.0, 0.0), (1.0, 0.0), (0.0, 1.0)].map(((y, x)) => Corner { latitude: y, longitude: x })
+  region = Region { priority: 0, outline: Outline.through(corners) }
   role = each(Role.all)
   broken = broken_rule("ci", role, state => state.regions.put(("ci", "south"), region))
   expect broken.contains("changes regions") == (role is not :administrator)

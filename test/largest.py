@@ -1,0 +1,153 @@
+#!/usr/bin/env python3
+"""Sends the built server the largest requests that its limits allow, and a catalog that takes
+several batches to settle. Then kills it, and checks that it comes back with the same answers.
+
+PROGRAM is the server's path, and PORT a free port. QUAKES sets the size of the catalog.
+"""
+import http.client
+import json
+import math
+import os
+import subprocess
+import threading
+import time
+from concurrent.futures import ThreadPoolExecutor
+from contextlib import contextmanager
+from datetime import datetime, timezone
+
+ADMIN = "a-token-for-this-script-only"
+QUAKES = int(os.environ.get("QUAKES", 2000))
+local = threading.local()
+
+
+def start():
+    env = dict(os.environ, ADMIN_TOKENS=f"root:{ADMIN}")
+    with open("server.log", "a") as log:
+        server = subprocess.Popen([env["PROGRAM"]], env=env, stdout=subprocess.PIPE, stderr=log)
+    assert server.stdout.readline(), "the server didn't start"
+    local.connection = None
+    return server
+
+
+def call(token, method, path, body=None, status=200):
+    if not getattr(local, "connection", None):
+        local.connection = http.client.HTTPConnection("127.0.0.1", os.environ["PORT"], timeout=600)
+    headers = {"authorization": f"Bearer {token}", "content-type": "application/json"}
+    local.connection.request(method, path, None if body is None else json.dumps(body), headers)
+    response = local.connection.getresponse()
+    text = response.read()
+    assert response.status == status, (method, path, response.status, text[:300])
+    return json.loads(text) if text else None
+
+
+def every_page(path):
+    items, cursor = [], ""
+    while cursor is not None:
+        page = call(ADMIN, "GET", f"{path}limit=1000&cursor={cursor}")
+        items += page["items"]
+        cursor = page["next"]
+    return items
+
+
+@contextmanager
+def timed(what):
+    began = time.monotonic()
+    yield
+    print(f"{time.monotonic() - began:7.2f} s  {what}", flush=True)
+
+
+def issue(name, role):
+    return call(ADMIN, "POST", "/tokens", {"name": name, "role": role}, 201)["token"]
+
+
+def report(token, code, second, latitude=0.0, stations=0):
+    at = datetime.fromtimestamp(1_500_000_000 + second, timezone.utc).isoformat()
+    body = {"code": code, "time": at, "latitude": latitude, "longitude": 0.0, "depth_km": 10,
+            "magnitude": 3, "stations": stations}
+    return call(token, "POST", "/solutions", body, 201)
+
+
+def circle(latitude, priority=0):
+    angles = [i * math.tau / 1000 for i in range(1000)]
+    corners = [{"latitude": latitude + math.sin(a), "longitude": math.cos(a)} for a in angles]
+    return {"priority": priority, "corners": corners}
+
+
+def largest_event():
+    name = "n" * 64
+    network, analyst = issue(name, "network"), issue("ann", "analyst")
+    with timed("1,000 solutions in one event"):
+        replies = [report(network, f"{i:064}", -1000) for i in range(1000)]
+    event = replies[0]["event"]
+    assert all(reply["event"] == event for reply in replies)
+    with timed("one more, which starts another event"):
+        overflow = report(network, "overflow", -1000)["event"]
+    assert overflow != event
+
+    # Rising priorities are the worst case, since every region has to be tested for every solution.
+    with timed("100 overlapping regions of 1,000 corners"):
+        for i in range(100):
+            call(ADMIN, "PUT", f"/regions/{name}/r{i:03}", circle(0, priority=i), 201)
+    with timed("a revision in that event"):
+        body = {key: replies[0][key] for key in ["time", "latitude", "longitude", "depth_km"]}
+        call(network, "PUT", f"/solutions/{replies[0]['id']}", dict(body, magnitude=4))
+
+    reason = "x" * 2000
+    with timed("a split into 1,000 parts"):
+        body = {"parts": [[reply["id"]] for reply in replies], "reason": reason}
+        parts = call(analyst, "POST", f"/events/{event}/split", body)["current_events"]
+    assert len(parts) == 1000
+    body = {"duplicates": parts[1:] + [overflow]}
+    assert call(analyst, "POST", f"/events/{parts[0]}/merge", body, 409)["error"] == "event_too_large"
+    with timed("a merge of them all"):
+        body = {"duplicates": parts[1:], "reason": reason}
+        merged = call(analyst, "POST", f"/events/{parts[0]}/merge", body)
+    assert merged["authority"]["region"] == "r099"
+    with timed("their history"):
+        assert len(every_page(f"/events/{event}/history?")) == 1000 + 1 + 1001 + 1000
+    with timed("the largest event, and every region"):
+        assert len(call(ADMIN, "GET", f"/events/{parts[0]}")["solutions"]) == 1000
+        assert len(every_page("/regions?")) == len(every_page("/regions/history?")) == 100
+    return event, parts[0]
+
+
+def busy_catalog():
+    ci, us = issue("ci", "network"), issue("us", "network")
+    with timed("20 more regions, far from any quake"):
+        for i in range(20):
+            call(ADMIN, "PUT", f"/regions/ci/far{i}", circle(-60 + i), 201)
+
+    def report_twice(i):
+        event = report(us, f"q{i}", i * 60, latitude=40, stations=9)["event"]
+        assert report(ci, f"q{i}", i * 60 + 1, latitude=40)["event"] == event
+        return event
+
+    with timed(f"{QUAKES:,} quakes, each reported twice"), ThreadPoolExecutor(8) as pool:
+        events = list(pool.map(report_twice, range(QUAKES)))
+    with timed("a region that changes every choice"):
+        call(ADMIN, "PUT", "/regions/ci/home", circle(40), 201)
+    with timed("a search that finds them all"):
+        assert len(every_page("/events?network=ci&")) == QUAKES
+    with timed("a search that finds none"):
+        assert every_page("/events?network=us&") == []
+    with timed("erasing the region, which first saves their histories"):
+        call(ADMIN, "DELETE", "/regions/ci/home", status=204)
+    return events
+
+
+server = start()
+try:
+    retired, current = largest_event()
+    events = busy_catalog()
+    server.kill()
+    server.wait()
+    with timed("a restart"):
+        server = start()
+    assert call(ADMIN, "GET", f"/events/{retired}")["current_events"] == [current]
+    for event in events[:: max(QUAKES // 500, 1)]:
+        history = every_page(f"/events/{event}/history?")
+        assert [entry["preferred"]["solution"][:2] for entry in history] == ["us", "us", "ci", "us"]
+    server.terminate()
+    assert server.wait(30) == 0, "the server didn't stop cleanly"
+finally:
+    server.kill()
