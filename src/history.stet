@@ -16,7 +16,10 @@ import ./paging { Page, Wanted }
 import ./preference
 import ./state { database, Redrawing, State }
 
-pub fn add_routes(edit router: http.Router<Text>) { router.read("GET /events/:id/history", show) }
+pub fn add_routes(edit router: http.Router<Text>) {
+  // The work grows with the chain of merges and splits, which has no limit.
+  router.with(http.Options { slow: :cut }, group => group.read("GET /events/:id/history", show))
+}
 
 fn preferred_now(state: State, id: Str) -> Cited? {
   event = state.event(id)

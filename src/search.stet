@@ -8,7 +8,10 @@ import ./preference { Authority }
 import ./solutions { SolutionView }
 import ./state { database, Solution, State }
 
-pub fn add_routes(edit router: http.Router<Text>) { router.read("GET /events", search) }
+pub fn add_routes(edit router: http.Router<Text>) {
+  // A search that matches little goes through every solution in its period, so it may run long.
+  router.with(http.Options { slow: :cut }, group => group.read("GET /events", search))
+}
 
 type Order = newest | oldest
 
