@@ -147,13 +147,14 @@ pub State is saved_state.Stored {
       regions.all_changes(before.regions, (_, _, _) => is_administrator),
     )
 
-    tx.guard_rule(
+    redrawings_only_grow = tx.keeps_rule(
       "the regions' history only grows, and names the true author",
       redrawings.all_changes(
         before.redrawings,
         (_, was, now) => was is none and now?.by == tx.user_id,
       ),
     )
+    proved require redrawings_only_grow
 
     is_network = tx.role == Role.network.number()
     tx.guard_rule(
@@ -163,12 +164,13 @@ pub State is saved_state.Stored {
       }),
     )
 
-    tx.guard_rule(
+    revisions_are_fixed = tx.keeps_rule(
       "a revision is never changed or removed",
       revisions.all_old_rows(before.revisions, _ => false),
     )
+    proved require revisions_are_fixed
 
-    tx.guard_rule(
+    shows_latest_revision = tx.keeps_rule(
       "a solution stays with its network, and shows its latest revision",
       solutions.all_changes(before.solutions, (id, was, now) => {
         solution = now else return false
@@ -176,13 +178,17 @@ pub State is saved_state.Stored {
           if earlier.network != solution.network or earlier.revision > solution.revision {
             return false
           }
+
+          // A merge or a split changes only which event it's in.
+          if earlier.revision == solution.revision { return earlier.estimate == solution.estimate }
         }
 
         revisions.get((id, solution.revision))?.estimate == solution.estimate
       }),
     )
+    proved require shows_latest_revision
 
-    tx.guard_rule(
+    events_only_grow = tx.keeps_rule(
       "an event is never removed, never loses a solution, and is fixed once it's retired",
       events.all_changes(before.events, (_, was, now) => {
         event = now else return false
@@ -190,6 +196,7 @@ pub State is saved_state.Stored {
         earlier.status is :current and event.solutions.starts_with(earlier.solutions)
       }),
     )
+    proved require events_only_grow
 
     tx.guard_rule(
       "only an analyst retires an event",
@@ -213,7 +220,7 @@ pub State is saved_state.Stored {
         }),
     )
 
-    tx.guard_rule(
+    history_only_grows = tx.keeps_rule(
       "an event's history only grows, and names the true author",
       history.all_changes(before.history, ((_, change), was, now) => {
         entry = now else return false
@@ -223,6 +230,7 @@ pub State is saved_state.Stored {
         }
       }),
     )
+    proved require history_only_grows
 
     tx.guard_rule(
       "each change to an event or its solutions is in its history",
