@@ -1,4 +1,5 @@
-// The changes that callers make to the catalog. Each runs inside one change to the store.
+// The changes that callers make to the catalog. Each runs inside one change to the store, which
+// discards its edits if it fails.
 import error
 import server/saved_state { Tx }
 import ./entry { Absorbed, Cited, MergedInto, Reason, SplitFrom, SplitInto }
@@ -9,6 +10,11 @@ import ./state { Event, Members, Revision, Solution, State }
 
 // Stores the calling network's new solution in a nearby event or a new one, and returns its id.
 pub fn submit(edit state: State, edit tx: Tx, code: Str, estimate: Estimate) -> Text {
+  claim if succeeds and (old state).is_valid() { state.is_valid() }
+  claim if succeeds {
+    state.solutions.row(result) is some(saved) and saved.estimate == estimate
+  }
+
   // Neither part can have a dot, so two networks' ids never collide.
   id = "{tx.user_id}.{code}"
   if state.solutions.has(id) {
@@ -35,6 +41,13 @@ pub fn submit(edit state: State, edit tx: Tx, code: Str, estimate: Estimate) -> 
 // Adds a revision. With `based_on`, it's refused unless that revision is still the latest, so that
 // a delayed request can't undo a newer one.
 pub fn revise(edit state: State, edit tx: Tx, id: Str, estimate: Estimate, based_on: Int?) {
+  claim if succeeds and (old state).is_valid() { state.is_valid() }
+  claim if succeeds {
+    state.solutions.row(id) is some(saved) and saved.estimate == estimate
+  }
+
+  claim if succeeds { (old state).solutions.row(id)?.network == old tx.user_id }
+
   solution = error.found(state.solutions.get(id))
   if solution.network != tx.user_id {
     fail error.forbidden("that solution is another network's", code: "not_your_solution")
@@ -64,6 +77,10 @@ fn event_to_change(edit state: State, id: Str) -> Event {
 }
 
 fn move_solutions(edit state: State, ids: [Text], event: Str) {
+  claim every id: Text {
+    state.home(id) == if ids.has(id) { some(event) } else { (old state).home(id) }
+  }
+
   for id in ids {
     state.solutions.put(id, Solution { ..state.solution(id), event })
   }
@@ -71,12 +88,22 @@ fn move_solutions(edit state: State, ids: [Text], event: Str) {
 
 // Moves the duplicates' solutions to the survivor, which keeps its identifier, and retires them.
 pub fn merge(edit state: State, edit tx: Tx, survivor: Str, duplicates: [Text], reason: Reason) {
+  claim if succeeds and (old state).is_valid() { state.is_valid() }
+  claim if succeeds { state.is_current(survivor) }
+  claim if succeeds {
+    every id in duplicates { not state.is_current(id) }
+  }
+
   if duplicates.has(survivor) or Set.of(duplicates).size < duplicates.size {
     fail error.bad_request("an event is named twice", code: "repeated_event")
   }
 
   var members = event_to_change(edit state, survivor).solutions
-  for id in duplicates {
+  for at, id in duplicates {
+    invariant state.is_current(survivor)
+    invariant every earlier in duplicates[..at] { not state.is_current(earlier) }
+    invariant if (old state).is_valid() { is_valid_but_for(state, survivor, members) }
+
     duplicate = event_to_change(edit state, id)
     members = Members.of(members + duplicate.solutions)
       else fail error.conflict("the event would have too many solutions", code: "event_too_large")
@@ -89,26 +116,59 @@ pub fn merge(edit state: State, edit tx: Tx, survivor: Str, duplicates: [Text], 
   history.record(edit state, edit tx, survivor, :absorbed(Absorbed { duplicates, reason }))
 }
 
+// The state partway through a merge, when the survivor's new list hasn't been saved yet.
+spec fn is_valid_but_for(state: State, survivor: Text, members: [Text]) -> Bool {
+  every event: Text, solution: Text {
+    is_listed = if event == survivor { members.has(solution) } else { state.lists(event, solution) }
+    (state.home(solution) == event) == (state.is_current(event) and is_listed)
+      and (not is_listed or state.home(solution) is not none)
+  }
+}
+
+fn parts_mismatch() -> error.Error {
+  error.conflict(
+    "the parts must list each of the event's solutions exactly once",
+    code: "parts_mismatch",
+  )
+}
+
 // Retires the event, and makes a new one of each part. No part keeps the identifier, since a paper
 // that cites it may mean any of them.
 pub fn split(edit state: State, edit tx: Tx, id: Str, parts: [Members], reason: Reason) {
-  event = event_to_change(edit state, id)
+  claim if succeeds and (old state).is_valid() { state.is_valid() }
+  claim if succeeds { not state.is_current(id) }
 
-  // This also catches a solution that arrived after the analyst looked.
-  if parts.flat_map(part => part).sorted() != event.solutions.sorted() {
-    fail error.conflict(
-      "the parts must list each of the event's solutions exactly once",
-      code: "parts_mismatch",
-    )
-  }
+  event = event_to_change(edit state, id)
+  if parts.sum(part => part.size) != event.solutions.size { fail parts_mismatch() }
 
   part_ids = parts.map(_ => tx.new_id())
   state.events.put(id, Event { ..event, status: :split })
   history.record(edit state, edit tx, id, :split_into(SplitInto { parts: part_ids, reason }))
   for i, solutions in parts {
+    invariant state.events.row(id) == Event { ..event, status: :split }
+    invariant if (old state).is_valid() { is_valid_while_leaving(state, id) }
+
+    // Each solution has to be the event's, and not taken by an earlier part.
+    if solutions.any(member => state.solutions.get(member)?.event != id) { fail parts_mismatch() }
     state.events.insert(part_ids[i], Event { solutions })
     move_solutions(edit state, solutions, part_ids[i])
     origin = SplitFrom { source: id, solutions, reason }
     history.record(edit state, edit tx, part_ids[i], :split_from(origin))
+  }
+
+  if event.solutions.any(member => state.solution(member).event == id) { fail parts_mismatch() }
+}
+
+// The state partway through a split, when some solutions still name the retired event.
+spec fn is_valid_while_leaving(state: State, retired: Text) -> Bool {
+  every event: Text, solution: Text {
+    is_listed = state.lists(event, solution)
+    is_home = state.home(solution) == event
+    (not is_listed or state.home(solution) is not none)
+      and if event == retired {
+        is_listed or not is_home
+      } else {
+        is_home == (state.is_current(event) and is_listed)
+      }
   }
 }

@@ -158,6 +158,7 @@ test "a split has to account for each solution once" {
       ["us.b", "us.a"],
       ["us.b", "us.far"],
       ["us.b", "us.c", "us.c"],
+      ["us.b", "us.b"],
     ]
     for rest in wrong {
       expect split_into(ann, event, [["us.a"], rest]).text_at("error") == "parts_mismatch"

@@ -7,8 +7,24 @@ import ./state { Event, State }
 
 // For an event that's still current, this is just that event.
 pub fn current_events(state: State, event: Event) -> List<Text> {
+  claim every id: Text {
+    result.has(id) == any solution in event.solutions { state.home(solution) == id }
+  }
+
+  claim not result.is_empty()
+  claim if state.is_valid() {
+    every id in result { state.is_current(id) }
+  }
+
   var found = Set<Text>()
-  for id in event.solutions { found.add(state.solution(id).event) }
+  for at, solution in event.solutions {
+    invariant every id: Text {
+      found.has(id) == any earlier in event.solutions[..at] { state.home(earlier) == id }
+    }
+
+    found.add(state.solution(solution).event)
+  }
+
   found.keys()
 }
 

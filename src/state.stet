@@ -107,6 +107,28 @@ pub fn State.event(self, id: Str) -> Event {
   @events.get(id) else panic("an event is never removed")
 }
 
+// The event that a solution says it's in.
+pub spec fn State.home(self, solution: Text) -> Text? { @solutions.row(solution)?.event }
+
+pub spec fn State.is_current(self, event: Text) -> Bool {
+  @events.row(event) is some(row) and row.status is :current
+}
+
+pub spec fn State.lists(self, event: Text, solution: Text) -> Bool {
+  @events.row(event) is some(row) and row.solutions.has(solution)
+}
+
+// Each solution is in exactly one current event, which is the one that it names, and every solution
+// that any event lists exists. A new catalog is like this, and `rules` has every change keep it so.
+pub spec fn State.is_valid(self) -> Bool {
+  every event: Text, solution: Text {
+    (@home(solution) == event) == (@is_current(event) and @lists(event, solution))
+      and (not @lists(event, solution) or @home(solution) is not none)
+  }
+}
+
+pub proof fn new_state_is_valid() { claim State {}.is_valid() }
+
 // Whether there's such an event, and it's current and lists the solution.
 fn State.is_listed_by(self, solution: Str, event: Text?) -> Bool {
   id = event else return false
@@ -239,5 +261,10 @@ pub State is saved_state.Stored {
           now is some(solution) and has_new_entry(before, after, solution.event)
         }),
     )
+
+    // The tests that break a rule on purpose skip this, and package.stet lets no route do so.
+    if not tx.skips_proof {
+      proved require if before.is_valid() { after.is_valid() }
+    }
   }
 }
