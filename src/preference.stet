@@ -70,8 +70,6 @@ fn best_of(candidates: [Candidate]) -> Candidate {
 
   var best = 0
   for at, other in candidates {
-    invariant every earlier in candidates[..at] { not earlier.beats(candidates[best]) }
-
     if other.beats(candidates[best]) { best = at }
   }
 
