@@ -43,6 +43,8 @@ test "a bad solution is refused, and the reply names its field" {
     mistakes = [
       ("code", "38457511", "a.b"),
       ("time", "-07:00", ""),
+      ("time", "2019-07-05", "9999-12-31"),
+      ("time", "2019-07-05T20:19:53.04-07:00", "0000-01-01T00:00:00+01:00"),
       ("latitude", "35.7695", "90.1"),
       ("longitude", "-117.5993333", "242.4"),
       ("depth_km", ":8,", ":8000,"),
