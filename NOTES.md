@@ -18,3 +18,25 @@
 6. The history says who made each change, and is never rewritten.
 7. Only a network can submit or revise its solutions, only an analyst can merge or split, and only an
    administrator can draw regions or issue tokens.
+
+## Other rules
+- A name keeps its role for good, and may have several tokens. Administrators appear in the history
+  as `admin:NAME`.
+- Revoking a network's tokens leaves its solutions and regions as they are.
+- A region can only be drawn for a network that has been issued a token.
+- A network has at most 100 regions, each of 3 to 1,000 corners. Corners and epicenters are compared
+  to a millionth of a degree. Where an outline crosses itself, what it encloses twice is outside.
+- An outline is refused if its corners are in one line, or if an edge spans more than 180 degrees of
+  longitude without spanning exactly 360.
+- In a large catalog, a change of region gets 409 `regions_busy` if another overtakes it.
+- A change of region is in an event's history only if it changed which solution is preferred.
+- Depth is -100 to 1,000 km, and magnitude -10 to 12. A time is kept to the microsecond, and may be
+  any in the years 0 to 9999, even a future one. `stations` is 0 if it's left out, also in a revision.
+- For grouping, the closest event has the least sum of time apart over 16 s and distance over
+  100 km. A tie goes to the earlier time, and then to the first solution id. Depth isn't compared.
+- Which solutions are grouped can depend on the order of arrival, though the choice among them can't.
+- An event has at most 1,000 solutions. A new solution passes over a full event, and a merge that
+  would overfill one gets 409.
+- Merging or splitting a retired event gets 409, and isn't passed on to its current events.
+- A search whose `min_longitude` is above its `max_longitude` crosses the date line. An event whose
+  preferred solution changes between two pages may be on both or neither.
