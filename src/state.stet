@@ -94,6 +94,8 @@ pub fn State.role_of(self, name: Str) -> Role? {
 }
 
 pub fn State.live_token(self, hash: Str) -> Token? {
+  claim if result is some(token) { token.hash == hash and token.revoked_at is none }
+
   (_, token) = try @tokens.find(it => it.hash, hash)
   if token.revoked_at is none { token } else { none }
 }

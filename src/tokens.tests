@@ -1,5 +1,6 @@
-import server/scenarios { anonymous, count_writes_containing, kill, start }
-import ./scenes { admin, issue_token, signed_in, with_server }
+import tasks
+import server/scenarios { anonymous, count_writes_containing, kill, start, wait }
+import ./scenes { Quake, admin, issue_token, report, signed_in, with_server }
 
 with scenarios
 
@@ -53,6 +54,28 @@ test "a revoked token stops working, and the name keeps its role and its other t
     expect anonymous().with_login(first, token_at: "token").get("/tokens").status() == 401
     expect second.get("/tokens").status() == 403
     expect issue_token("us", "reader").status() == 409
+  })
+}
+
+// A request is signed in before its body is read, so it's `check_caller` that gives the 401. After
+// a long wait, the server library refuses the request before it gets that far.
+test "a token that's revoked while its request is arriving saves nothing" {
+  (upload_time, refusal) = each((400ms, 401), (10s, 503))
+  is_revoked = each(true, false)
+  with_server(() => {
+    (used, spare) = (issue_token("us", "network"), issue_token("us", "network"))
+    slow = anonymous().with_login(used, token_at: "token").with_slow_body(upload_time)
+    revoked = if is_revoked { used.text_at("id") } else { spare.text_at("id") }
+    (reply, _) = tasks.all(
+      () => report(slow, "a", Quake {}),
+      () => {
+        wait(upload_time / 2)
+        expect admin().delete("/tokens/{revoked}").status() == 204
+      },
+    )
+
+    expect reply.status() == if is_revoked { refusal } else { 201 }
+    expect admin().get("/events").int_at("items.size") == if is_revoked { 0 } else { 1 }
   })
 }
 
