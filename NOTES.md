@@ -18,10 +18,11 @@
 6. The history says who made each change, and is never rewritten.
 7. Only a network can submit or revise its solutions, only an analyst can merge or split, and only an
    administrator can draw regions or issue tokens.
+8. A name keeps its role for good. A revoked token stays revoked, and can't save anything, even in a
+   request that had already begun.
 
 ## Other rules
-- A name keeps its role for good, and may have several tokens. Administrators appear in the history
-  as `admin:NAME`.
+- A name may have several tokens. Administrators appear in the history as `admin:NAME`.
 - Revoking a network's tokens leaves its solutions and regions as they are.
 - A region can only be drawn for a network that has been issued a token.
 - A network has at most 100 regions, each of 3 to 1,000 corners. Corners and epicenters are compared

@@ -88,8 +88,20 @@ pub State is store.Tables
 
 pub const database = saved_state.Database<State>.new()
 
+spec fn State.holds_token(self, name: Text, role: Role, id: Text) -> Bool {
+  @tokens.row(id) is some(token) and token.name == name and token.role == role
+}
+
 // The role that this name's tokens have, or none if it was never issued one.
 pub fn State.role_of(self, name: Str) -> Role? {
+  claim if result is some(role) {
+    any id: Text { @holds_token(name, role, id) }
+  }
+
+  claim if result is none {
+    every id: Text { @tokens.row(id)?.name != name }
+  }
+
   @tokens.all_with_key(it => it.name, name).limit(1).values().first()?.role
 }
 
@@ -107,6 +119,15 @@ pub fn State.solution(self, id: Str) -> Solution {
 
 pub fn State.event(self, id: Str) -> Event {
   @events.get(id) else panic("an event is never removed")
+}
+
+// No name has tokens for two roles.
+pub spec fn State.has_one_role_per_name(self) -> Bool {
+  every first: Text, second: Text {
+    if @tokens.row(first) is some(one) and @tokens.row(second) is some(other) {
+      one.name != other.name or one.role == other.role
+    }
+  }
 }
 
 // The event that a solution says it's in.
@@ -129,7 +150,10 @@ pub spec fn State.is_valid(self) -> Bool {
   }
 }
 
-pub proof fn new_state_is_valid() { claim State {}.is_valid() }
+pub proof fn new_state_is_valid() {
+  claim State {}.is_valid()
+  claim State {}.has_one_role_per_name()
+}
 
 // Whether there's such an event, and it's current and lists the solution.
 fn State.is_listed_by(self, solution: Str, event: Text?) -> Bool {
@@ -164,6 +188,26 @@ pub State is saved_state.Stored {
     tx.guard_rule(
       "only an administrator changes tokens",
       tokens.all_changes(before.tokens, (_, _, _) => is_administrator),
+    )
+
+    tokens_are_fixed = tx.keeps_rule(
+      "a token is never removed, and its only change is to be revoked for good",
+      tokens.all_changes(before.tokens, (_, was, now) => {
+        earlier = was else return true
+        earlier.revoked_at is none and now == Token { ..earlier, revoked_at: tx.now }
+      }),
+    )
+    proved require tokens_are_fixed
+
+    tx.guard_rule(
+      "a name keeps its role, which is never an administrator's",
+      tokens.all_new_values(
+        before.tokens,
+        token => (copy token.name, token.role),
+        ((name, role)) => {
+          role is not :administrator and role == (before.role_of(name) else after.role_of(name))
+        },
+      ),
     )
 
     tx.guard_rule(
@@ -267,6 +311,7 @@ pub State is saved_state.Stored {
     // The tests that break a rule on purpose skip this, and package.stet lets no route do so.
     if not tx.skips_proof {
       proved require if before.is_valid() { after.is_valid() }
+      proved require if before.has_one_role_per_name() { after.has_one_role_per_name() }
     }
   }
 }

@@ -22,9 +22,19 @@ const erasure = Redrawing {
   region: none,
 }
 
+const ci_token = Token {
+  name: "ci",
+  role: :network,
+  hash: "1",
+  issued_by: "root",
+  issued_at: Moment.epoch(),
+}
+
 // The network "ci" has submitted the solution "ci.a", and revised it once.
 fn sample() -> State {
   var state = State {}, tx = saved_state.fake_tx("ci", Moment.epoch())
+  state.tokens.insert("live", ci_token)
+  state.tokens.insert("revoked", Token { ..ci_token, hash: "2", revoked_at: Moment.epoch() - 1h })
   state.redrawings.insert("1", erasure)
   _ = catalog.submit(edit state, edit tx, "a", quake)
   catalog.revise(edit state, edit tx, "ci.a", larger_quake, none)
@@ -46,6 +56,36 @@ test "only an administrator changes tokens" {
   role = each(Role.all)
   broken = broken_rule("eve", role, state => state.tokens.insert("1", token))
   expect broken.contains("tokens") == (role is not :administrator)
+}
+
+test "a token is never removed, and its only change is to be revoked for good" {
+  revoked = Token { ..ci_token, revoked_at: Moment.epoch() }
+  expect broken_rule("root", :administrator, state => state.tokens.put("live", revoked)) == ""
+
+  (id, forged) = each(
+    ("revoked", Token { ..ci_token, hash: "2" }),
+    ("revoked", Token { ..revoked, hash: "2" }),
+    ("live", Token { ..ci_token, hash: "3" }),
+    ("live", Token { ..revoked, name: "us" }),
+    ("live", Token { ..revoked, role: :analyst }),
+  )
+
+  expect broken_rule("root", :administrator, state => state.tokens.put(id, forged))
+    .contains("a token is never")
+  expect broken_rule("root", :administrator, state => state.tokens.remove(id))
+    .contains("a token is never")
+}
+
+test "a name keeps its role, which is never an administrator's" {
+  (name, role) = (each("ci", "eve"), each(Role.all))
+  token = Token { ..ci_token, name, role, hash: "3" }
+  broken = broken_rule("root", :administrator, state => state.tokens.insert("new", token))
+  is_allowed = if name == "ci" { role is :network } else { role is not :administrator }
+  expect broken.contains("keeps its role") == not is_allowed
+  expect broken_rule("root", :administrator, state => {
+    state.tokens.insert("a", Token { ..ci_token, name: "eve", role: :reader, hash: "3" })
+    state.tokens.insert("b", Token { ..ci_token, name: "eve", role: :analyst, hash: "4" })
+  }).contains("keeps its role")
 }
 
 test "only its own network submits or revises a solution" {
