@@ -165,6 +165,10 @@ fn has_new_entry(before: State, after: State, event: Str) -> Bool {
   after.history.count_under(event) > before.history.count_under(event)
 }
 
+fn has_new_redrawing(before: State, after: State, wanted: Redrawing) -> Bool {
+  not after.redrawings.all_changes(before.redrawings, (_, _, now) => now != wanted)
+}
+
 pub State is saved_state.Stored {
   fn check_caller(self, user: saved_state.AppUser, _now: Moment) {
     hash = user.key_hash else return
@@ -223,6 +227,25 @@ pub State is saved_state.Stored {
       ),
     )
     proved require redrawings_only_grow
+
+    regions_are_recorded = tx.keeps_rule(
+      "each change of region is in the regions' history, as it was made",
+      regions.all_changes(before.regions, ((network, name), _, region) => {
+        has_new_redrawing(before, after, Redrawing {
+          by: tx.user_id,
+          at: tx.now,
+          network,
+          name,
+          region,
+        })
+      })
+        and redrawings.all_changes(before.redrawings, (_, _, now) => {
+          now is some(redrawing)
+            and redrawing.at == tx.now
+            and redrawing.region == regions.get((redrawing.network, redrawing.name))
+        }),
+    )
+    proved require regions_are_recorded
 
     is_network = tx.role == Role.network.number()
     tx.guard_rule(

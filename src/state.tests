@@ -117,12 +117,15 @@ test "a solution stays with its network, and shows its latest revision" {
     .contains("a solution stays")
 }
 
-test "only an administrator changes regions" {
+fn triangle() -> Region {
   corners =
     [(0.0, 0.0), (1.0, 0.0), (0.0, 1.0)].map(((y, x)) => Corner { latitude: y, longitude: x })
-  region = Region { priority: 0, outline: Outline.through(corners) }
+  Region { priority: 0, outline: Outline.through(corners) }
+}
+
+test "only an administrator changes regions" {
   role = each(Role.all)
-  broken = broken_rule("ci", role, state => state.regions.put(("ci", "south"), region))
+  broken = broken_rule("ci", role, state => state.regions.put(("ci", "south"), triangle()))
   expect broken.contains("changes regions") == (role is not :administrator)
 }
 
@@ -132,6 +135,27 @@ test "the regions' history only grows, and names the true author" {
     .contains("regions' history")
   expect broken_rule("root", :administrator, state => state.redrawings.remove("1"))
     .contains("regions' history")
+}
+
+test "each change of region is in the regions' history, as it was made" {
+  drawing = Redrawing { ..erasure, region: triangle() }
+  recorded: Redrawing? = each(
+    some(drawing),
+    none,
+    some(erasure),
+    some(Redrawing { ..drawing, name: "north" }),
+    some(Redrawing { ..drawing, network: "us" }),
+    some(Redrawing { ..drawing, at: Moment.epoch() - 1h }),
+  )
+
+  broken = broken_rule("root", :administrator, state => {
+    state.regions.put(("ci", "south"), triangle())
+    if recorded is some(redrawing) { state.redrawings.insert("2", redrawing) }
+  })
+
+  expect broken.contains("as it was made") == (recorded != drawing)
+  expect broken_rule("root", :administrator, state => state.redrawings.insert("2", drawing))
+    .contains("as it was made")
 }
 
 fn State.edit_event_of(edit self, solution: Str, change: fn(edit Event)) {
