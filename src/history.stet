@@ -75,6 +75,16 @@ pub fn settle_some(edit state: State, max_solutions: Int = 1_000) -> Bool {
   true
 }
 
+// Whether a change saved every entry that was owed when it began. The usual batches have left none,
+// so this only has work to do when one redrawing overtakes another.
+pub fn saves_all_owed(before: State, after: State) -> Bool {
+  from = before.unsettled_from else return true
+  before.events.all().from(from).all(row => {
+    (change, entry) = owed_entry(before, row.key()) else return true
+    after.history.get((row.key(), change)) == entry
+  })
+}
+
 data EntryView {
   change: Text,
   event: Text,

@@ -1,4 +1,6 @@
 import server/scenarios
+import ./catalog
+import ./estimate { Estimate }
 import ./scenes { Area, admin, grant, signed_in, with_server }
 
 with scenarios
@@ -55,4 +57,37 @@ test "a network at its limit of regions can still have one redrawn" {
     expect grant("ci", "more", Area {}).text_at("error") == "too_many_regions"
     expect grant("ci", "r0", Area {}).status() == 200
   })
+}
+
+// Two administrators have both got past `settle_history`, and the first one's change has just been
+// saved. Each quake has two solutions, so 500 of them are as many as one change settles.
+test "a redrawing that's overtaken saves what the other owes, or is refused if that's too much" {
+  set_time_limit(120s)
+  quakes = each(500, 501)
+  var state = State {}, tx = saved_state.fake_tx("ci", Moment.epoch())
+  for i in 0..quakes {
+    time = Moment.epoch() + 1h * i
+    inside = Estimate { time, latitude: 0.0, longitude: 0.0, depth_km: 0.0, magnitude: 1.0 }
+    outside = Estimate { ..inside, latitude: -0.1, stations: 1 }
+    _ = catalog.submit(edit state, edit tx, "inside{i}", inside)
+    _ = catalog.submit(edit state, edit tx, "outside{i}", outside)
+  }
+
+  corners =
+    [(0.0, 0.0), (1.0, 0.0), (0.0, 1.0)].map(((y, x)) => Corner { latitude: y, longitude: x })
+  region = Region { priority: 0, outline: Outline.through(corners) }
+  redraw(edit state, edit tx, "ci", "first", region)
+
+  if quakes > 500 {
+    expect redraw(edit state, edit tx, "ci", "second", region) fails e
+      and e.status == 409
+      and e.code == "regions_busy"
+  } else {
+    redraw(edit state, edit tx, "ci", "second", region)
+    blamed = state.history.all().values().count(entry => {
+      entry.action is :region_changed(cause) and cause.region == "first"
+    })
+
+    expect blamed == quakes
+  }
 }

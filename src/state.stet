@@ -4,6 +4,7 @@ import server/saved_state { Tx }
 import server/store
 import ./entry { Entry }
 import ./estimate { Estimate }
+import ./history { saves_all_owed }
 import ./outline { Outline }
 
 // Roles aren't ranked. Each may read the catalog, and make only its own kind of change.
@@ -177,16 +178,8 @@ pub State is saved_state.Stored {
 
   fn rules(before: State, after: State, edit tx: Tx) {
     // A new table won't compile until it's listed here.
-    State {
-      tokens,
-      solutions,
-      events,
-      history,
-      revisions,
-      regions,
-      redrawings,
-      unsettled_from: _,
-    } = after
+    State { tokens, solutions, events, history, revisions, regions, redrawings, unsettled_from } =
+      after
 
     is_administrator = tx.role == Role.administrator.number()
     tx.guard_rule(
@@ -329,6 +322,14 @@ pub State is saved_state.Stored {
         and solutions.all_changes(before.solutions, (_, _, now) => {
           now is some(solution) and has_new_entry(before, after, solution.event)
         }),
+    )
+
+    // An owed entry is worked out from the latest redrawing alone, so another one would lose it.
+    new_redrawings = redrawings.size() - before.redrawings.size()
+    tx.guard_rule(
+      "regions change one at a time, and only once every owed entry is saved",
+      new_redrawings == 0
+        or (new_redrawings == 1 and unsettled_from == "" and saves_all_owed(before, after)),
     )
 
     // The tests that break a rule on purpose skip this, and package.stet lets no route do so.

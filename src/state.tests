@@ -42,13 +42,19 @@ fn sample() -> State {
   state
 }
 
-// Makes this edit to the sample, and returns the name of the rule that it breaks, or "".
-fn broken_rule(name: Str, role: Role, make_edit: fn(edit State)) -> Text {
-  before = sample()
-  var after = copy before, tx = saved_state.fake_tx(name, Moment.epoch(), role.number())
-  make_edit(edit after)
+// The name of the rule that this caller would break by making the change, or "".
+fn rule_broken_between(before: State, after: State, name: Str, role: Role) -> Text {
+  var tx = saved_state.fake_tx(name, Moment.epoch(), role.number())
   saved_state.run_rules(before, after, edit tx)
   if tx.broken_rule is some(broken) { "{broken.text()}" } else { "" }
+}
+
+// The same, for an edit to the sample.
+fn broken_rule(name: Str, role: Role, make_edit: fn(edit State)) -> Text {
+  before = sample()
+  var after = copy before
+  make_edit(edit after)
+  rule_broken_between(before, after, name, role)
 }
 
 test "only an administrator changes tokens" {
@@ -129,8 +135,13 @@ test "only an administrator changes regions" {
   expect broken.contains("changes regions") == (role is not :administrator)
 }
 
+fn State.add_redrawing(edit self, change: Str, redrawing: Redrawing) {
+  @redrawings.insert(change, redrawing)
+  @unsettled_from = ""
+}
+
 test "the regions' history only grows, and names the true author" {
-  expect broken_rule("root", :administrator, state => state.redrawings.insert("2", erasure)) == ""
+  expect broken_rule("root", :administrator, state => state.add_redrawing("2", erasure)) == ""
   expect broken_rule("eve", :administrator, state => state.redrawings.insert("2", erasure))
     .contains("regions' history")
   expect broken_rule("root", :administrator, state => state.redrawings.remove("1"))
@@ -156,6 +167,33 @@ test "each change of region is in the regions' history, as it was made" {
   expect broken.contains("as it was made") == (recorded != drawing)
   expect broken_rule("root", :administrator, state => state.redrawings.insert("2", drawing))
     .contains("as it was made")
+}
+
+test "regions change one at a time, and only once every owed entry is saved" {
+  // "ci.a" is preferred for its authority, which the last redrawing gave it.
+  var before = State {}, tx = saved_state.fake_tx("us", Moment.epoch())
+  inside = Estimate { ..quake, latitude: 0.1, longitude: 0.1 }
+  _ = catalog.submit(edit before, edit tx, "a", Estimate { ..inside, stations: 9 })
+  before.solutions.put("ci.a", Solution {
+    ..before.solution("us.a"),
+    network: "ci",
+    estimate: inside,
+  })
+
+  before.edit_event_of("us.a", event => { event.solutions = ["us.a", "ci.a"] })
+  before.regions.put(("ci", "south"), triangle())
+  before.add_redrawing(tx.new_id(), Redrawing { ..erasure, region: triangle() })
+
+  mistake = each("", "not saved", "two at once", "nothing owed for this one")
+  var after = copy before
+  if mistake != "not saved" { expect history.settle_some(edit after) }
+  after.regions.remove(("ci", "south"))
+  after.add_redrawing(tx.new_id(), erasure)
+  if mistake == "two at once" { after.add_redrawing(tx.new_id(), erasure) }
+  if mistake == "nothing owed for this one" { after.unsettled_from = none }
+
+  broken = rule_broken_between(before, after, "root", :administrator)
+  expect if mistake == "" { broken == "" } else { broken.contains("every owed entry") }
 }
 
 fn State.edit_event_of(edit self, solution: Str, change: fn(edit Event)) {

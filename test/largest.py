@@ -1,6 +1,7 @@
 #!/usr/bin/env python3
 """Sends the built server the largest requests that its limits allow, and a catalog that takes
 several batches to settle. Then kills it, and checks that it comes back with the same answers.
+Last, several administrators redraw that catalog's regions at once.
 
 PROGRAM is the server's path, and PORT a free port. QUAKES sets the size of the catalog.
 """
@@ -29,13 +30,15 @@ def start():
     return server
 
 
-def call(token, method, path, body=None, status=200):
+def call(token, method, path, body=None, status=200, retry_on=None):
     if not getattr(local, "connection", None):
         local.connection = http.client.HTTPConnection("127.0.0.1", os.environ["PORT"], timeout=600)
     headers = {"authorization": f"Bearer {token}", "content-type": "application/json"}
     local.connection.request(method, path, None if body is None else json.dumps(body), headers)
     response = local.connection.getresponse()
     text = response.read()
+    if response.status == 409 and json.loads(text)["error"] == retry_on:
+        return call(token, method, path, body, status, retry_on)
     assert response.status == status, (method, path, response.status, text[:300])
     return json.loads(text) if text else None
 
@@ -135,6 +138,26 @@ def busy_catalog():
     return events
 
 
+def rival_administrators(events):
+    """Each region takes every choice from the other network, if it's drawn after the lower ones."""
+    def draw(priority):
+        path = f"/regions/{['us', 'ci'][priority % 2]}/rival{priority}"
+        call(ADMIN, "PUT", path, circle(40, priority), 201, retry_on="regions_busy")
+
+    with timed("6 regions at once, which overtake each other"), ThreadPoolExecutor(6) as pool:
+        list(pool.map(draw, range(6)))
+
+    expected, highest, preferred = [], -1, "us"
+    for drawn in every_page("/regions/history?")[-6:]:
+        if drawn["priority"] > highest and drawn["network"] != preferred:
+            preferred = drawn["network"]
+            expected.append((drawn["change"], preferred, drawn["name"]))
+        highest = max(highest, drawn["priority"])
+    for event in events:
+        history = every_page(f"/events/{event}/history?")[4:]
+        assert [(entry["change"], entry["network"], entry["region"]) for entry in history] == expected
+
+
 server = start()
 try:
     retired, current = largest_event()
@@ -144,9 +167,11 @@ try:
     with timed("a restart"):
         server = start()
     assert call(ADMIN, "GET", f"/events/{retired}")["current_events"] == [current]
-    for event in events[:: max(QUAKES // 500, 1)]:
+    sample = events[:: max(QUAKES // 500, 1)]
+    for event in sample:
         history = every_page(f"/events/{event}/history?")
         assert [entry["preferred"]["solution"][:2] for entry in history] == ["us", "us", "ci", "us"]
+    rival_administrators(sample)
     server.terminate()
     assert server.wait(30) == 0, "the server didn't stop cleanly"
 finally:
