@@ -14,7 +14,7 @@
 2. Which solution is preferred never depends on the order in which they arrived.
 3. An identifier that was ever published still leads to its current event or events.
 4. No solution is lost or counted twice: each is in exactly one current event.
-5. A revision that I cite reads the same forever.
+5. A revision that I cite says what was sent and when it arrived, and reads the same forever.
 6. The history says who made each change, to an event or to a region, and is never rewritten.
 7. Only a network can submit or revise its solutions, only an analyst can merge or split, and only an
    administrator can draw regions or issue tokens.

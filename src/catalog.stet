@@ -11,8 +11,29 @@ import ./state { Event, Members, Revision, Solution, State }
 // Stores the calling network's new solution in a nearby event or a new one, and returns its id.
 pub fn submit(edit state: State, edit tx: Tx, code: Str, estimate: Estimate) -> Text {
   claim if succeeds and (old state).is_valid() { state.is_valid() }
+
+  // Only a code that the network has already used is refused.
+  claim if (old state).is_valid() {
+    fails == (old state).solutions.has("{old tx.user_id}.{code}")
+  }
+
   claim if succeeds {
-    state.solutions.row(result) is some(saved) and saved.estimate == estimate
+    state.solutions.row(result) is some(saved)
+      and saved.estimate == estimate
+      and saved.network == old tx.user_id
+      and saved.revision == 1
+  }
+
+  claim if succeeds {
+    adds_revision(old state, state, result, 1, estimate, old tx.now)
+  }
+
+  claim if succeeds {
+    state.solutions.differs_only_at((old state).solutions, result)
+  }
+
+  claim if succeeds {
+    state.home(result) is some(event) and state.events.differs_only_at((old state).events, event)
   }
 
   // Neither part can have a dot, so two networks' ids never collide.
@@ -42,11 +63,25 @@ pub fn submit(edit state: State, edit tx: Tx, code: Str, estimate: Estimate) -> 
 // a delayed request can't undo a newer one.
 pub fn revise(edit state: State, edit tx: Tx, id: Str, estimate: Estimate, based_on: Int?) {
   claim if succeeds and (old state).is_valid() { state.is_valid() }
+
+  // A network can always revise its own solution, and nobody else can.
+  claim succeeds
+    == ((old state).solutions.row(id) is some(was)
+      and was.network == old tx.user_id
+      and (based_on is none or based_on == was.revision))
+
+  // It adds one revision, and the solution stays in its event.
   claim if succeeds {
-    state.solutions.row(id) is some(saved) and saved.estimate == estimate
+    (old state).solutions.row(id) is some(was)
+      and state.solutions.row(id) is some(saved)
+      and saved.estimate == estimate
+      and saved.revision == was.revision + 1
+      and saved.event == was.event
+      and adds_revision(old state, state, id, saved.revision, estimate, old tx.now)
   }
 
-  claim if succeeds { (old state).solutions.row(id)?.network == old tx.user_id }
+  claim if succeeds { state.solutions.differs_only_at((old state).solutions, id) }
+  claim identical(state.events, (old state).events)
 
   solution = error.found(state.solutions.get(id))
   if solution.network != tx.user_id {
@@ -62,6 +97,22 @@ pub fn revise(edit state: State, edit tx: Tx, id: Str, estimate: Estimate, based
   state.revisions.insert((id, revision), Revision { estimate, received_at: tx.now })
   state.solutions.put(id, Solution { ..solution, revision, estimate })
   history.record(edit state, edit tx, solution.event, :revised(Cited { solution: id, revision }))
+}
+
+// Whether this revision is new, and is the only difference between the two states' revisions.
+spec fn adds_revision(
+  before: State,
+  after: State,
+  id: Text,
+  number: Int,
+  estimate: Estimate,
+  at: Moment,
+) -> Bool {
+  before.revisions.row((id, number)) is none
+    and after.revisions.row((id, number)) is some(added)
+    and added.estimate == estimate
+    and added.received_at == at
+    and after.revisions.differs_only_at(before.revisions, (id, number))
 }
 
 // A retired identifier isn't followed here. The analyst judged an event that's gone, so they have

@@ -29,6 +29,8 @@ fn separation(a: Estimate, b: Estimate) -> F64? {
 // The event whose preferred solution is closest to the estimate, if any is close enough. Its other
 // solutions don't count, or a swarm of quakes would be chained into one event.
 pub fn event_for(state: State, estimate: Estimate) -> Text? {
+  claim if result is some(event) and state.is_valid() { state.is_current(event) }
+
   var closest: (F64, Text)? = none, choices = preference.Choices()
   around = state.solutions
     .all_by(it => it.time)
@@ -36,6 +38,8 @@ pub fn event_for(state: State, estimate: Estimate) -> Text? {
     .through(estimate.time + max_time_apart)
 
   for row in around {
+    invariant if closest is some((_, event)) and state.is_valid() { state.is_current(event) }
+
     solution = row.value()
     apart = separation(estimate, solution.estimate) else continue
     if closest is some((least, _)) and least <= apart { continue }

@@ -80,6 +80,20 @@ test "a cited revision reads the same after later ones and a power failure" {
   })
 }
 
+test "each revision says what was sent, and when it arrived" {
+  with_server(() => {
+    ci = signed_in("ci", "network")
+    _ = report(ci, "a", Quake { magnitude: 6.9 })
+    wait(day)
+    _ = correct(ci, "ci.a", Quake { magnitude: 7.1 })
+
+    (first, second) = (ci.get("/solutions/ci.a/revisions/1"), ci.get("/solutions/ci.a/revisions/2"))
+    expect first.json_at("magnitude") == "6.9" and first.is_time_near("received_at", -day)
+    expect second.json_at("magnitude") == "7.1" and second.is_time_near("received_at", 0s)
+    expect second.text_at("solution") == "ci.a" and second.int_at("revision") == 2
+  })
+}
+
 test "only its own network revises a solution" {
   with_server(() => {
     ci = signed_in("ci", "network")

@@ -254,6 +254,16 @@ pub State is saved_state.Stored {
     )
     proved require revisions_are_fixed
 
+    revisions_are_in_order = tx.keeps_rule(
+      "a new revision has the next number, and the time of its arrival",
+      revisions.all_changes(before.revisions, ((id, number), _, now) => {
+        now?.received_at == tx.now
+          and number == solutions.get(id)?.revision
+          and number - 1 == (before.solutions.get(id)?.revision else 0)
+      }),
+    )
+    proved require revisions_are_in_order
+
     shows_latest_revision = tx.keeps_rule(
       "a solution stays with its network, and shows its latest revision",
       solutions.all_changes(before.solutions, (id, was, now) => {

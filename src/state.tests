@@ -109,6 +109,22 @@ test "a revision is never changed or removed" {
     .contains("a revision is never")
 }
 
+test "a new revision has the next number, and the time of its arrival" {
+  (number, shown) = (each(0, 3, 4), each(2, 3, 4))
+  received_at = each(Moment.epoch(), Moment.epoch() - 1h, Moment.epoch() + 1h)
+  broken = broken_rule("ci", :network, state => {
+    state.revisions.insert(("ci.a", number), Revision { estimate: quake, received_at })
+    state.solutions.put("ci.a", Solution {
+      ..state.solution("ci.a"),
+      revision: shown,
+      estimate: quake,
+    })
+  })
+
+  is_fair = number == 3 and shown == 3 and received_at == Moment.epoch()
+  expect broken.contains("the next number") == not is_fair
+}
+
 test "a solution stays with its network, and shows its latest revision" {
   original = sample().solution("ci.a")
   forged = each(
