@@ -6,7 +6,7 @@ import ./entry { Absorbed, Cited, MergedInto, Reason, SplitFrom, SplitInto }
 import ./estimate { Estimate }
 import ./grouping
 import ./history
-import ./state { Event, Members, Revision, Solution, State }
+import ./state { Event, Members, Revision, Solution, State, Status }
 
 // Stores the calling network's new solution in a nearby event or a new one, and returns its id.
 pub fn submit(edit state: State, edit tx: Tx, code: Str, estimate: Estimate) -> Text {
@@ -142,7 +142,19 @@ pub fn merge(edit state: State, edit tx: Tx, survivor: Str, duplicates: [Text], 
   claim if succeeds and (old state).is_valid() { state.is_valid() }
   claim if succeeds { state.is_current(survivor) }
   claim if succeeds {
-    every id in duplicates { not state.is_current(id) }
+    every id in duplicates {
+      not state.is_current(id) and is_retired_as(old state, state, id, :merged)
+    }
+  }
+
+  // The duplicates' solutions go to the survivor, and no others move.
+  claim if succeeds and (old state).is_valid() { has_moved(old state, state, duplicates, survivor) }
+  claim if succeeds {
+    every other: Text {
+      other == survivor
+        or duplicates.has(other)
+        or state.events.row(other) == (old state).events.row(other)
+    }
   }
 
   if duplicates.has(survivor) or Set.of(duplicates).size < duplicates.size {
@@ -153,7 +165,16 @@ pub fn merge(edit state: State, edit tx: Tx, survivor: Str, duplicates: [Text], 
   for at, id in duplicates {
     invariant state.is_current(survivor)
     invariant every earlier in duplicates[..at] { not state.is_current(earlier) }
+    invariant every earlier in duplicates[..at] {
+      is_retired_as(old state, state, earlier, :merged)
+    }
+
+    invariant every other: Text {
+      duplicates[..at].has(other) or state.events.row(other) == (old state).events.row(other)
+    }
+
     invariant if (old state).is_valid() { is_valid_but_for(state, survivor, members) }
+    invariant if (old state).is_valid() { has_moved(old state, state, duplicates[..at], survivor) }
 
     duplicate = event_to_change(edit state, id)
     members = Members.of(members + duplicate.solutions)
@@ -165,6 +186,24 @@ pub fn merge(edit state: State, edit tx: Tx, survivor: Str, duplicates: [Text], 
 
   state.events.put(survivor, Event { solutions: members })
   history.record(edit state, edit tx, survivor, :absorbed(Absorbed { duplicates, reason }))
+}
+
+// Whether the event was current, and now has this status and the same list of solutions.
+spec fn is_retired_as(before: State, after: State, id: Text, status: Status) -> Bool {
+  before.events.row(id) is some(was)
+    and was.status is :current
+    and after.events.row(id) is some(now)
+    and now.status == status
+    and now.solutions == was.solutions
+}
+
+// Whether the solutions of these events are now in `target`, and every other is where it was.
+spec fn has_moved(before: State, after: State, sources: [Text], target: Text) -> Bool {
+  every solution: Text {
+    was = before.home(solution)
+    after.home(solution)
+      == if was is some(event) and sources.has(event) { some(target) } else { was }
+  }
 }
 
 // The state partway through a merge, when the survivor's new list hasn't been saved yet.
@@ -187,7 +226,17 @@ fn parts_mismatch() -> error.Error {
 // that cites it may mean any of them.
 pub fn split(edit state: State, edit tx: Tx, id: Str, parts: [Members], reason: Reason) {
   claim if succeeds and (old state).is_valid() { state.is_valid() }
-  claim if succeeds { not state.is_current(id) }
+  claim if succeeds {
+    not state.is_current(id) and is_retired_as(old state, state, id, :split)
+  }
+
+  // Each part becomes a new event, which has just that part's solutions.
+  claim if succeeds {
+    every part in parts { is_new_event(old state, state, part) }
+  }
+
+  // No other event changes, and no other solution moves.
+  claim if succeeds { leaves_others_alone(old state, state, id) }
 
   event = event_to_change(edit state, id)
   if parts.sum(part => part.size) != event.solutions.size { fail parts_mismatch() }
@@ -198,6 +247,8 @@ pub fn split(edit state: State, edit tx: Tx, id: Str, parts: [Members], reason: 
   for i, solutions in parts {
     invariant state.events.row(id) == Event { ..event, status: :split }
     invariant if (old state).is_valid() { is_valid_while_leaving(state, id) }
+    invariant every part in parts[..i] { is_new_event(old state, state, part) }
+    invariant leaves_others_alone(old state, state, id)
 
     // Each solution has to be the event's, and not taken by an earlier part.
     if solutions.any(member => state.solutions.get(member)?.event != id) { fail parts_mismatch() }
@@ -208,6 +259,29 @@ pub fn split(edit state: State, edit tx: Tx, id: Str, parts: [Members], reason: 
   }
 
   if event.solutions.any(member => state.solution(member).event == id) { fail parts_mismatch() }
+}
+
+// Whether these solutions are now in a current event that didn't exist before, and has no others.
+spec fn is_new_event(before: State, after: State, part: [Text]) -> Bool {
+  part.first() is some(first)
+    and after.home(first) is some(id)
+    and before.events.row(id) is none
+    and after.events.row(id) is some(event)
+    and event.status is :current
+    and event.solutions == part
+    and every solution in part { after.home(solution) == id }
+}
+
+// Whether the events that existed, and their solutions, are as they were, apart from this one's.
+spec fn leaves_others_alone(before: State, after: State, id: Text) -> Bool {
+  (every other: Text {
+    other == id
+      or before.events.row(other) is none
+      or after.events.row(other) == before.events.row(other)
+  })
+    and every solution: Text {
+      before.home(solution) == id or after.home(solution) == before.home(solution)
+    }
 }
 
 // The state partway through a split, when some solutions still name the retired event.
