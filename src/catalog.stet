@@ -6,7 +6,7 @@ import ./entry { Absorbed, Cited, MergedInto, Reason, SplitFrom, SplitInto }
 import ./estimate { Estimate }
 import ./grouping
 import ./history
-import ./state { Event, Members, Revision, Solution, State, Status }
+import ./state { max_event_size, Event, Members, Revision, Solution, State, Status }
 
 // Stores the calling network's new solution in a nearby event or a new one, and returns its id.
 pub fn submit(edit state: State, edit tx: Tx, code: Str, estimate: Estimate) -> Text {
@@ -147,6 +147,9 @@ pub fn merge(edit state: State, edit tx: Tx, survivor: Str, duplicates: [Text], 
     }
   }
 
+  // A fair merge is never refused.
+  claim if can_merge(old state, survivor, duplicates) { succeeds }
+
   // The duplicates' solutions go to the survivor, and no others move.
   claim if succeeds and (old state).is_valid() { has_moved(old state, state, duplicates, survivor) }
   claim if succeeds {
@@ -164,6 +167,7 @@ pub fn merge(edit state: State, edit tx: Tx, survivor: Str, duplicates: [Text], 
   var members = event_to_change(edit state, survivor).solutions
   for at, id in duplicates {
     invariant state.is_current(survivor)
+    invariant members.size == size_of(old state, survivor) + total_size(old state, duplicates[..at])
     invariant every earlier in duplicates[..at] { not state.is_current(earlier) }
     invariant every earlier in duplicates[..at] {
       is_retired_as(old state, state, earlier, :merged)
@@ -186,6 +190,22 @@ pub fn merge(edit state: State, edit tx: Tx, survivor: Str, duplicates: [Text], 
 
   state.events.put(survivor, Event { solutions: members })
   history.record(edit state, edit tx, survivor, :absorbed(Absorbed { duplicates, reason }))
+}
+
+spec fn size_of(state: State, event: Text) -> Int {
+  if state.events.row(event) is some(row) { row.solutions.size } else { 0 }
+}
+
+spec fn total_size(state: State, events: [Text]) -> Int { events.sum(id => size_of(state, id)) }
+
+// Whether these are different current events, whose solutions would fit in one.
+spec fn can_merge(state: State, survivor: Text, duplicates: [Text]) -> Bool {
+  state.is_current(survivor)
+    and (every id in duplicates { id != survivor and state.is_current(id) })
+    and (every j in 0..duplicates.size {
+      every i in 0..j { duplicates[i] != duplicates[j] }
+    })
+    and size_of(state, survivor) + total_size(state, duplicates) <= max_event_size
 }
 
 // Whether the event was current, and now has this status and the same list of solutions.
@@ -230,6 +250,9 @@ pub fn split(edit state: State, edit tx: Tx, id: Str, parts: [Members], reason: 
     not state.is_current(id) and is_retired_as(old state, state, id, :split)
   }
 
+  // A fair split is never refused.
+  claim if (old state).is_valid() and can_split(old state, id, parts) { succeeds }
+
   // Each part becomes a new event, which has just that part's solutions.
   claim if succeeds {
     every part in parts { is_new_event(old state, state, part) }
@@ -249,6 +272,10 @@ pub fn split(edit state: State, edit tx: Tx, id: Str, parts: [Members], reason: 
     invariant if (old state).is_valid() { is_valid_while_leaving(state, id) }
     invariant every part in parts[..i] { is_new_event(old state, state, part) }
     invariant leaves_others_alone(old state, state, id)
+    invariant every solution: Text {
+      state.home(solution) == (old state).home(solution)
+        or any part in parts[..i] { part.has(solution) }
+    }
 
     // Each solution has to be the event's, and not taken by an earlier part.
     if solutions.any(member => state.solutions.get(member)?.event != id) { fail parts_mismatch() }
@@ -259,6 +286,20 @@ pub fn split(edit state: State, edit tx: Tx, id: Str, parts: [Members], reason: 
   }
 
   if event.solutions.any(member => state.solution(member).event == id) { fail parts_mismatch() }
+}
+
+// Whether the event is current, and the parts list each of its solutions once, and no others.
+spec fn can_split(state: State, id: Text, parts: [Members]) -> Bool {
+  state.is_current(id)
+    and parts.sum(part => part.size) == size_of(state, id)
+    and (every solution: Text {
+      state.lists(id, solution) == any part in parts { part.has(solution) }
+    })
+    and every j in 0..parts.size {
+      every i in 0..j {
+        every solution in parts[i] { not parts[j].has(solution) }
+      }
+    }
 }
 
 // Whether these solutions are now in a current event that didn't exist before, and has no others.
