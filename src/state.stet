@@ -314,6 +314,14 @@ pub State is saved_state.Stored {
         }),
     )
 
+    tx.guard_rule(
+      "no event lists a solution twice",
+      events.all_changes(before.events, (_, _, now) => {
+        event = now else return true
+        Set.of(event.solutions).size == event.solutions.size
+      }),
+    )
+
     history_only_grows = tx.keeps_rule(
       "an event's history only grows, and names the true author",
       history.all_changes(before.history, ((_, change), was, now) => {

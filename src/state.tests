@@ -257,6 +257,12 @@ test "each solution is in exactly one current event" {
   expect broken.contains("exactly one")
 }
 
+test "no event lists a solution twice" {
+  expect broken_rule("ci", :network, state => {
+    state.edit_event_of("ci.a", event => { event.solutions = ["ci.a", "ci.a"] })
+  }).contains("a solution twice")
+}
+
 test "an event's history only grows, and names the true author" {
   entry = copy sample().history.all().values()[0]
   expect broken_rule("ci", :network, state => state.history.insert(("new", "1"), entry)) == ""
