@@ -19,17 +19,38 @@ spec fn has_authority(state: State, solution: Solution) -> Bool {
   any name: Text { is_covered_by(state, solution, name) }
 }
 
+spec fn priority_of(state: State, solution: Solution, name: Text) -> Int {
+  state.regions.row((solution.network, name))?.priority else -1
+}
+
+// Whether this is a region that covers the solution, with its true priority.
+spec fn is_granted(state: State, solution: Solution, authority: Authority) -> Bool {
+  is_covered_by(state, solution, authority.region)
+    and authority.priority == priority_of(state, solution, authority.region)
+}
+
+// Whether no region that covers the solution ranks above this authority. Any ranks above none.
+spec fn is_at_most(state: State, solution: Solution, authority: Authority?) -> Bool {
+  every name: Text {
+    if is_covered_by(state, solution, name) {
+      authority is some(limit) and priority_of(state, solution, name) <= limit.priority
+    }
+  }
+}
+
 // If several of the network's regions cover the place, this is the one with the highest priority.
 fn authority_of(state: State, solution: Solution) -> Authority? {
-  claim if result is some(found) { is_covered_by(state, solution, found.region) }
+  claim if result is some(found) { is_granted(state, solution, found) }
   claim if result is none { not has_authority(state, solution) }
+  claim is_at_most(state, solution, result)
 
   var best: Authority? = none
   for row in state.regions.all().under(solution.network) {
-    invariant if best is some(found) { is_covered_by(state, solution, found.region) }
+    invariant if best is some(found) { is_granted(state, solution, found) }
     invariant every name: Text {
-      if best is none and is_covered_by(state, solution, name) {
+      if is_covered_by(state, solution, name) {
         _rest.rows_left().get((solution.network, name)) is not none
+          or (best is some(found) and priority_of(state, solution, name) <= found.priority)
       }
     }
 
@@ -76,6 +97,31 @@ fn best_of(candidates: [Candidate]) -> Candidate {
   candidates[best]
 }
 
+// What README.md says of a preferred solution and its authority, in terms of the stored rows alone.
+// It's one of `ids`, its authority is real, and none of the others has a higher one. One that has
+// as high an authority, as all do if there's none, has fewer stations or else a later id.
+pub spec fn is_right_choice(state: State, ids: [Text], id: Text, authority: Authority?) -> Bool {
+  chosen = state.solutions.row(id) else return false
+  ids.has(id)
+    and (if authority is some(found) { is_granted(state, chosen, found) })
+    and every other in ids {
+      state.solutions.row(other) is some(rival)
+        and is_at_most(state, rival, authority)
+        and if reaches(state, rival, authority) {
+          rival.estimate.stations < chosen.estimate.stations
+            or (rival.estimate.stations == chosen.estimate.stations and id <= other)
+        }
+    }
+}
+
+// Whether the solution has an authority that's at least as high as this one.
+spec fn reaches(state: State, solution: Solution, authority: Authority?) -> Bool {
+  wanted = authority else return true
+  any name: Text {
+    is_covered_by(state, solution, name) and priority_of(state, solution, name) >= wanted.priority
+  }
+}
+
 // The preferred one of these solutions.
 pub fn choose(state: State, ids: [Text]) -> Candidate {
   require not ids.is_empty()
@@ -86,6 +132,8 @@ pub fn choose(state: State, ids: [Text]) -> Candidate {
       state.solutions.row(result.id) is some(chosen) and has_authority(state, chosen)
     }
   }
+
+  claim is_right_choice(state, ids, result.id, result.authority)
 
   best_of(ids.map(id => candidate(state, id)))
 }
