@@ -30,6 +30,27 @@ data EventView {
 EventView is Json { writes_null = true }
 
 fn view(state: State, id: Str) -> EventView {
+  // Every identifier that exists resolves, to the current events that have its solutions.
+  claim succeeds == (state.events.row(id) is not none)
+  claim if succeeds {
+    not result.current_events.is_empty() and every current: Text {
+      result.current_events.has(current) == any solution: Text {
+        state.lists(id, solution) and state.home(solution) == current
+      }
+    }
+  }
+
+  // A current event shows the right choice from all of its solutions, and a retired one shows none.
+  claim if succeeds {
+    if state.is_current(id) {
+      result.preferred is some(shown)
+        and preference.is_preferred(state, id, shown.id, result.authority)
+        and solutions.is_true_view(state, shown)
+    } else {
+      result.preferred is none and result.authority is none
+    }
+  }
+
   event = error.found(state.events.get(id))
   choice = if event.status is :current {
     some(preference.choose(state, event.solutions))

@@ -31,7 +31,7 @@ fn separation(a: Estimate, b: Estimate) -> F64? {
 pub fn event_for(state: State, estimate: Estimate) -> Text? {
   claim if result is some(event) and state.is_valid() { state.is_current(event) }
 
-  var closest: (F64, Text)? = none, choices = preference.Choices()
+  var closest: (F64, Text)? = none, choices = preference.Choices(state)
   around = state.solutions
     .all_by(it => it.time)
     .from(estimate.time - max_time_apart)
@@ -43,7 +43,7 @@ pub fn event_for(state: State, estimate: Estimate) -> Text? {
     solution = row.value()
     apart = separation(estimate, solution.estimate) else continue
     if closest is some((least, _)) and least <= apart { continue }
-    if choices.of_event(state, solution.event).id != row.key() { continue }
+    if choices.of_event(solution.event).id != row.key() { continue }
     if state.event(solution.event).solutions.size < max_event_size {
       closest = (apart, solution.event)
     }

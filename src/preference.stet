@@ -138,15 +138,50 @@ pub fn choose(state: State, ids: [Text]) -> Candidate {
   best_of(ids.map(id => candidate(state, id)))
 }
 
-// Remembers each event's choice during one walk over a state that isn't changing, since the walk
-// meets an event once for each of its solutions.
-pub type Choices { known: Map<Text, Candidate> = Map() }
-
-pub fn Choices.of_event(edit self, state: State, event: Str) -> Candidate {
-  @known.get_or_insert_by(event, () => choose(state, state.event(event).solutions))
+// Whether this is the right choice from all of an event's solutions.
+pub spec fn is_preferred(state: State, event: Text, id: Text, authority: Authority?) -> Bool {
+  state.events.row(event) is some(row) and is_right_choice(state, row.solutions, id, authority)
 }
 
-pub fn Choices.new() -> Choices { Choices {} }
+// Remembers each event's choice during one walk, since the walk meets an event once for each of its
+// solutions. It borrows the state, which therefore can't change under it.
+pub type Choices { pub readonly state: read State, known: Map<Text, Candidate> = Map() }
+  claim every event, choice in @known { is_preferred(@state, event, choice.id, choice.authority) }
+
+pub fn Choices.of_event(edit self, event: Str) -> Candidate {
+  claim is_preferred(@state, event, result.id, result.authority)
+
+  if @known.get(event) is some(known) { return known }
+  choice = choose(@state, @state.event(event).solutions)
+  @known[event] = choice
+  choice
+}
+
+pub fn Choices.new(state: State) -> Choices { Choices { state } }
+
+// The spec's own rule follows from the right choice, however the authorities are ranked.
+pub proof fn authority_is_preferred(state: State, event: Text, id: Text, authority: Authority?) {
+  require is_preferred(state, event, id, authority)
+  claim every other: Text {
+    if state.lists(event, other)
+        and state.solutions.row(other) is some(rival)
+        and has_authority(state, rival) {
+      state.solutions.row(id) is some(chosen) and has_authority(state, chosen)
+    }
+  }
+}
+
+// Only one choice is right, so an event's view, a search and a history all give the same one.
+pub proof fn one_choice_is_right(
+  state: State,
+  event: Text,
+  first: (Text, Authority?),
+  second: (Text, Authority?),
+) {
+  require is_preferred(state, event, first.0, first.1),
+    is_preferred(state, event, second.0, second.1)
+  claim first.0 == second.0
+}
 
 // An event lists its solutions as they arrived, and that order makes no difference.
 pub proof fn order_is_ignored(state: State, ids: [Text], shuffled: [Text]) {

@@ -4,7 +4,7 @@ import server/http { Request, SignedIn }
 import server/verbs { Verbs }
 import ./estimate { Depth, Latitude, Longitude, Magnitude }
 import ./paging { Page, PageSize }
-import ./preference { Authority }
+import ./preference { Authority, Choices }
 import ./solutions { SolutionView }
 import ./state { database, Solution, State }
 
@@ -56,20 +56,42 @@ fn Search.matches(self, solution: Solution) -> Bool {
 data Found { id: Text, preferred: SolutionView, authority: Authority? }
 Found is Json { writes_null = true }
 
-// Goes through the solutions by time, and keeps those that match and are their event's choice.
+// The search's item for this solution, if it matches and is its event's choice.
+fn Search.item_for(self, edit choices: Choices, id: Str, solution: Solution) -> Found? {
+  spec state = old choices.state
+  claim if result is some(found) {
+    @matches(solution)
+      and found.id == solution.event
+      and found.preferred.id == id
+      and solutions.is_true_view(state, found.preferred)
+      and preference.is_preferred(state, found.id, id, found.authority)
+  }
+
+  claim if result is none and @matches(solution) {
+    any other: Text, authority: Authority? {
+      other != id and preference.is_preferred(state, solution.event, other, authority)
+    }
+  }
+
+  if not @matches(solution) { return none }
+  choice = choices.of_event(solution.event)
+  if choice.id != id { return none }
+  preferred = solutions.view(choices.state, id)
+  Found { id: solution.event, preferred, authority: choice.authority }
+}
+
+// Goes through the solutions by time.
 fn find(state: State, asked: Search) -> Page<Found> {
   var rows = state.solutions.all_by(it => it.time).before(asked.end)
   if asked.start is some(start) { rows = rows.from(start) }
   if asked.order is :newest { rows = rows.reversed() }
 
-  var choices = preference.Choices()
-  page = rows.page(asked.cursor, asked.limit, (id, solution) => {
-    if not asked.matches(solution) { return none }
-    choice = choices.of_event(state, solution.event)
-    if choice.id != id { return none }
-    Found { id: solution.event, preferred: solutions.view(state, id), authority: choice.authority }
-  })
-
+  var choices = Choices(state)
+  page = rows.page(
+    asked.cursor,
+    asked.limit,
+    (id, solution) => asked.item_for(edit choices, id, solution),
+  )
   Page { items: page.items, next: page.next }
 }
 

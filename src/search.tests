@@ -65,6 +65,25 @@ test "an event is found once, by its preferred solution alone, and only while it
   })
 }
 
+test "an event is found with the same solution and authority that it shows" {
+  with_server(() => {
+    ci = signed_in("ci", "network")
+    _ = grant("ci", "south", Area { priority: 7 })
+    inside = report(ci, "inside", Quake { second: 100 }).text_at("event")
+    outside = report(ci, "outside", Quake { latitude: 50.0 }).text_at("event")
+
+    found = ci.get("/events")
+    expect found.json_at("items.0.authority") == `{"region":"south","priority":7}`
+    expect found.json_at("items.1.authority") == "null"
+    for i, event in [inside, outside] {
+      shown = ci.get("/events/{event}")
+      for field in ["id", "preferred", "authority"] {
+        expect found.json_at("items.{i}.{field}") == shown.json_at(field)
+      }
+    }
+  })
+}
+
 test "a filter that makes no sense is refused" {
   with_server(() => {
     for query in ["start=today", "min_magnitude=NaN", "max_latitude=91", "order=big", "limit=0"] {

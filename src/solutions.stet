@@ -26,7 +26,18 @@ pub data SolutionView is Json {
   estimate: Flat<Estimate>,
 }
 
+// Whether the view shows its solution as that's stored.
+pub spec fn is_true_view(state: State, shown: SolutionView) -> Bool {
+  state.solutions.row(shown.id) is some(solution)
+    and shown.network == solution.network
+    and shown.event == solution.event
+    and shown.revision == solution.revision
+    and shown.estimate.value == solution.estimate
+}
+
 pub fn view(state: State, id: Str) -> SolutionView {
+  claim result.id == id and is_true_view(state, result)
+
   Solution { network, event, revision, estimate } = state.solution(id)
   SolutionView { id, network, event, revision, estimate: Flat(estimate) }
 }
