@@ -13,7 +13,7 @@ import server/verbs { Verbs }
 import ./entry { Action, Cited, Entry, RegionChanged }
 import ./identifiers
 import ./paging { Page, Wanted }
-import ./preference
+import ./preference { Authority }
 import ./state { database, Redrawing, State }
 
 pub fn add_routes(edit router: http.Router<Text>) {
@@ -21,7 +21,30 @@ pub fn add_routes(edit router: http.Router<Text>) {
   router.with(http.Options { slow: :cut }, group => group.read("GET /events/:id/history", show))
 }
 
+// Whether this cites the latest revision of the event's preferred solution, or nothing if the event
+// is retired.
+spec fn cites_choice(state: State, event: Text, preferred: Cited?) -> Bool {
+  if not state.is_current(event) { return preferred is none }
+  preferred is some(cited)
+    and state.solutions.row(cited.solution)?.revision == cited.revision
+    and any authority: Authority? {
+      preference.is_preferred(state, event, cited.solution, authority)
+    }
+}
+
+// Whether the event has gained an entry for this action, with the choice as it is afterward.
+pub spec fn is_recorded(before: State, after: State, event: Text, action: Action) -> Bool {
+  any change: Text {
+    before.history.row((event, change)) is none
+      and after.history.row((event, change)) is some(entry)
+      and entry.action == action
+      and cites_choice(after, event, entry.preferred)
+  }
+}
+
 fn preferred_now(state: State, id: Str) -> Cited? {
+  claim cites_choice(state, id, result)
+
   event = state.event(id)
   if event.status is not :current { return none }
   choice = preference.choose(state, event.solutions)
@@ -30,12 +53,18 @@ fn preferred_now(state: State, id: Str) -> Cited? {
 
 // Call this once the action is done, since it saves which solution is then preferred.
 pub fn record(edit state: State, edit tx: Tx, event: Str, action: Action) {
+  claim is_recorded(old state, state, event, action)
+
   entry = Entry { by: tx.user_id, at: tx.now, action, preferred: preferred_now(state, event) }
   state.history.insert((event, tx.new_id()), entry)
 }
 
 // The entry that the latest redrawing owes this event, if any, with that redrawing's change id.
 fn owed_entry(state: State, event: Str) -> (Text, Entry)? {
+  claim if result is some((change, entry)) {
+    state.is_entry_for_redrawing(change, entry) and cites_choice(state, event, entry.preferred)
+  }
+
   if state.unsettled_from is none { return none }
   latest = try state.redrawings.all().reversed().limit(1).keys().first()
   rows = state.history.all().under(event).reversed().limit(1).to_list()

@@ -94,6 +94,7 @@ test "a region that changes the choice is in the history, and reads the same onc
     expect story(event, limit: 1)[2..] == ["admin:root region_changed, preferring ci.a/1"]
     owed = us.get("/events/{event}/history").json_at("items.2")
     expect owed.contains(us.get("/regions/history").text_at("items.0.change"))
+    expect owed.contains(`"network":"ci","region":"south"`)
 
     kill()
     start([])

@@ -170,6 +170,14 @@ fn has_new_redrawing(before: State, after: State, wanted: Redrawing) -> Bool {
   not after.redrawings.all_changes(before.redrawings, (_, _, now) => now != wanted)
 }
 
+// Whether the entry gives this redrawing's author, time, network and region.
+pub fn State.is_entry_for_redrawing(self, change: Str, entry: Entry) -> Bool {
+  :region_changed(cause) = entry.action else return false
+  @redrawings.get(change) is some(redrawing)
+    and (entry.by, entry.at) == (redrawing.by, redrawing.at)
+    and (cause.network, cause.region) == (redrawing.network, redrawing.name)
+}
+
 pub State is saved_state.Stored {
   fn check_caller(self, user: saved_state.AppUser, _now: Moment) {
     hash = user.key_hash else return
@@ -323,12 +331,12 @@ pub State is saved_state.Stored {
     )
 
     history_only_grows = tx.keeps_rule(
-      "an event's history only grows, and names the true author",
+      "an event's history only grows, and names the true author, time and region",
       history.all_changes(before.history, ((_, change), was, now) => {
         entry = now else return false
         was is none and match entry.action {
-          :region_changed(_) => before.redrawings.get(change)?.by == entry.by
-          else => entry.by == tx.user_id
+          :region_changed(_) => before.is_entry_for_redrawing(change, entry)
+          else => entry.by == tx.user_id and entry.at == tx.now
         }
       }),
     )

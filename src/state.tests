@@ -263,7 +263,7 @@ test "no event lists a solution twice" {
   }).contains("a solution twice")
 }
 
-test "an event's history only grows, and names the true author" {
+test "an event's history only grows, and names the true author, time and region" {
   entry = copy sample().history.all().values()[0]
   expect broken_rule("ci", :network, state => state.history.insert(("new", "1"), entry)) == ""
   expect broken_rule("us", :network, state => state.history.insert(("new", "1"), entry))
@@ -271,16 +271,17 @@ test "an event's history only grows, and names the true author" {
   expect broken_rule("ci", :network, state => state.history.remove(state.history.all().keys()[0]))
     .contains("event's history")
 
-  // An entry for a redrawing names whoever made that, and not whoever's change saves it.
-  by = each("root", "ci")
-  owed = Entry {
-    ..entry,
-    by,
-    action: :region_changed(RegionChanged { network: "ci", region: "south" }),
-  }
+  backdated = Entry { ..entry, at: Moment.epoch() - 1h }
+  expect broken_rule("ci", :network, state => state.history.insert(("new", "1"), backdated))
+    .contains("event's history")
 
+  // An entry for a redrawing names whoever made that, and not whoever's change saves it.
+  (by, at) = (each("root", "ci"), each(erasure.at, erasure.at + 1h))
+  (network, region) = (each("ci", "south"), each("south", "ci"))
+  owed = Entry { ..entry, by, at, action: :region_changed(RegionChanged { network, region }) }
   broken = broken_rule("ci", :network, state => state.history.insert(("new", "1"), owed))
-  expect broken.contains("event's history") == (by != "root")
+  is_true = by == "root" and at == erasure.at and network == "ci" and region == "south"
+  expect broken.contains("event's history") == not is_true
 }
 
 test "each change to an event or its solutions is in its history" {
