@@ -36,6 +36,16 @@ pub fn submit(edit state: State, edit tx: Tx, code: Str, estimate: Estimate) -> 
     state.home(result) is some(event) and state.events.differs_only_at((old state).events, event)
   }
 
+  claim if succeeds {
+    cited = Cited { solution: result, revision: 1 }
+    state.home(result) is some(event)
+      and if (old state).events.row(event) is none {
+        history.is_recorded(old state, state, event, :created(cited))
+      } else {
+        history.is_recorded(old state, state, event, :joined(cited))
+      }
+  }
+
   // Neither part can have a dot, so two networks' ids never collide.
   id = "{tx.user_id}.{code}"
   if state.solutions.has(id) {
@@ -82,6 +92,13 @@ pub fn revise(edit state: State, edit tx: Tx, id: Str, estimate: Estimate, based
 
   claim if succeeds { state.solutions.differs_only_at((old state).solutions, id) }
   claim identical(state.events, (old state).events)
+  claim if succeeds {
+    state.solutions.row(id) is some(saved)
+      and history.is_recorded(old state, state, saved.event, :revised(Cited {
+        solution: id,
+        revision: saved.revision,
+      }))
+  }
 
   solution = error.found(state.solutions.get(id))
   if solution.network != tx.user_id {
@@ -160,6 +177,10 @@ pub fn merge(edit state: State, edit tx: Tx, survivor: Str, duplicates: [Text], 
     }
   }
 
+  claim if succeeds {
+    history.is_recorded(old state, state, survivor, :absorbed(Absorbed { duplicates, reason }))
+  }
+
   if duplicates.has(survivor) or Set.of(duplicates).size < duplicates.size {
     fail error.bad_request("an event is named twice", code: "repeated_event")
   }
@@ -167,6 +188,7 @@ pub fn merge(edit state: State, edit tx: Tx, survivor: Str, duplicates: [Text], 
   var members = event_to_change(edit state, survivor).solutions
   for at, id in duplicates {
     invariant state.is_current(survivor)
+    invariant history.has_only_grown(old state, state)
     invariant members.size == size_of(old state, survivor) + total_size(old state, duplicates[..at])
     invariant every earlier in duplicates[..at] { not state.is_current(earlier) }
     invariant every earlier in duplicates[..at] {

@@ -42,6 +42,13 @@ pub spec fn is_recorded(before: State, after: State, event: Text, action: Action
   }
 }
 
+// Whether every key in the history is still there.
+pub spec fn has_only_grown(before: State, after: State) -> Bool {
+  every event: Text, change: Text {
+    before.history.row((event, change)) is none or after.history.row((event, change)) is not none
+  }
+}
+
 fn preferred_now(state: State, id: Str) -> Cited? {
   claim cites_choice(state, id, result)
 
