@@ -31,8 +31,16 @@ pub fn current_events(state: State, event: Event) -> List<Text> {
 // Every event that has ever had one of this event's solutions. That's the event itself, those that
 // it came from, and those on the way to its current events.
 pub fn lineage(state: State, event: Event) -> List<Text> {
+  claim every id: Text {
+    result.has(id) == any solution in event.solutions { state.lists(id, solution) }
+  }
+
   var found = Set<Text>()
-  for id in event.solutions {
+  for at, id in event.solutions {
+    invariant every other: Text {
+      found.has(other) == any earlier in event.solutions[..at] { state.lists(other, earlier) }
+    }
+
     found.extend(state.events.all_with_key(it => it.solution, id).keys())
   }
 

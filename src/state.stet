@@ -61,6 +61,10 @@ pub data EventIndexes { solution: store.Index<Text> }
 
 pub EventIndexes is store.Indexes<Text, Event> {
   fn add_keys(edit self, _id: Text, event: Event) {
+    claim every key: Text {
+      @solution.has(key) == ((old @solution).has(key) or event.solutions.has(key))
+    }
+
     for id in event.solutions { @solution.add(id) }
   }
 }
