@@ -1,7 +1,8 @@
 // Takes random steps in both the server and a plain model, and compares them after each one. The
 // model is written from SPEC.md and README.md, and calls none of the server's code.
 import json
-import server/scenarios { TestClient, kill, start }
+import time
+import server/scenarios { TestClient, checkpoint, kill, start }
 import ./scenes {
   Area, Quake, admin, correct, grant, leads_to, merge_into, report, signed_in, split_into,
   with_server,
@@ -17,13 +18,14 @@ data Band { network: Network, name: Bool, from_place: Few, to_place: Few, priori
 type Step =
   | submit(Network, Guess)
   | revise(u8, Guess)
-  | merge(u8, u8)
+  | merge(u8, u8, u8?)
   | split(u8, u8)
   | draw(Band)
   | erase(Network, Bool)
   | crash
 
 type Steps = List<Step> where it.size <= 20
+type SmallPage = Int where 1 <= it <= 4
 
 fn latitude_of(place: Few) -> F64 { 35.0 + F64(place) / 2.0 }
 
@@ -33,7 +35,19 @@ fn Guess.quake(self) -> Quake {
 
 data Known { id: Text, network: Network, guess: Guess, revision: Int }
 
+// When a step was taken, in milliseconds by the server's clock.
+data Span { from: Int, to: Int }
+
+fn Span.has(self, at: Str) -> Bool {
+  time.parse(at) is some(moment) and @from <= moment.ms() <= @to
+}
+
+// An entry that's due in an event's history. `says` has the rest of its JSON's members.
+data Due { event: Text, span: Span, says: Text }
+
 type Model {
+  step_began: Int = 0,
+  log: List<Due> = [],  // every event's entries, oldest first
   solutions: List<Known> = [],
   bands: List<Band> = [],
   current: Map<Text, List<Int>> = Map(),    // each current event's solutions, by position
@@ -72,47 +86,89 @@ fn Model.pick_event(self, pick: u8) -> Text? {
   if @current.is_empty() { none } else { @current.keys()[pick % @current.size] }
 }
 
+fn Model.event_of(self, solution: Int) -> Text {
+  @current.keys().first_where(event => @current[event].has(solution)) else panic("none is lost")
+}
+
+fn Model.step_so_far(self) -> Span { Span { from: @step_began, to: checkpoint().at } }
+
+const no_reason = `"reason":""`
+
+fn Known.cited(self) -> Text { "\"solution\":\"{@id}\",\"revision\":{@revision}" }
+
+// Call this once the model has taken the action. `details` are members of a JSON object.
+fn Model.note(edit self, event: Text, by: Str, action: Str, details: Str) {
+  preferred = @current.get(event).map(members => "\{{@preferred(members).cited()}}") else "null"
+  says = "\"by\":\"{by}\",\"action\":\"{action}\",{details},\"preferred\":{preferred}"
+  @log.push(Due { event, span: @step_so_far(), says })
+}
+
+// Replaces a band, or with none erases it, and notes that in each event whose choice it changes.
+fn Model.redraw(edit self, network: Network, name: Bool, band: Band?) {
+  before = @current.map((event, members) => (copy event, @preferred(members).id)).sorted()
+  @bands.retain(other => (other.network, other.name) != (network, name))
+  if band is some(drawn) { @bands.push(drawn) }
+  for (event, chosen) in before {
+    if @preferred(@current[event]).id == chosen { continue }
+    details = "\"network\":\"{network.name}\",\"region\":\"{name}\""
+    @note(event, "admin:root", "region_changed", details)
+  }
+}
+
 fn Model.take_step(edit self, step: Step, networks: [TestClient], analyst: TestClient) {
+  @step_began = checkpoint().at
   match step {
     :submit(network, guess) => {
       reply = report(networks[Int(network)], "s{@solutions.size}", guess.quake())
       event = reply.text_at("event")
-      if @nearby(guess) is some(near) {
-        expect event == near
-      } else {
-        expect not @published.has(event)
-      }
+      nearby = @nearby(guess)
+      if nearby is some(near) { expect event == near } else { expect not @published.has(event) }
 
       @current.get_or_insert(event, []).push(@solutions.size)
-      @solutions.push(Known { id: reply.text_at("id"), network, guess, revision: 1 })
+      known = Known { id: reply.text_at("id"), network, guess, revision: 1 }
+      @solutions.push(known)
+      @note(event, network.name, if nearby is none { "created" } else { "joined" }, known.cited())
     }
     :revise(pick, guess) => if not @solutions.is_empty() {
-      edit known = @solutions[pick % @solutions.size]
+      at = pick % @solutions.size
+      known = Known { ..@solutions[at], guess, revision: @solutions[at].revision + 1 }
       expect correct(networks[Int(known.network)], known.id, guess.quake()).status() == 200
-      known.guess = guess
-      known.revision += 1
+      @solutions[at] = known
+      @note(@event_of(at), known.network.name, "revised", known.cited())
     }
-    :merge(first, second) => {
+    :merge(first, second, third) => {
       survivor = @pick_event(first) else return
-      duplicate = @pick_event(second) else return
-      status = merge_into(analyst, survivor, [duplicate]).status()
-      expect status == if survivor == duplicate { 400 } else { 200 }
-      moved = @current.swap_remove(duplicate) else panic("it was picked")
-      @current.get_or_insert(survivor, []).append(moved)
+      duplicates = [some(second), third].filter_map(pick => @pick_event(try pick))
+      is_repeated = Set.of(duplicates + [survivor]).size <= duplicates.size
+      expect merge_into(analyst, survivor, duplicates).status()
+        == if is_repeated { 400 } else { 200 }
+      if is_repeated { return }
+
+      for duplicate in duplicates {
+        moved = @current.swap_remove(duplicate) else panic("it was picked")
+        @current[survivor].append(moved)
+        @note(duplicate, "ann", "merged_into", "\"survivor\":\"{survivor}\",{no_reason}")
+      }
+
+      @note(survivor, "ann", "absorbed", "\"duplicates\":{json.encode(duplicates)},{no_reason}")
     }
     :split(pick, sides) => {
       event = @pick_event(pick) else return
       members = copy (@current.get(event) else panic("it was picked"))
       parts = [0, 1].map(side => members.filter(at => Int((sides >> (at % 8)) & 1) == side))
-      reply = split_into(analyst, event, parts.map(part => part.map(at => copy @solutions[at].id)))
+      named = parts.map(part => part.map(at => copy @solutions[at].id))
+      reply = split_into(analyst, event, named)
       expect reply.status() == if parts.any(part => part.is_empty()) { 400 } else { 200 }
       if reply.status() == 400 { return }
 
       _ = @current.swap_remove(event)
-      for part in parts {
-        part_id = scenes.event_of(@solutions[part[0]].id)
+      part_ids = parts.map(part => scenes.event_of(@solutions[part[0]].id))
+      @note(event, "ann", "split_into", "\"parts\":{json.encode(part_ids)},{no_reason}")
+      for i, part_id in part_ids {
         expect not @published.has(part_id) and not @current.has(part_id)
-        @current[part_id] = part
+        @current[part_id] = parts[i]
+        details = "\"source\":\"{event}\",\"solutions\":{json.encode(named[i])},{no_reason}"
+        @note(part_id, "ann", "split_from", details)
       }
     }
     :draw(band) => if band.from_place <= band.to_place {
@@ -120,14 +176,13 @@ fn Model.take_step(edit self, step: Step, networks: [TestClient], analyst: TestC
       south = latitude_of(band.from_place)
       area = Area { south, north: latitude_of(band.to_place) + 0.1, priority: band.priority }
       expect grant(band.network.name, "{band.name}", area).status() < 300
-      @bands.retain(other => (other.network, other.name) != (band.network, band.name))
-      @bands.push(band)
+      @redraw(band.network, band.name, band)
     }
     :erase(network, name) => {
       exists = @bands.any(band => (band.network, band.name) == (network, name))
       expect admin().delete("/regions/{network.name}/{name}").status()
         == if exists { 204 } else { 404 }
-      @bands.retain(band => (band.network, band.name) != (network, name))
+      @redraw(network, name, none)
     }
     :crash => {
       kill()
@@ -136,23 +191,53 @@ fn Model.take_step(edit self, step: Step, networks: [TestClient], analyst: TestC
   }
 }
 
+// A JSON object's members, in a form that compares whatever their order.
+fn members_of(object: Str, except: [Str] = []) -> List<Text> {
+  var members = List<Text>()
+  parsed = json.parse(object)
+  for member in parsed.root().entries() {
+    if not except.has(member.name) { members.push("{member.name}: {member.value.json()}") }
+  }
+
+  members.sorted()
+}
+
+// Reads every page of a list.
+fn every_item(path: Str, limit: Int) -> List<Text> {
+  var items = List<Text>(), cursor = ""
+  loop {
+    page = json.parse(admin().get("{path}?limit={limit}&cursor={cursor}").body)
+    for item in page.at("items").items() { items.push("{item.json()}") }
+    cursor = page.at("next").opt_text() else return items
+  }
+}
+
+fn Model.compare_history(edit self, id: Text, page_size: Int) {
+  due = @log.filter(entry => @published[entry.event].any(at => @published[id].has(at)))
+  items = every_item("/events/{id}/history", page_size)
+  expect items.size == due.size
+
+  var own = List<Text>()
+  for i, item in items {
+    shown = json.parse(item)
+    expect shown.at("event").text() == due[i].event and due[i].span.has(shown.at("at").text())
+    expect members_of(item, except: ["change", "event", "at"]) == members_of("\{{due[i].says}}")
+    if due[i].event == id { own.push(item) }
+  }
+
+  expect own.starts_with(@entries.get(id) else [])
+  @entries[id] = own
+}
+
 fn Model.compare(edit self) {
   for event, members in @current { @published[event] = members }
-  for id, had in @published {
+  for id, had in copy @published {
     holders = @current.filter_map((event, members) => {
       if members.any(at => had.has(at)) { some(copy event) } else { none }
     })
 
     expect not holders.is_empty() and leads_to(id).sorted() == holders.sorted()
-
-    history = json.parse(admin().get("/events/{id}/history?limit=1000").body)
-    var own = List<Text>()
-    for item in history.at("items").items() {
-      if item.at("event").text() == id { own.push("{item.json()}") }
-    }
-
-    expect own.starts_with(@entries.get(id) else [])
-    @entries[id] = own
+    @compare_history(id, page_size: 1_000)
   }
 
   listed = admin().get("/events")
@@ -172,7 +257,8 @@ fn Model.compare(edit self) {
 }
 
 // The first solutions give the later steps something to work on.
-test "the server agrees with a plain model" (first: [Guess; 4], steps: Steps) with scenarios {
+test "the server agrees with a plain model" (first: [Guess; 4], steps: Steps, page_size: SmallPage)
+    with scenarios {
   set_time_limit(5m)
   with_server(() => {
     networks = Network.all.map(network => signed_in(network.name, "network"))
@@ -187,5 +273,7 @@ test "the server agrees with a plain model" (first: [Guess; 4], steps: Steps) wi
       model.take_step(step, networks, analyst)
       model.compare()
     }
+
+    for id in model.published.keys() { model.compare_history(id, page_size) }
   })
 }
