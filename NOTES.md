@@ -40,4 +40,5 @@
   would overfill one gets 409.
 - Merging or splitting a retired event gets 409, and isn't passed on to its current events.
 - A search whose `min_longitude` is above its `max_longitude` crosses the date line. An event whose
-  preferred solution changes between two pages may be on both or neither.
+  preferred solution changes between two pages may be on both or neither. Events with the same time
+  are in the order of their preferred solutions' ids.

@@ -45,7 +45,12 @@ fn Span.has(self, at: Str) -> Bool {
 // An entry that's due in an event's history. `says` has the rest of its JSON's members.
 data Due { event: Text, span: Span, says: Text }
 
+data Sent { solution: Text, guess: Guess, span: Span }
+data Drawn { network: Network, name: Bool, band: Band?, span: Span }
+
 type Model {
+  sent: List<Sent> = [],    // every revision, oldest first
+  drawn: List<Drawn> = [],  // every change of region, oldest first
   step_began: Int = 0,
   log: List<Due> = [],  // every event's entries, oldest first
   solutions: List<Known> = [],
@@ -55,14 +60,15 @@ type Model {
   entries: Map<Text, List<Text>> = Map(),   // each event's history, as last seen
 }
 
+fn Model.bands_over(self, known: Known) -> List<Band> {
+  @bands.filter(band => {
+    band.network == known.network and band.from_place <= known.guess.place <= band.to_place
+  })
+}
+
 fn Model.preferred(self, members: [Int]) -> Known {
   ranked = members.map(at => @solutions[at]).sorted_by(known => {
-    priorities = @bands
-      .filter(band => {
-        band.network == known.network and band.from_place <= known.guess.place <= band.to_place
-      })
-      .map(band => Int(band.priority))
-
+    priorities = @bands_over(known).map(band => Int(band.priority))
     (priorities.is_empty(), -(priorities.max() else 0), -known.guess.stations, copy known.id)
   })
 
@@ -107,7 +113,8 @@ fn Model.note(edit self, event: Text, by: Str, action: Str, details: Str) {
 fn Model.redraw(edit self, network: Network, name: Bool, band: Band?) {
   before = @current.map((event, members) => (copy event, @preferred(members).id)).sorted()
   @bands.retain(other => (other.network, other.name) != (network, name))
-  if band is some(drawn) { @bands.push(drawn) }
+  if band is some(new) { @bands.push(new) }
+  @drawn.push(Drawn { network, name, band, span: @step_so_far() })
   for (event, chosen) in before {
     if @preferred(@current[event]).id == chosen { continue }
     details = "\"network\":\"{network.name}\",\"region\":\"{name}\""
@@ -127,6 +134,7 @@ fn Model.take_step(edit self, step: Step, networks: [TestClient], analyst: TestC
       @current.get_or_insert(event, []).push(@solutions.size)
       known = Known { id: reply.text_at("id"), network, guess, revision: 1 }
       @solutions.push(known)
+      @sent.push(Sent { solution: known.id, guess, span: @step_so_far() })
       @note(event, network.name, if nearby is none { "created" } else { "joined" }, known.cited())
     }
     :revise(pick, guess) => if not @solutions.is_empty() {
@@ -134,6 +142,7 @@ fn Model.take_step(edit self, step: Step, networks: [TestClient], analyst: TestC
       known = Known { ..@solutions[at], guess, revision: @solutions[at].revision + 1 }
       expect correct(networks[Int(known.network)], known.id, guess.quake()).status() == 200
       @solutions[at] = known
+      @sent.push(Sent { solution: known.id, guess, span: @step_so_far() })
       @note(@event_of(at), known.network.name, "revised", known.cited())
     }
     :merge(first, second, third) => {
@@ -182,7 +191,7 @@ fn Model.take_step(edit self, step: Step, networks: [TestClient], analyst: TestC
       exists = @bands.any(band => (band.network, band.name) == (network, name))
       expect admin().delete("/regions/{network.name}/{name}").status()
         == if exists { 204 } else { 404 }
-      @redraw(network, name, none)
+      if exists { @redraw(network, name, none) }
     }
     :crash => {
       kill()
@@ -229,6 +238,64 @@ fn Model.compare_history(edit self, id: Text, page_size: Int) {
   @entries[id] = own
 }
 
+fn Guess.is_shown_in(self, object: Str) -> Bool {
+  sent = members_of("\{{@quake().members()}}")
+  Set.of(members_of(object)).has_all(Set.of(sent))
+}
+
+// Of several regions with the highest priority, a reply may name any.
+fn Model.is_authority_of(self, known: Known, shown: Str) -> Bool {
+  bands = @bands_over(known)
+  highest = bands.map(band => band.priority).max() else return shown == "null"
+  bands.any(band => {
+    band.priority == highest and shown == "\{\"region\":\"{band.name}\",\"priority\":{highest}}"
+  })
+}
+
+// A search lists each current event once, by its preferred solution's time.
+fn Model.compare_search(self, page_size: Int) {
+  due = @current
+    .map((event, members) => (copy event, @preferred(members)))
+    .sorted_by(((_, chosen)) => (chosen.guess.tens_of_seconds, copy chosen.id))
+    .reversed()
+  items = every_item("/events", page_size)
+  expect items.size == due.size
+  for i, (event, chosen) in due {
+    found = json.parse(items[i])
+    expect found.at("id").text() == event and found.at("preferred").at("id").text() == chosen.id
+    expect chosen.guess.is_shown_in("{found.at("preferred").json()}")
+    expect @is_authority_of(chosen, "{found.at("authority").json()}")
+  }
+}
+
+fn Model.compare_revisions(self, page_size: Int) {
+  for known in @solutions {
+    due = @sent.filter(sent => sent.solution == known.id)
+    items = every_item("/solutions/{known.id}/revisions", page_size)
+    expect items.size == due.size
+    for i, item in items {
+      shown = json.parse(item)
+      expect shown.at("solution").text() == known.id and shown.at("revision").int() == i + 1
+      expect due[i].guess.is_shown_in(item) and due[i].span.has(shown.at("received_at").text())
+      expect members_of(admin().get("/solutions/{known.id}/revisions/{i + 1}").body)
+        == members_of(item)
+    }
+  }
+}
+
+fn Model.compare_regions_history(self, page_size: Int) {
+  items = every_item("/regions/history", page_size)
+  expect items.size == @drawn.size
+  for i, due in @drawn {
+    shown = json.parse(items[i])
+    expect shown.at("by").text() == "admin:root" and due.span.has(shown.at("at").text())
+    expect shown.at("network").text() == due.network.name
+      and shown.at("name").text() == "{due.name}"
+    expect shown.at("is_erased").bool() == (due.band is none)
+    expect shown.at("priority").opt_int() == due.band.map(band => Int(band.priority))
+  }
+}
+
 fn Model.compare(edit self) {
   for event, members in @current { @published[event] = members }
   for id, had in copy @published {
@@ -240,13 +307,22 @@ fn Model.compare(edit self) {
     @compare_history(id, page_size: 1_000)
   }
 
+  @compare_search(page_size: 1_000)
   listed = admin().get("/events")
   expect listed.int_at("items.size") == @current.size
   for event, members in @current {
     chosen = @preferred(members)
     shown = admin().get("/events/{event}")
     expect shown.text_at("preferred.id") == chosen.id and listed.contains("\"{chosen.id}\"")
+    expect @is_authority_of(chosen, shown.json_at("authority"))
     expect shown.int_at("solutions.size") == members.size
+    for i, at in members {
+      known = @solutions[at]
+      expect shown.text_at("solutions.{i}.id") == known.id
+        and shown.text_at("solutions.{i}.event") == event
+      expect shown.int_at("solutions.{i}.revision") == known.revision
+      expect known.guess.is_shown_in(shown.json_at("solutions.{i}"))
+    }
 
     // Whatever changed the choice is in the history.
     last = @entries.get(event)?.last() else panic("an event has a history")
@@ -275,5 +351,8 @@ test "the server agrees with a plain model" (first: [Guess; 4], steps: Steps, pa
     }
 
     for id in model.published.keys() { model.compare_history(id, page_size) }
+    model.compare_search(page_size)
+    model.compare_revisions(page_size)
+    model.compare_regions_history(page_size)
   })
 }

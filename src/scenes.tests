@@ -35,7 +35,7 @@ pub data Quake {
 pub fn time_at(second: Int) -> Text { time.format(Moment.from_seconds(1_798_761_600 + second)) }
 
 // The members of a JSON object, without its braces.
-fn Quake.members(self) -> Text {
+pub fn Quake.members(self) -> Text {
   """
     "time":"{time_at(@second)}","latitude":{@latitude},"longitude":{@longitude},
     "depth_km":{@depth_km},"magnitude":{@magnitude},"stations":{@stations}
