@@ -20,6 +20,7 @@
    administrator can draw regions or issue tokens.
 8. A name keeps its role for good. A revoked token stays revoked, and can't save anything, even in a
    request that had already begun.
+9. A token is shown once, to the administrator who issued it. It's never stored or logged.
 
 ## Other rules
 - A name may have several tokens. Administrators appear in the history as `admin:NAME`.

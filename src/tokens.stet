@@ -29,6 +29,11 @@ fn view(id: Str, token: Token) -> TokenView {
   TokenView { id, name, role, issued_by, issued_at, revoked_at }
 }
 
+// Not even an administrator is shown anything that depends on a token's hash.
+pub proof fn hash_is_hidden(id: Text, token: Token, other_hash: Text) {
+  claim view(id, token) == view(id, Token { ..token, hash: other_hash })
+}
+
 data NewToken is Json { name: Name, role: Role }
   where role is not :administrator, "administrators' tokens are set in ADMIN_TOKENS"
 

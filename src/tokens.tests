@@ -1,6 +1,11 @@
+import codec
+import sha256
 import tasks
-import server/scenarios { anonymous, count_writes_containing, kill, start, wait }
-import ./scenes { Quake, admin, issue_token, report, signed_in, with_server }
+import server/scenarios { anonymous, checkpoint, count_writes_containing, kill, start, wait }
+import server/two_worlds
+import ./scenes {
+  Area, Quake, admin, event_at, issue_token, report, signed_in, split_into, with_server,
+}
 
 with scenarios
 
@@ -90,5 +95,55 @@ test "tokens are listed in pages, without their secrets" {
 
     second = admin().get("/tokens?limit=1&cursor={first.text_at("next")}")
     expect second.text_at("items.0.name") == "ann" and second.json_at("next") == "null"
+  })
+}
+
+test "a token is shown once, and neither it nor its hash is in another reply or the log" {
+  with_server(() => {
+    since = checkpoint()
+    retrying = admin().with_header("idempotency-key", "once")
+    body = `{"name":"us","role":"network"}`
+    issued = retrying.post("/tokens", body)
+    secret = issued.text_at("token")
+    hash = codec.hex(sha256.sha256(secret))
+    expect count_writes_containing(hash) > 0 and not issued.contains(hash)
+
+    us = anonymous().with_login(issued, token_at: "token")
+    later = [
+      retrying.post("/tokens", body),
+      issue_token("us", "analyst"),
+      report(us, "a", Quake {}),
+      us.get("/tokens"),
+      admin().delete("/tokens/{issued.text_at("id")}"),
+      report(us, "b", Quake {}),
+      admin().get("/tokens"),
+    ]
+
+    expect later.map(reply => reply.status()) == [409, 409, 201, 403, 204, 401, 200]
+    for text in [secret, hash] {
+      expect not later.any(reply => reply.contains(text)) and since.places_reached(text).is_empty()
+    }
+
+    expect count_writes_containing(secret) == 0
+  })
+}
+
+test "only an administrator can tell who has been issued a token" {
+  set_time_limit(120s)
+  two_worlds.run(with_server, worlds => {
+    outsiders = ["network", "analyst", "reader"].map(role => signed_in(role, role))
+    event = event_at(outsiders[0], "a", 0)
+    _ = event_at(outsiders[0], "b", 0)
+    _ = worlds.secretly_either(
+      owner: admin(),
+      outsiders: outsiders + [anonymous()],
+      () => issue_token("eve", "analyst"),
+      () => issue_token("joe", "network"),
+    )
+
+    for outsider in outsiders + [anonymous()] {
+      _ = outsider.put("/regions/joe/home", Area {}.body())
+      _ = split_into(outsider, event, [["network.a"], ["network.b"]])
+    }
   })
 }
