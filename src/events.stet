@@ -40,6 +40,16 @@ fn view(state: State, id: Str) -> EventView {
     }
   }
 
+  // It lists all of the event's solutions, as they are now.
+  claim if succeeds {
+    state.events.row(id) is some(row)
+      and result.status == row.status
+      and result.solutions.size == row.solutions.size
+      and every i, shown in result.solutions {
+        shown.id == row.solutions[i] and solutions.is_true_view(state, shown)
+      }
+  }
+
   // A current event shows the right choice from all of its solutions, and a retired one shows none.
   claim if succeeds {
     if state.is_current(id) {

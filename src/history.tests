@@ -73,11 +73,13 @@ test "an entry says what was changed, when and why" {
     expect history.text_at("items.0.solution") == "us.a" and history.is_time_near("items.0.at", 0s)
     expect history.text_at("items.2.event") == b and history.text_at("items.2.survivor") == a
     expect history.text_at("items.3.duplicates.0") == b
-    expect history.text_at("items.3.reason") == "a slow clock"
+    for i in 2..=3 { expect history.text_at("items.{i}.reason") == "a slow clock" }
     expect history.text_at("items.4.parts.1") == event_of("us.b")
     expect history.text_at("items.6.source") == a
       and history.text_at("items.6.solutions.0") == "us.b"
-    expect history.text_at("items.6.reason") == "two after all"
+    for i in 4..=6 {
+      expect history.text_at("items.{i}.reason") == "two after all"
+    }
   })
 }
 
@@ -109,6 +111,19 @@ test "a region that changes the choice is in the history, and reads the same onc
 
     expect reply.status() < 300
     expect us.get("/events/{event}/history").json_at("items.2") == owed
+  })
+}
+
+test "each administrator answers for their own region, whoever's change saves the entry" {
+  with_server(() => {
+    event = event_at(signed_in("ci", "network"), "a", 0)
+    _ = report(signed_in("us", "network"), "a", Quake { stations: 5 })
+    _ = admin("deputy").put("/regions/ci/south", Area {}.body())
+    _ = admin().delete("/regions/ci/south")
+    expect story(event)[2..] == [
+      "admin:deputy region_changed, preferring ci.a/1",
+      "admin:root region_changed, preferring us.a/1",
+    ]
   })
 }
 

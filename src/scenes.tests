@@ -4,14 +4,15 @@ import time
 import server/scenarios { Reply, TestClient, as_user }
 import ./main
 
-const admin_token = "an-administrators-token"
+fn admin_token(name: Str) -> Text { "the-token-of-administrator-{name}" }
 
 pub fn with_server(scene: fn()) {
-  scenarios.run(main.main, settings: ["ADMIN_TOKENS=root:{admin_token}"], scene)
+  administrators = "root:{admin_token("root")},deputy:{admin_token("deputy")}"
+  scenarios.run(main.main, settings: ["ADMIN_TOKENS={administrators}"], scene)
 }
 
-pub fn admin() -> TestClient {
-  as_user("root").with_header("authorization", "Bearer {admin_token}")
+pub fn admin(name: Str = "root") -> TestClient {
+  as_user(name).with_header("authorization", "Bearer {admin_token(name)}")
 }
 
 pub fn issue_token(name: Str, role: Str) -> Reply {

@@ -94,6 +94,26 @@ test "each revision says what was sent, and when it arrived" {
   })
 }
 
+test "every part of an estimate is kept, at either end of its range" {
+  ends = [
+    `"time":"0000-01-01T00:00:00.000Z","latitude":-90,"longitude":-180,"depth_km":-100,"magnitude":-10,"stations":0`,
+    `"time":"9999-12-31T23:59:59.999999Z","latitude":90,"longitude":180,"depth_km":1000,"magnitude":12,"stations":9000`,
+  ]
+
+  (first, second) = each((ends[0], ends[1]), (ends[1], ends[0]))
+  with_server(() => {
+    ci = signed_in("ci", "network")
+    expect ci.post("/solutions", "\{\"code\":\"a\",{first}}").status() == 201
+    expect ci.put("/solutions/ci.a", "\{{second}}").status() == 200
+    for (path, sent) in [("/revisions/1", first), ("/revisions/2", second), ("", second)] {
+      shown = ci.get("/solutions/ci.a{path}")
+      for member in sent.split(',') {
+        expect shown.body.contains(member + ",") or shown.body.contains(member + "}")
+      }
+    }
+  })
+}
+
 test "only its own network revises a solution" {
   with_server(() => {
     ci = signed_in("ci", "network")

@@ -4,7 +4,7 @@ import tasks
 import server/scenarios { anonymous, checkpoint, count_writes_containing, kill, start, wait }
 import server/two_worlds
 import ./scenes {
-  Area, Quake, admin, event_at, issue_token, report, signed_in, split_into, with_server,
+  Area, Quake, admin, event_at, issue_token, merge_into, report, signed_in, split_into, with_server,
 }
 
 with scenarios
@@ -84,6 +84,20 @@ test "a token that's revoked while its request is arriving saves nothing" {
   })
 }
 
+test "the list says when a token was issued, and when it was first revoked" {
+  with_server(() => {
+    path = "/tokens/{issue_token("us", "network").text_at("id")}"
+    for _ in 0..2 {
+      wait(1h)
+      expect admin().delete(path).status() == 204
+    }
+
+    listed = admin().get("/tokens")
+    expect listed.is_time_near("items.0.issued_at", -2h)
+      and listed.is_time_near("items.0.revoked_at", -1h)
+  })
+}
+
 test "tokens are listed in pages, without their secrets" {
   with_server(() => {
     secret = issue_token("us", "network").text_at("token")
@@ -133,7 +147,7 @@ test "only an administrator can tell who has been issued a token" {
   two_worlds.run(with_server, worlds => {
     outsiders = ["network", "analyst", "reader"].map(role => signed_in(role, role))
     event = event_at(outsiders[0], "a", 0)
-    _ = event_at(outsiders[0], "b", 0)
+    other = event_at(outsiders[0], "b", 100)
     _ = worlds.secretly_either(
       owner: admin(),
       outsiders: outsiders + [anonymous()],
@@ -143,6 +157,7 @@ test "only an administrator can tell who has been issued a token" {
 
     for outsider in outsiders + [anonymous()] {
       _ = outsider.put("/regions/joe/home", Area {}.body())
+      _ = merge_into(outsider, event, [other])
       _ = split_into(outsider, event, [["network.a"], ["network.b"]])
     }
   })
