@@ -39,6 +39,18 @@ test "an outline that's surely a mistake is refused" {
   expect drawn([]) fails :no_area
 }
 
+test "an edge may span 180 degrees, and no more" {
+  expect box(0.0, 10.0, -90.0, 90.0).covers(5.0, 0.0)
+  expect box(0.0, 10.0, -90.0, each(90.000001, 269.999999)) fails :long_edge
+}
+
+test "an epicenter is rounded to the nearest millionth of a degree" {
+  square = box(-1.0, 1.0, -1.0, 1.0)
+  sign = each(-1.0, 1.0)
+  expect square.covers(sign * 1.0000004, sign * 1.0000004)
+  expect not square.covers(sign * 1.0000006, 0.0) and not square.covers(0.0, sign * 1.0000006)
+}
+
 test "corners read back as they were drawn" {
   expect box(32.5, 42.0, -124.412345, -114.1).corners()[0]
     == Corner { latitude: 32.5, longitude: -124.412345 }

@@ -56,6 +56,21 @@ test "a network at its limit of regions can still have one redrawn" {
     for i in 0..100 { expect grant("ci", "r{i}", Area {}).status() == 201 }
     expect grant("ci", "more", Area {}).text_at("error") == "too_many_regions"
     expect grant("ci", "r0", Area {}).status() == 200
+
+    _ = signed_in("us", "network")
+    expect grant("us", "first", Area {}).status() == 201
+  })
+}
+
+test "regions are listed in pages, with priorities from 0 to 1,000" {
+  with_server(() => {
+    ci = signed_in("ci", "network")
+    for priority in [-1, 0, 1_000, 1_001] { _ = grant("ci", "r{priority}", Area { priority }) }
+
+    first = ci.get("/regions?limit=1")
+    second = ci.get("/regions?limit=1&cursor={first.text_at("next")}")
+    expect first.int_at("items.0.priority") == 0 and second.int_at("items.0.priority") == 1_000
+    expect second.json_at("next") == "null"
   })
 }
 

@@ -40,6 +40,9 @@ test "each filter narrows the catalog, and pages leave nothing out" {
     expect hits("min_latitude=0&max_latitude=35") == "ci.small"
     expect hits("min_longitude=-120&max_longitude=0") == "ci.small"
     expect hits("min_longitude=140&max_longitude=-170") == "us.deep us.large"
+    expect hits("min_longitude=142&max_longitude=-118") == "us.deep us.large ci.small"
+    expect hits("min_longitude=142.1&max_longitude=-118.1") == "us.deep"
+    expect hits("min_longitude=-118&max_longitude=142") == "us.large ci.small"
     expect hits("min_longitude=170&max_longitude=180") == "us.deep"
     expect hits("network=ci") == "ci.small"
   })
