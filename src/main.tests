@@ -27,6 +27,29 @@ test "the first identifiers still resolve after a long chain of merges and split
   })
 }
 
+// The larger size is over the library's limit on an address, and the store's on a key.
+test "a huge identifier or cursor gets an ordinary answer" {
+  (size, refusal) = each((4_000, 404), (10_000, 414))
+  with_server(() => {
+    (us, ann) = (signed_in("us", "network"), signed_in("ann", "analyst"))
+    event = event_at(us, "a", 0)
+    _ = event_at(us, "b", 0)
+    huge = "z".repeat(size)
+    paths = [
+      "/events/*", "/events/*/history", "/solutions/*", "/solutions/*/revisions/1", "/regions/*/a",
+    ]
+    for path in paths { expect us.get(path.replace("*", huge)).status() == refusal }
+
+    expect correct(us, huge, Quake {}).status() == refusal
+    expect grant(huge, "a", Area {}).status() == refusal
+    expect admin().delete("/regions/{huge}/a").status() == refusal
+    expect admin().delete("/tokens/{huge}").status() == refusal
+    expect merge_into(ann, event, [huge]).status() == 404
+    expect split_into(ann, event, [["us.a"], [huge]]).text_at("error") == "parts_mismatch"
+    expect us.get("/events/{event}/history?cursor={huge}").int_at("items.size") == 0
+  })
+}
+
 fn keyed(client: TestClient, key: Str) -> TestClient { client.with_header("idempotency-key", key) }
 
 // This runs many times, with a crash, a power loss or a bad disk at each write and sync in turn.
