@@ -106,3 +106,23 @@ test "a redrawing that's overtaken saves what the other owes, or is refused if t
     expect blamed == quakes
   }
 }
+
+// Maps that stop at the date line write a corner on it twice, as 180 and then as -180.
+test "a region that jumps across the date line is refused, and not taken for the rest of the world" {
+  with_server(() => {
+    _ = signed_in("fj", "network")
+    corners = [
+      (-25, 170),
+      (-25, 180),
+      (-25, -180),
+      (-25, -170),
+      (-10, -170),
+      (-10, -180),
+      (-10, 180),
+      (-10, 170),
+    ].map(((latitude, longitude)) => "\{\"latitude\":{latitude},\"longitude\":{longitude}}")
+
+    reply = admin().put("/regions/fj/fiji", "\{\"corners\":[{corners.join(",")}]}")
+    expect reply.status() == 400 and reply.text_at("error") == "long_edge"
+  })
+}
