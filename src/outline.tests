@@ -87,3 +87,40 @@ test "any polygon covers what a model says it does" (corners: List<(Small, Small
     }
   }
 }
+
+// A corner near the date line, `degrees_off` to its east or west.
+data NearLine { latitude: Small, degrees_off: Small, is_east: Bool }
+
+fn NearLine.past_180(self) -> (F64, F64) {
+  (F64(@latitude), F64(if @is_east { 180 + @degrees_off } else { 180 - @degrees_off }))
+}
+
+fn NearLine.within_180(self) -> (F64, F64) {
+  (F64(@latitude), F64(if @is_east { @degrees_off - 180 } else { 180 - @degrees_off }))
+}
+
+test "however a region near the date line is written, it covers what was meant or is refused" (
+  corners: List<NearLine>,
+  marks_crossings: Bool,
+) {
+  var path = List<NearLine>()
+  for i, corner in corners {
+    path.push(corner)
+    if marks_crossings and corners[(i + 1) % corners.size].is_east != corner.is_east {
+      path.push(NearLine { ..corner, degrees_off: 0 })
+      path.push(NearLine { ..corner, degrees_off: 0, is_east: not corner.is_east })
+    }
+  }
+
+  meant = drawn(path.map(corner => corner.past_180())) catch :no_area { return }
+  written = drawn(path.map(corner => corner.within_180())) catch :long_edge {
+    expect path.any(corner => corner.is_east) and path.any(corner => not corner.is_east)
+    return
+  }
+
+  for y in 0..=6 {
+    for x in [-90.0, -177.0, -179.5, -180.0, 0.0, 177.0, 179.5] {
+      expect written.covers(F64(y), x) == meant.covers(F64(y), x)
+    }
+  }
+}
