@@ -29,7 +29,8 @@
 - A network has at most 100 regions, each of 3 to 1,000 corners. Corners and epicenters are compared
   to a millionth of a degree. Where an outline crosses itself, what it encloses twice is outside.
 - An outline is refused if its corners are in one line, or if an edge spans more than 180 degrees of
-  longitude without spanning exactly 360.
+  longitude. One edge may span exactly 360, as a polar cap's does along the pole, and so may both
+  edges of a plain band around the world.
 - In a large catalog, a change of region gets 409 `regions_busy` if another overtakes it.
 - A change of region is in an event's history only if it changed which solution is preferred.
 - Depth is -100 to 1,000 km, and magnitude -10 to 12. A time is kept to the microsecond, and may be

@@ -42,11 +42,16 @@ pub fn Outline.through(corners: [Corner]) -> Outline {
   if points.all(point => side(first, second, point) == 0) { fail Flaw.no_area }
 
   // Whoever joins 170 to -170 means to cross the date line, but would get the rest of the world.
-  // An edge that goes exactly all the way round, as a polar cap's does, can't be misread.
+  var full_turns = 0
   for i, point in points {
     width = (point.x - points[(i + 1) % points.size].x).abs()
-    if width > full_turn / 2 and width != full_turn { fail Flaw.long_edge }
+    if width == full_turn { full_turns += 1 } else if width > full_turn / 2 { fail Flaw.long_edge }
   }
+
+  // So would whoever crosses it by joining 180 to -180, and comes back the same way. A polar cap
+  // needs just one such edge, and a band around the world has all its corners on one meridian.
+  is_band = points.all(point => (point.x - first.x) % full_turn == 0)
+  if full_turns > 1 and not is_band { fail Flaw.long_edge }
 
   var south_west = first, north_east = first
   for point in points {

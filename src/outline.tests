@@ -31,6 +31,13 @@ test "a box can cover the whole world" (latitude: Latitude, longitude: Longitude
   expect box(-90.0, 90.0, 0.0, 360.0).covers(latitude, longitude)
 }
 
+test "a cap can follow a coast all the way around a pole" {
+  antarctica =
+    drawn([(-70.0, -180.0), (-60.0, 0.0), (-70.0, 180.0), (-90.0, 180.0), (-90.0, -180.0)])
+  expect antarctica.covers(-75.0, each(-180.0, -90.0, 0.0, 180.0))
+  expect antarctica.covers(-61.0, 0.0) and not antarctica.covers(-61.0, 180.0)
+}
+
 test "an outline that's surely a mistake is refused" {
   expect box(-25.0, -10.0, 170.0, -170.0) fails :long_edge
   expect box(10.0, 10.0, 0.0, 20.0) fails :no_area

@@ -39,7 +39,7 @@ fn checked_outline(corners: [Corner]) -> Outline {
     fail match flaw {
       :no_area => error.bad_request("the corners are all in one line", code: "no_area")
       :long_edge => error.bad_request(
-        "an edge spans over 180 degrees of longitude. To cross the date line, write -170 as 190",
+        "an edge spans over 180 degrees of longitude. To cross the date line, write -170 as 190. To go the long way, add corners along it",
         code: "long_edge",
       )
     }
