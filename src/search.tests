@@ -1,8 +1,11 @@
+import tasks
 import server/scenarios
+import ./estimate { Estimate }
 import ./scenes {
   Area, Quake, admin, correct, event_at, grant, merge_into, report, signed_in, split_into, time_at,
   with_server,
 }
+import ./state { Event }
 
 with scenarios
 
@@ -93,4 +96,36 @@ test "a filter that makes no sense is refused" {
       expect admin().get("/events?{query}").status() == 400
     }
   })
+}
+
+// A request has 256 MiB, and a real catalog has millions of events. This is the same in small.
+test "a search's memory doesn't grow with the events that it passes over" {
+  set_time_limit(120s)
+  var state = State {}
+  for i in 0..10_000 {
+    time = Moment.epoch() + 1h * i
+    estimate = Estimate { time, latitude: 0.0, longitude: 0.0, depth_km: 0.0, magnitude: 1.0 }
+    for network in ["ci", "us"] {
+      solution = Solution { network, revision: 1, estimate, event: "{i}" }
+      state.solutions.insert("{network}.{i}", solution)
+    }
+
+    state.events.insert("{i}", Event { solutions: ["ci.{i}", "us.{i}"] })
+  }
+
+  // Every event has a solution that matches, and prefers its other one.
+  asked = Search {
+    network: "us",
+    start: none,
+    end: none,
+    min_latitude: none,
+    max_latitude: none,
+    min_depth_km: none,
+    max_depth_km: none,
+    min_magnitude: none,
+    max_magnitude: none,
+  }
+
+  page = tasks.isolated(limits: tasks.Limits { memory: 1 << 20 }, () => find(state, asked))
+  expect page.items.is_empty() and page.next is none
 }
