@@ -143,10 +143,14 @@ pub spec fn is_preferred(state: State, event: Text, id: Text, authority: Authori
   state.events.row(event) is some(row) and is_right_choice(state, row.solutions, id, authority)
 }
 
+// A walk may pass millions of events, and a request's memory is limited.
+const max_remembered = 1_000
+
 // Remembers each event's choice during one walk, since the walk meets an event once for each of its
 // solutions. It borrows the state, which therefore can't change under it.
 pub type Choices { pub readonly state: read State, known: Map<Text, Candidate> = Map() }
   claim every event, choice in @known { is_preferred(@state, event, choice.id, choice.authority) }
+  claim @known.size <= max_remembered
 
 pub fn Choices.of_event(edit self, event: Str) -> Candidate {
   claim is_preferred(@state, event, result.id, result.authority)
