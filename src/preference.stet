@@ -146,8 +146,8 @@ pub spec fn is_preferred(state: State, event: Text, id: Text, authority: Authori
 // A walk may pass millions of events, and a request's memory is limited.
 const max_remembered = 1_000
 
-// Remembers each event's choice during one walk, since the walk meets an event once for each of its
-// solutions. It borrows the state, which therefore can't change under it.
+// Remembers recent choices during one walk by time, which meets an event once for each of its
+// solutions, usually close together. It borrows the state, which therefore can't change under it.
 pub type Choices { pub readonly state: read State, known: Map<Text, Candidate> = Map() }
   claim every event, choice in @known { is_preferred(@state, event, choice.id, choice.authority) }
   claim @known.size <= max_remembered
@@ -157,6 +157,7 @@ pub fn Choices.of_event(edit self, event: Str) -> Candidate {
 
   if @known.get(event) is some(known) { return known }
   choice = choose(@state, @state.event(event).solutions)
+  if @known.size == max_remembered { @known = Map() }
   @known[event] = choice
   choice
 }
