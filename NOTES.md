@@ -25,6 +25,7 @@
 ## Other rules
 - A name may have several tokens. Administrators appear in the history as `admin:NAME`.
 - Revoking a network's tokens leaves its solutions and regions as they are.
+- Once the server's memory is full, writes get 507, but a token can still be revoked.
 - A region can only be drawn for a network that has been issued a token.
 - A network has at most 100 regions, each of 3 to 1,000 corners. Corners and epicenters are compared
   to a millionth of a degree. Where an outline crosses itself, what it encloses twice is outside.

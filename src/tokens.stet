@@ -68,6 +68,7 @@ fn list(_: Administrator, request: Request, wanted: Wanted) -> Page<TokenView> {
 
 fn revoke(caller: Administrator, request: Request, id: Str) -> Response {
   database.write(request, caller.by, (state, tx) => {
+    tx.allow_when_full()  // This may be the token that filled the store.
     token = error.found(state.tokens.get(id))
     state.tokens.put(id, Token { ..token, revoked_at: token.revoked_at else tx.now })
     http.empty(204)
