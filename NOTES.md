@@ -5,8 +5,13 @@
   merge or split", and doesn't list regions. But it also says that an authority is preferred
   *whenever* there is one. So the regions as they're drawn now apply to the whole catalog.
 - **Can two solutions from one network be the same quake?** The spec groups by time and place alone,
-  so they can. If they were two quakes, an analyst splits them.
+  so they can. If they were two quakes, an analyst splits them. Until then, an M3 foreshock with
+  more stations can hide an M7 that came 10 seconds later from a search for `min_magnitude=7`.
 - **Can a network withdraw a false alarm?** The spec only lets it submit and revise, so it can't.
+- **Should a network have a quota?** The spec gives none, so one network's token can fill the
+  server's memory, and what it sent stays after the token is revoked.
+- **Should a search refuse a filter that it doesn't know?** The spec doesn't say. It's ignored, so
+  `minmagnitude=7` finds every event. An unknown field in a body gets 400.
 
 ## What must always hold
 1. If any of an event's solutions comes from a network with authority where that solution places the
@@ -23,6 +28,8 @@
 9. A token is shown once, to the administrator who issued it. It's never stored or logged.
 
 ## Other rules
+- A name is 1 to 64 lower-case letters, digits, `-` or `_`, and a solution's code may have capitals
+  too. A reason is at most 2,000 bytes.
 - A name may have several tokens. Administrators appear in the history as `admin:NAME`.
 - Revoking a network's tokens leaves its solutions and regions as they are.
 - Once the server's memory is full, writes get 507, but a token can still be revoked.
@@ -32,16 +39,23 @@
 - An outline is refused if its corners are in one line, or if an edge spans more than 180 degrees of
   longitude. One edge may span exactly 360, as a polar cap's does along the pole, and so may both
   edges of a plain band around the world.
+- An outline around a pole has to run along the map's edge, at 90 or -90. A bare ring of corners is
+  read on the flat map like any other, and leaves the pole out.
 - In a large catalog, a change of region gets 409 `regions_busy` if another overtakes it.
 - A change of region is in an event's history only if it changed which solution is preferred.
 - Depth is -100 to 1,000 km, and magnitude -10 to 12. A time is kept to the microsecond, and may be
   any in the years 0 to 9999, even a future one. `stations` is 0 if it's left out, also in a revision.
+- A leap second is kept as the first second of the next day.
 - For grouping, the closest event has the least sum of time apart over 16 s and distance over
   100 km. A tie goes to the earlier time, and then to the first solution id. Depth isn't compared.
 - Which solutions are grouped can depend on the order of arrival, though the choice among them can't.
 - An event has at most 1,000 solutions. A new solution passes over a full event, and a merge that
   would overfill one gets 409.
 - Merging or splitting a retired event gets 409, and isn't passed on to its current events.
+- A merge between two pages of an event's history can add earlier entries, which the later pages
+  don't show.
+- A cursor that the server didn't give isn't refused. It gives a list's first page, or in an event's
+  history, perhaps an empty one.
 - A search whose `min_longitude` is above its `max_longitude` crosses the date line. An event whose
   preferred solution changes between two pages may be on both or neither. Events with the same time
   are in the order of their preferred solutions' ids.
