@@ -73,7 +73,7 @@ test "a merge chooses again, and the duplicates' identifiers lead to the survivo
     retired = us.get("/events/{b}")
     expect retired.text_at("status") == "merged" and retired.json_at("preferred") == "null"
     expect us.get("/solutions/ci.b").text_at("event") == c
-    expect event_at(us, "late", 101) == c
+    expect event_at(signed_in("nc", "network"), "late", 101) == c
   })
 }
 
@@ -117,17 +117,18 @@ test "a split chooses again in each part, and the identifier leads to them all" 
     _ = grant("ci", "south", Area {})
     joined = event_at(ci, "a", 0)
     _ = report(us, "a", Quake { second: 1, stations: 90 })
-    _ = report(us, "b", Quake { second: 12 })
+    nc = signed_in("nc", "network")
+    _ = report(nc, "b", Quake { second: 12 })
 
-    reply = split_into(signed_in("ann", "analyst"), joined, [["us.a", "ci.a"], ["us.b"]])
+    reply = split_into(signed_in("ann", "analyst"), joined, [["us.a", "ci.a"], ["nc.b"]])
     expect reply.text_at("status") == "split"
-    (first, second) = (event_of("ci.a"), event_of("us.b"))
+    (first, second) = (event_of("ci.a"), event_of("nc.b"))
     expect leads_to(joined) == [first, second] and first != joined and second != joined
-    expect preferred_in(first) == "ci.a" and preferred_in(second) == "us.b"
+    expect preferred_in(first) == "ci.a" and preferred_in(second) == "nc.b"
 
     // Neither a revision nor a newcomer undoes the analyst's work.
-    expect correct(us, "us.b", Quake {}).text_at("event") == second
-    _ = report(ci, "c", Quake {})
+    expect correct(nc, "nc.b", Quake {}).text_at("event") == second
+    _ = report(signed_in("uw", "network"), "c", Quake {})
     expect leads_to(joined) == [first, second]
   })
 }
@@ -147,7 +148,7 @@ test "a split has to account for each solution once" {
   with_server(() => {
     (us, ann) = (signed_in("us", "network"), signed_in("ann", "analyst"))
     event = event_at(us, "a", 0)
-    for code in ["b", "c"] { expect event_at(us, code, 0) == event }
+    _ = merge_into(ann, event, [event_at(us, "b", 20), event_at(us, "c", 40)])
     _ = event_at(us, "far", 100)
 
     expect split_into(us, event, [["us.a"], ["us.b", "us.c"]]).status() == 403
@@ -174,15 +175,16 @@ test "a solution that arrives during a split isn't lost" {
   with_server(() => {
     (us, ann) = (signed_in("us", "network"), signed_in("ann", "analyst"))
     event = event_at(us, "a", 0)
-    _ = event_at(us, "b", 1)
+    _ = event_at(signed_in("ci", "network"), "b", 1)
+    nc = signed_in("nc", "network")
     (arrived_in, status) = simulate(only: [], () => {
       tasks.all(
-        () => event_at(us, "c", 2),
-        () => split_into(ann, event, [["us.a"], ["us.b"]]).status(),
+        () => event_at(nc, "c", 2),
+        () => split_into(ann, event, [["us.a"], ["ci.b"]]).status(),
       )
     })
 
     expect status == if arrived_in == event { 409 } else { 200 }
-    expect leads_to(arrived_in) == [arrived_in] and event_of("us.c") == arrived_in
+    expect leads_to(arrived_in) == [arrived_in] and event_of("nc.c") == arrived_in
   })
 }

@@ -7,11 +7,13 @@ fn at(second: F64, latitude: Latitude, longitude: Longitude) -> Estimate {
   Estimate { time, latitude, longitude, depth_km: 10.0, magnitude: 5.0 }
 }
 
-// Submits each in turn, and returns its event as the position of the first solution in that event.
+// Submits each in turn from a network of its own, and returns its event as the position of the
+// first solution in that event.
 fn grouped(estimates: [Estimate]) -> List<Int> {
-  var state = State {}, tx = saved_state.fake_tx("ci", Moment.epoch()), events = List<Text>()
+  var state = State {}, events = List<Text>()
   for i, estimate in estimates {
-    id = catalog.submit(edit state, edit tx, i.zero_pad(4), estimate)
+    var tx = saved_state.fake_tx(i.zero_pad(4), Moment.epoch() + 1s * i)
+    id = catalog.submit(edit state, edit tx, "a", estimate)
     events.push(state.solution(id).event)
   }
 

@@ -1,7 +1,5 @@
 import tasks
 import server/scenarios { kill, start }
-import ./catalog
-import ./estimate { Estimate }
 import ./outline { Corner, Outline }
 import ./state { Region }
 import ./scenes {
@@ -101,7 +99,7 @@ test "a region that changes the choice is in the history, and reads the same onc
     kill()
     start([])
     reply = match next_change {
-      "join" => report(ci, "b", Quake { stations: 9 })
+      "join" => report(signed_in("nc", "network"), "b", Quake { stations: 9 })
       "revise" => correct(ci, "ci.a", Quake { latitude: 50.0 })
       "absorb" => merge_into(ann, event, [other])
       "be absorbed" => merge_into(ann, other, [event])
@@ -153,18 +151,7 @@ test "regions that are drawn at the same moment each answer for their own effect
 }
 
 test "settling in batches reaches every event once" {
-  var state = State {}, tx = saved_state.fake_tx("ci", Moment.epoch())
-  for i in 0..5 {
-    time = Moment.epoch() + 1h * i
-    quake = Estimate { time, latitude: 0.0, longitude: 0.0, depth_km: 0.0, magnitude: 1.0 }
-    _ = catalog.submit(edit state, edit tx, "inside{i}", quake)
-    _ = catalog.submit(edit state, edit tx, "outside{i}", Estimate {
-      ..quake,
-      latitude: -0.1,
-      stations: 1,
-    })
-  }
-
+  var state = scenes.disputed_quakes(5), tx = saved_state.fake_tx("root", Moment.epoch() + 1h)
   corners =
     [(0.0, 0.0), (1.0, 0.0), (0.0, 1.0)].map(((y, x)) => Corner { latitude: y, longitude: x })
   region = Region { priority: 0, outline: Outline.through(corners) }

@@ -33,7 +33,7 @@ test "a huge identifier or cursor gets an ordinary answer" {
   with_server(() => {
     (us, ann) = (signed_in("us", "network"), signed_in("ann", "analyst"))
     event = event_at(us, "a", 0)
-    _ = event_at(us, "b", 0)
+    _ = event_at(signed_in("ci", "network"), "b", 0)
     huge = "z".repeat(size)
     paths = [
       "/events/*", "/events/*/history", "/solutions/*", "/solutions/*/revisions/1", "/regions/*/a",

@@ -1,6 +1,4 @@
 import server/scenarios
-import ./catalog
-import ./estimate { Estimate }
 import ./scenes { Area, admin, grant, signed_in, with_server }
 
 with scenarios
@@ -79,15 +77,7 @@ test "regions are listed in pages, with priorities from 0 to 1,000" {
 test "a redrawing that's overtaken saves what the other owes, or is refused if that's too much" {
   set_time_limit(120s)
   quakes = each(500, 501)
-  var state = State {}, tx = saved_state.fake_tx("ci", Moment.epoch())
-  for i in 0..quakes {
-    time = Moment.epoch() + 1h * i
-    inside = Estimate { time, latitude: 0.0, longitude: 0.0, depth_km: 0.0, magnitude: 1.0 }
-    outside = Estimate { ..inside, latitude: -0.1, stations: 1 }
-    _ = catalog.submit(edit state, edit tx, "inside{i}", inside)
-    _ = catalog.submit(edit state, edit tx, "outside{i}", outside)
-  }
-
+  var state = scenes.disputed_quakes(quakes), tx = saved_state.fake_tx("root", Moment.epoch() + 1h)
   corners =
     [(0.0, 0.0), (1.0, 0.0), (0.0, 1.0)].map(((y, x)) => Corner { latitude: y, longitude: x })
   region = Region { priority: 0, outline: Outline.through(corners) }

@@ -1,8 +1,12 @@
 // What the scenes share. They run the real server on a simulated network, disk and clock.
 import json
 import time
+import server/saved_state
 import server/scenarios { Reply, TestClient, as_user }
+import ./catalog
+import ./estimate { Estimate }
 import ./main
+import ./state { State }
 
 fn admin_token(name: Str) -> Text { "the-token-of-administrator-{name}" }
 
@@ -91,3 +95,20 @@ pub fn split_into(analyst: TestClient, event: Str, parts: List<List<Text>>) -> R
 }
 
 pub fn event_of(solution: Str) -> Text { admin().get("/solutions/{solution}").text_at("event") }
+
+// A catalog in which ci places each quake at (0, 0), and then us, with more stations, just south of
+// there. Its history ends within a minute of the epoch.
+pub fn disputed_quakes(count: Int) -> State {
+  var state = State {}
+  var ci = saved_state.fake_tx("ci", Moment.epoch())
+  var us = saved_state.fake_tx("us", Moment.epoch() + 30s)
+  for i in 0..count {
+    time = Moment.epoch() + 1h * i
+    inside = Estimate { time, latitude: 0.0, longitude: 0.0, depth_km: 0.0, magnitude: 1.0 }
+    outside = Estimate { ..inside, latitude: -0.1, stations: 1 }
+    _ = catalog.submit(edit state, edit ci, "inside{i}", inside)
+    _ = catalog.submit(edit state, edit us, "outside{i}", outside)
+  }
+
+  state
+}

@@ -76,16 +76,26 @@ def circle(latitude, priority=0):
     return {"priority": priority, "corners": corners}
 
 
-def largest_event():
+def full_event():
+    """Returns the event that's started by a solution with no room in a full one."""
+    networks = [issue(f"{i:064}", "network") for i in range(1001)]
+    with timed("1,000 networks' solutions in one event"):
+        events = {report(network, "c" * 64, -1000)["event"] for network in networks[:1000]}
+    assert len(events) == 1
+    with timed("one more, which starts another event"):
+        overflow = report(networks[1000], "c" * 64, -1000)["event"]
+    assert overflow not in events
+    return overflow
+
+
+def largest_event(overflow):
+    """Its solutions are all one network's, so that one set of regions is tested for them all."""
     name = "n" * 64
     network, analyst = issue(name, "network"), issue("ann", "analyst")
-    with timed("1,000 solutions in one event"):
-        replies = [report(network, f"{i:064}", -1000) for i in range(1000)]
-    event = replies[0]["event"]
-    assert all(reply["event"] == event for reply in replies)
-    with timed("one more, which starts another event"):
-        overflow = report(network, "overflow", -1000)["event"]
-    assert overflow != event
+    with timed("1,000 solutions from one network, merged into one event"):
+        replies = [report(network, f"{i:064}", -2000 - i * 20) for i in range(1000)]
+        event, *duplicates = [reply["event"] for reply in replies]
+        call(analyst, "POST", f"/events/{event}/merge", {"duplicates": duplicates})
 
     # Rising priorities are the worst case, since every region has to be tested for every solution.
     with timed("100 overlapping regions of 1,000 corners"):
@@ -107,7 +117,7 @@ def largest_event():
         merged = call(analyst, "POST", f"/events/{parts[0]}/merge", body)
     assert merged["authority"]["region"] == "r099"
     with timed("their history"):
-        assert len(every_page(f"/events/{event}/history?")) == 1000 + 1 + 1001 + 1000
+        assert len(every_page(f"/events/{event}/history?")) == 1000 + 1000 + 1 + 1001 + 1000
     with timed("the largest event, and every region"):
         assert len(call(ADMIN, "GET", f"/events/{parts[0]}")["solutions"]) == 1000
         assert len(every_page("/regions?")) == len(every_page("/regions/history?")) == 100
@@ -160,7 +170,7 @@ def rival_administrators(events):
 
 server = start()
 try:
-    retired, current = largest_event()
+    retired, current = largest_event(full_event())
     events = busy_catalog()
     server.kill()
     server.wait()
