@@ -1,5 +1,5 @@
 import tasks
-import server/scenarios
+import server/scenarios { TestClient }
 import ./scenes {
   Area, Quake, admin, correct, event_at, event_of, split_into, grant, leads_to, merge_into,
   preferred_in, report, signed_in, with_server,
@@ -55,6 +55,47 @@ test "networks that report at the same moment get one event" {
     })
 
     expect events.all(event => event == events[0]) and preferred_in(events[0]) == "nc.a"
+  })
+}
+
+const ridgecrest = Quake { latitude: 35.77, longitude: -117.6, depth_km: 8.0, magnitude: 3.0 }
+
+fn event_in_ridgecrest(network: TestClient, code: Str, second: Int, stations: Int = 0) -> Text {
+  report(network, code, Quake { ..ridgecrest, second, stations }).text_at("event")
+}
+
+test "a foreshock doesn't hide the main shock that its network reports next" {
+  with_server(() => {
+    (ci, us) = (signed_in("ci", "network"), signed_in("us", "network"))
+    fore = event_in_ridgecrest(ci, "fore", 0, stations: 40)
+    main_shock = Quake { ..ridgecrest, second: 10, magnitude: 7.1, stations: 20 }
+    main = report(ci, "main", main_shock).text_at("event")
+
+    found = us.get("/events?min_magnitude=7")
+    expect found.int_at("items.size") == 1 and found.text_at("items.0.preferred.id") == "ci.main"
+    expect main != fore
+
+    expect event_in_ridgecrest(us, "a", 9) == main
+    expect event_in_ridgecrest(us, "b", 8) == fore
+    expect not [fore, main].has(event_in_ridgecrest(us, "c", 9))
+  })
+}
+
+test "a solution passes over an event that has its network's, even if that isn't preferred" {
+  with_server(() => {
+    (ci, us) = (signed_in("ci", "network"), signed_in("us", "network"))
+    ann = signed_in("ann", "analyst")
+    first = event_in_ridgecrest(us, "a", 0, stations: 50)
+    expect event_in_ridgecrest(ci, "a", 1) == first and preferred_in(first) == "us.a"
+    second = event_in_ridgecrest(ci, "b", 2)
+    expect second != first
+
+    merged = merge_into(ann, first, [second])
+    expect merged.status() == 200 and merged.int_at("solutions.size") == 3
+
+    // What counts is the solutions that an event has now.
+    expect split_into(ann, first, [["us.a"], ["ci.a", "ci.b"]]).status() == 200
+    expect event_in_ridgecrest(ci, "c", 2) == event_of("us.a")
   })
 }
 
