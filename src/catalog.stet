@@ -36,6 +36,15 @@ pub fn submit(edit state: State, edit tx: Tx, code: Str, estimate: Estimate) -> 
     state.home(result) is some(event) and state.events.differs_only_at((old state).events, event)
   }
 
+  // Two codes from one network are two quakes, so neither can hide the other.
+  claim if succeeds and (old state).is_valid() {
+    every other: Text {
+      if other != result and state.solutions.row(other)?.network == old tx.user_id {
+        state.home(other) != state.home(result)
+      }
+    }
+  }
+
   claim if succeeds {
     cited = Cited { solution: result, revision: 1 }
     state.home(result) is some(event)

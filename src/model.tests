@@ -9,7 +9,7 @@ import ./scenes {
 }
 
 // With so few values, steps often meet. All quakes are on one meridian, half a degree apart.
-type Network = ci | us
+type Network = ci | nc | us
 type Few = Int where 0 <= it <= 2
 data Guess { tens_of_seconds: Few, place: Few, stations: Few }
 data Band { network: Network, name: Bool, from_place: Few, to_place: Few, priority: Few }
@@ -76,8 +76,9 @@ fn Model.preferred(self, members: [Int]) -> Known {
 }
 
 // One step in time is 10 s and one in place is 56 km, so two steps of either are too far.
-fn Model.nearby(self, guess: Guess) -> Text? {
+fn Model.nearby(self, network: Network, guess: Guess) -> Text? {
   near = @current.filter_map((event, members) => {
+    if members.any(at => @solutions[at].network == network) { return none }
     chosen = @preferred(members)
     in_time = (chosen.guess.tens_of_seconds - guess.tens_of_seconds).abs()
     in_place = (chosen.guess.place - guess.place).abs()
@@ -128,7 +129,7 @@ fn Model.take_step(edit self, step: Step, networks: [TestClient], analyst: TestC
     :submit(network, guess) => {
       reply = report(networks[Int(network)], "s{@solutions.size}", guess.quake())
       event = reply.text_at("event")
-      nearby = @nearby(guess)
+      nearby = @nearby(network, guess)
       if nearby is some(near) { expect event == near } else { expect not @published.has(event) }
 
       @current.get_or_insert(event, []).push(@solutions.size)
@@ -341,7 +342,7 @@ test "the server agrees with a plain model" (first: [Guess; 4], steps: Steps, pa
     analyst = signed_in("ann", "analyst")
     var model = Model {}
     for i, guess in first {
-      model.take_step(:submit(Network.all[i % 2], guess), networks, analyst)
+      model.take_step(:submit(Network.all[i % 3], guess), networks, analyst)
     }
 
     model.compare()

@@ -304,11 +304,10 @@ pub State is saved_state.Stored {
     )
     proved require events_only_grow
 
+    is_analyst = tx.role == Role.analyst.number()
     tx.guard_rule(
       "only an analyst retires an event",
-      events.all_changes(before.events, (_, _, now) => {
-        now?.status == :current or tx.role == Role.analyst.number()
-      }),
+      events.all_changes(before.events, (_, _, now) => now?.status == :current or is_analyst),
     )
 
     tx.guard_rule(
@@ -331,6 +330,20 @@ pub State is saved_state.Stored {
       events.all_changes(before.events, (_, _, now) => {
         event = now else return true
         Set.of(event.solutions).size == event.solutions.size
+      }),
+    )
+
+    // Only a solution that arrives in an event is tested, since others may be there with it
+    // already.
+    tx.guard_rule(
+      "only an analyst puts two of a network's solutions in one event",
+      is_analyst or solutions.all_changes(before.solutions, (id, was, now) => {
+        solution = now else return true
+        if was?.event == solution.event { return true }
+        event = events.get(solution.event) else return true
+        event.solutions.all(
+          other => other == id or solutions.get(other)?.network != solution.network
+        )
       }),
     )
 

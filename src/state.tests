@@ -263,6 +263,24 @@ test "no event lists a solution twice" {
   }).contains("a solution twice")
 }
 
+// Adds a solution to the event that has "ci.a".
+fn State.add_beside(edit self, network: Str, code: Str) {
+  id = "{network}.{code}"
+  @revisions.insert((id, 1), Revision { estimate: quake, received_at: Moment.epoch() })
+  @solutions.insert(id, Solution { ..@solution("ci.a"), network, revision: 1, estimate: quake })
+  @edit_event_of("ci.a", event => { event.solutions = event.solutions + [id] })
+}
+
+test "only an analyst puts two of a network's solutions in one event" {
+  network = each("ci", "us", "nc")
+  var before = sample()
+  for code in ["a", "b"] { before.add_beside("us", code) }
+  var after = copy before
+  after.add_beside(network, "new")
+  broken = rule_broken_between(before, after, network, :network)
+  expect broken.contains("two of a network's") == (network != "nc")
+}
+
 test "an event's history only grows, and names the true author, time and region" {
   entry = copy sample().history.all().values()[0]
   expect broken_rule("ci", :network, state => state.history.insert(("new", "1"), entry)) == ""
