@@ -4,9 +4,6 @@
 - **Does redrawing a region affect past events?** The spec chooses again "after every revision,
   merge or split", and doesn't list regions. But it also says that an authority is preferred
   *whenever* there is one. So the regions as they're drawn now apply to the whole catalog.
-- **Can two solutions from one network be the same quake?** The spec groups by time and place alone,
-  so they can. If they were two quakes, an analyst splits them. Until then, an M3 foreshock with
-  more stations can hide an M7 that came 10 seconds later from a search for `min_magnitude=7`.
 - **Can a network withdraw a false alarm?** The spec only lets it submit and revise, so it can't.
 - **Should a network have a quota?** The spec gives none, so one network's token can fill the
   server's memory, and what it sent stays after the token is revoked.
@@ -26,6 +23,7 @@
 8. A name keeps its role for good. A revoked token stays revoked, and can't save anything, even in a
    request that had already begun.
 9. A token is shown once, to the administrator who issued it. It's never stored or logged.
+10. Only an analyst's merge puts two solutions of one network in the same event.
 
 ## Other rules
 - A name is 1 to 64 lower-case letters, digits, `-` or `_`, and a solution's code may have capitals
@@ -51,6 +49,7 @@
 - Which solutions are grouped can depend on the order of arrival, though the choice among them can't.
 - An event has at most 1,000 solutions. A new solution passes over a full event, and a merge that
   would overfill one gets 409.
+- An event that was saved with two of a network's solutions keeps them until an analyst splits it.
 - Merging or splitting a retired event gets 409, and isn't passed on to its current events.
 - A merge between two pages of an event's history can add earlier entries, which the later pages
   don't show.

@@ -61,7 +61,7 @@ pub fn submit(edit state: State, edit tx: Tx, code: Str, estimate: Estimate) -> 
     fail error.conflict("you've already used that code, so revise its solution", code: "code_taken")
   }
 
-  nearby = grouping.event_for(state, estimate)
+  nearby = grouping.event_for(state, tx.user_id, estimate)
   event = nearby else tx.new_id()
   state.revisions.insert((id, 1), Revision { estimate, received_at: tx.now })
   state.solutions.insert(id, Solution { network: tx.user_id, revision: 1, estimate, event })

@@ -26,10 +26,18 @@ fn separation(a: Estimate, b: Estimate) -> F64? {
   if in_time <= 1.0 and in_space <= 1.0 { in_time + in_space } else { none }
 }
 
+// Whether the event is current, and has none of the network's solutions.
+spec fn is_open_to(state: State, event: Text, network: Text) -> Bool {
+  state.is_current(event) and every id: Text {
+    if state.lists(event, id) { state.solutions.row(id)?.network != network }
+  }
+}
+
 // The event whose preferred solution is closest to the estimate, if any is close enough. Its other
-// solutions don't count, or a swarm of quakes would be chained into one event.
-pub fn event_for(state: State, estimate: Estimate) -> Text? {
-  claim if result is some(event) and state.is_valid() { state.is_current(event) }
+// solutions don't count, or a swarm of quakes would be chained into one event. An event that has
+// one of the network's solutions is passed over, since two codes from one network are two quakes.
+pub fn event_for(state: State, network: Str, estimate: Estimate) -> Text? {
+  claim if result is some(event) and state.is_valid() { is_open_to(state, event, network) }
 
   var closest: (F64, Text)? = none, choices = preference.Choices(state)
   around = state.solutions
@@ -38,13 +46,17 @@ pub fn event_for(state: State, estimate: Estimate) -> Text? {
     .through(estimate.time + max_time_apart)
 
   for row in around {
-    invariant if closest is some((_, event)) and state.is_valid() { state.is_current(event) }
+    invariant if closest is some((_, event)) and state.is_valid() {
+      is_open_to(state, event, network)
+    }
 
     solution = row.value()
+    if solution.network == network { continue }
     apart = separation(estimate, solution.estimate) else continue
     if closest is some((least, _)) and least <= apart { continue }
     if choices.of_event(solution.event).id != row.key() { continue }
-    if state.event(solution.event).solutions.size < max_event_size {
+    members = state.event(solution.event).solutions
+    if members.size < max_event_size and members.all(id => state.solution(id).network != network) {
       closest = (apart, solution.event)
     }
   }

@@ -55,3 +55,19 @@ test "a full event takes no more solutions" {
   events = grouped(List.filled(max_event_size + 2, at(0.0, 0.0, 0.0)))
   expect events.last_items(3) == [0, max_event_size, max_event_size]
 }
+
+test "each quake of a swarm gets an event, with one solution from each network" {
+  var state = State {}
+  for i, network in ["ci", "us", "nc"] {
+    var tx = saved_state.fake_tx(network, Moment.epoch() + 1m * i)
+    for quake in 0..100 {
+      _ = catalog.submit(edit state, edit tx, "{quake}", at(F64(quake * 5 + i), 0.0, 0.0))
+    }
+  }
+
+  expect state.events.size() == 100
+  for quake in 0..100 {
+    event = state.event(state.solution("ci.{quake}").event)
+    expect event.solutions == ["ci.{quake}", "us.{quake}", "nc.{quake}"]
+  }
+}

@@ -93,7 +93,7 @@ def largest_event(overflow):
     name = "n" * 64
     network, analyst = issue(name, "network"), issue("ann", "analyst")
     with timed("1,000 solutions from one network, merged into one event"):
-        replies = [report(network, f"{i:064}", -2000 - i * 20) for i in range(1000)]
+        replies = [report(network, f"{i:064}", -2000) for i in range(1000)]
         event, *duplicates = [reply["event"] for reply in replies]
         call(analyst, "POST", f"/events/{event}/merge", {"duplicates": duplicates})
 
