@@ -1,5 +1,6 @@
+import json
 import server/scenarios
-import ./scenes { admin, event_at, signed_in, with_server }
+import ./scenes { Area, admin, event_at, grant, signed_in, time_at, with_server }
 
 with scenarios
 
@@ -8,7 +9,7 @@ fn set_up_lists() -> List<Text> {
   ci = signed_in("ci", "network")
   event = event_at(ci, "a", 0)
   _ = event_at(ci, "b", 100)
-  _ = scenes.grant("ci", "south", scenes.Area {})
+  _ = grant("ci", "south", Area {})
   [
     "/events",
     "/events/{event}/history",
@@ -33,5 +34,62 @@ test "a misspelled filter is refused, and isn't answered with the whole list" {
     expect unknown_in("/events?min_magnitude=7&starttime=2024-01-01T00:00:00Z") == "starttime"
     expect unknown_in("/regions?network=us") == "network"
     expect admin().get("/events?min_magnitude=&cursor=").int_at("items.size") == 2
+  })
+}
+
+// What README.md says that the list takes, each with a value that it accepts.
+fn parameters_of(path: Str) -> List<(Text, Text)> {
+  var taken: List<(Text, Text)> = [("cursor", "z"), ("limit", "1")]
+  if path != "/events" { return taken }
+
+  taken.append([("start", time_at(0)), ("end", time_at(9)), ("network", "ci"), ("order", "oldest")])
+  for measure in ["latitude", "longitude", "depth_km", "magnitude"] {
+    taken.append([("min_{measure}", "1"), ("max_{measure}", "2")])
+  }
+
+  taken
+}
+
+// A u8 picks one of a search's parameters, or a place in its name.
+type Spelling = right(u8) | capitals(u8) | dropped_letter(u8, u8) | suffixed(u8, Text) | any(Text)
+
+fn search_parameter(pick: u8) -> Text {
+  all = parameters_of("/events")
+  all[pick % all.size].0
+}
+
+fn Spelling.name(self) -> Text {
+  match self {
+    :right(pick) => search_parameter(pick)
+    :capitals(pick) => search_parameter(pick).upper_ascii()
+    :dropped_letter(pick, place) => {
+      name = search_parameter(pick)
+      name[..place % name.size] + name[place % name.size + 1..]
+    }
+    :suffixed(pick, suffix) => search_parameter(pick) + suffix
+    :any(name) => name
+  }
+}
+
+type Sent = List<Spelling> where 1 <= it.size <= 4
+
+test "each list answers only if it takes every parameter that was sent" (sent: Sent, other: Text) {
+  with_server(() => {
+    names = Set.of(sent.map(spelling => spelling.name())).keys()
+    for path in set_up_lists() {
+      taken = Map.of_pairs(parameters_of(path))
+      query =
+        names.map(name => "{name.percent_encode()}={(taken.get(name) else other).percent_encode()}")
+      reply = admin().get("{path}?{query.join("&")}")
+      if names.all(name => taken.has(name)) {
+        expect reply.status() == 200
+        continue
+      }
+
+      // As for a body, an empty name has no `field`.
+      expect reply.status() == 400 and reply.text_at("error") == "unknown_name"
+      field = json.parse(reply.body).at("field").opt_text() else ""
+      expect names.has(field) and not taken.has(field)
+    }
   })
 }
