@@ -7,8 +7,6 @@
 - **Can a network withdraw a false alarm?** The spec only lets it submit and revise, so it can't.
 - **Should a network have a quota?** The spec gives none, so one network's token can fill the
   server's memory, and what it sent stays after the token is revoked.
-- **Should a search refuse a filter that it doesn't know?** The spec doesn't say. It's ignored, so
-  `minmagnitude=7` finds every event. An unknown field in a body gets 400.
 
 ## What must always hold
 1. If any of an event's solutions comes from a network with authority where that solution places the
@@ -24,6 +22,7 @@
    request that had already begun.
 9. A token is shown once, to the administrator who issued it. It's never stored or logged.
 10. Only an analyst's merge puts two solutions of one network in the same event.
+11. A list never ignores a parameter that I sent.
 
 ## Other rules
 - A name is 1 to 64 lower-case letters, digits, `-` or `_`, and a solution's code may have capitals
@@ -53,6 +52,7 @@
 - Merging or splitting a retired event gets 409, and isn't passed on to its current events.
 - A merge between two pages of an event's history can add earlier entries, which the later pages
   don't show.
+- A list refuses a parameter that it takes if it's sent twice. Other routes don't read their query.
 - A cursor that the server didn't give isn't refused. It gives a list's first page, or in an event's
   history, perhaps an empty one.
 - A search whose `min_longitude` is above its `max_longitude` crosses the date line. An event whose

@@ -7,7 +7,7 @@
 import error
 import format { Flat }
 import json { Json }
-import server/http { Request, SignedIn }
+import server/http { Later, Request, SignedIn }
 import server/saved_state { Tx }
 import server/verbs { Verbs }
 import ./entry { Action, Cited, Entry, RegionChanged }
@@ -161,10 +161,11 @@ fn merged_page(state: State, events: [Text], wanted: Wanted) -> Page<EntryView> 
   })
 
   next = if places.size > wanted.limit { items.last() } else { none }
-  Page { items, next: next.map(item => "{item.change}.{item.event}") }
+  Page(items, next.map(item => "{item.change}.{item.event}"))
 }
 
-fn show(_: SignedIn<Text>, request: Request, id: Str, wanted: Wanted) -> Page<EntryView> {
+fn show(_: SignedIn<Text>, request: Request, id: Str, query: Later<Wanted>) -> Page<EntryView> {
+  wanted = paging.read_query(request, query)
   database.read(request, state => {
     merged_page(state, identifiers.lineage(state, error.found(state.events.get(id))), wanted)
   })

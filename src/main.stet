@@ -10,11 +10,15 @@ import server/saved_state
 import ./access
 import ./events
 import ./history
+import ./paging
 import ./regions
 import ./search
 import ./solutions
 import ./state { database }
 import ./tokens
+
+// No route gives a list unless its query has been checked for parameters that it would ignore.
+claim before paging.Page.new(_, _) inside http.run_route { paging.read_query returned _ }
 
 fn add_routes(edit router: http.Router<Text>) {
   tokens.add_routes(edit router)

@@ -1,7 +1,7 @@
 // The routes by which administrators say where each network is the authority.
 import error
 import json { Json }
-import server/http { Request, Response, SignedIn }
+import server/http { Later, Request, Response, SignedIn }
 import server/saved_state { Tx }
 import server/verbs { Verbs }
 import ./access { Administrator }
@@ -113,11 +113,12 @@ fn show(_: SignedIn<Text>, request: Request, network: Str, name: Name) -> Region
   )
 }
 
-fn list(_: SignedIn<Text>, request: Request, wanted: Wanted) -> Page<RegionView> {
+fn list(_: SignedIn<Text>, request: Request, query: Later<Wanted>) -> Page<RegionView> {
+  wanted = paging.read_query(request, query)
   database.read(request, state => {
     page = state.regions.all()
       .page(wanted.cursor, wanted.limit, ((network, name), region) => view(network, name, region))
-    Page { items: page.items, next: page.next }
+    Page(page.items, page.next)
   })
 }
 
@@ -147,9 +148,14 @@ fn redrawing_view(change: Str, redrawing: Redrawing) -> RedrawingView {
   }
 }
 
-fn list_redrawings(_: SignedIn<Text>, request: Request, wanted: Wanted) -> Page<RedrawingView> {
+fn list_redrawings(
+  _: SignedIn<Text>,
+  request: Request,
+  query: Later<Wanted>,
+) -> Page<RedrawingView> {
+  wanted = paging.read_query(request, query)
   database.read(request, state => {
     page = state.redrawings.all().page(wanted.cursor, wanted.limit, redrawing_view)
-    Page { items: page.items, next: page.next }
+    Page(page.items, page.next)
   })
 }

@@ -1,6 +1,6 @@
 // Searching the current events by their preferred solutions.
 import json { Json }
-import server/http { Request, SignedIn }
+import server/http { Later, Request, SignedIn }
 import server/verbs { Verbs }
 import ./estimate { Depth, Latitude, Longitude, Magnitude }
 import ./paging { Page, PageSize }
@@ -92,9 +92,10 @@ fn find(state: State, asked: Search) -> Page<Found> {
     asked.limit,
     (id, solution) => asked.item_for(edit choices, id, solution),
   )
-  Page { items: page.items, next: page.next }
+  Page(page.items, page.next)
 }
 
-fn search(_: SignedIn<Text>, request: Request, asked: Search) -> Page<Found> {
+fn search(_: SignedIn<Text>, request: Request, query: Later<Search>) -> Page<Found> {
+  asked = paging.read_query(request, query)
   database.read(request, state => find(state, asked))
 }

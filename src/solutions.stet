@@ -2,7 +2,7 @@
 import error
 import format { Flat }
 import json { Json }
-import server/http { Created, Reply, Request, Response, SignedIn }
+import server/http { Created, Later, Reply, Request, Response, SignedIn }
 import server/verbs { Verbs }
 import ./access { Network }
 import ./catalog
@@ -91,14 +91,15 @@ fn list_revisions(
   _: SignedIn<Text>,
   request: Request,
   id: Str,
-  wanted: Wanted,
+  query: Later<Wanted>,
 ) -> Page<RevisionView> {
+  wanted = paging.read_query(request, query)
   database.read(request, state => {
     if not state.solutions.has(id) { fail error.not_found() }
     page = state.revisions.all()
       .under(id)
       .page(wanted.cursor, wanted.limit, ((_, number), row) => revision_view(id, number, row))
-    Page { items: page.items, next: page.next }
+    Page(page.items, page.next)
   })
 }
 

@@ -3,7 +3,7 @@ import codec
 import error
 import json { Json }
 import server/auth
-import server/http { Created, Reply, Request, Response }
+import server/http { Created, Later, Reply, Request, Response }
 import server/verbs { Verbs }
 import ./access { Administrator }
 import ./paging { Page, Wanted }
@@ -59,10 +59,11 @@ fn issue(caller: Administrator, request: Request, new: NewToken) -> Response {
   })
 }
 
-fn list(_: Administrator, request: Request, wanted: Wanted) -> Page<TokenView> {
+fn list(_: Administrator, request: Request, query: Later<Wanted>) -> Page<TokenView> {
+  wanted = paging.read_query(request, query)
   database.read(request, state => {
     page = state.tokens.all().page(wanted.cursor, wanted.limit, (id, token) => view(id, token))
-    Page { items: page.items, next: page.next }
+    Page(page.items, page.next)
   })
 }
 
