@@ -50,6 +50,16 @@ fn parameters_of(path: Str) -> List<(Text, Text)> {
   taken
 }
 
+test "a parameter with an empty value counts as left out" {
+  with_server(() => {
+    for path in set_up_lists() {
+      whole = admin().get(path).body
+      for (name, _) in parameters_of(path) { expect admin().get("{path}?{name}=").body == whole }
+      expect unknown_in("{path}?limt=") == "limt"
+    }
+  })
+}
+
 // A u8 picks one of a search's parameters, or a place in its name.
 type Spelling = right(u8) | capitals(u8) | dropped_letter(u8, u8) | suffixed(u8, Text) | any(Text)
 
