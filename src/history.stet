@@ -139,13 +139,14 @@ fn view(change: Str, event: Str, entry: Entry) -> EntryView {
 
 // One page of several events' entries, oldest first. A cursor is "CHANGE.EVENT".
 fn merged_page(state: State, events: [Text], wanted: Wanted) -> Page<EntryView> {
+  limit = paging.page_size(wanted.limit)
   (last_change, last_event) = wanted.cursor.cut('.')
   last_sent: (Text, Text) = (last_change, last_event else "")
 
   var places = List<(Text, Text)>(), owed = Map<(Text, Text), Entry>()
   for event in events {
     // The first of these may have been sent already, and one past the page shows that there's more.
-    rows = state.history.all().under(event).from((event, last_change)).limit(wanted.limit + 2)
+    rows = state.history.all().under(event).from((event, last_change)).limit(limit + 2)
     for (_, change) in rows.keys() { places.push((change, event)) }
     if owed_entry(state, event) is some((change, entry)) {
       places.push((change, event))
@@ -155,12 +156,12 @@ fn merged_page(state: State, events: [Text], wanted: Wanted) -> Page<EntryView> 
 
   places.retain(place => place > last_sent)
   places.sort()
-  items = places.first_items(wanted.limit).map(((change, event)) => {
+  items = places.first_items(limit).map(((change, event)) => {
     entry = state.history.get((event, change)) else owed.get((change, event))
     view(change, event, entry else panic("each place is saved or owed"))
   })
 
-  next = if places.size > wanted.limit { items.last() } else { none }
+  next = if places.size > limit { items.last() } else { none }
   Page(items, next.map(item => "{item.change}.{item.event}"))
 }
 

@@ -7,10 +7,11 @@ import server/http { Later, Request }
 
 pub type PageSize = Int where 1 <= it <= 1_000
 
-pub const usual_page_size = 100
+pub fn page_size(limit: PageSize?) -> PageSize { limit else 100 }
 
-// `cursor` is the `next` of the page before.
-pub data Wanted is http.Query { cursor: Text = "", limit: PageSize = usual_page_size }
+// `cursor` is the `next` of the page before. A query's other fields are optionals and have no
+// defaults, since only then does an empty value count as left out.
+pub data Wanted is http.Query { cursor: Text = "", limit: PageSize? }
 
 // Reads a list's query, and refuses a parameter that T doesn't have. The library would skip it, and
 // a misspelled filter would then find everything.

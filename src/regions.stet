@@ -116,8 +116,11 @@ fn show(_: SignedIn<Text>, request: Request, network: Str, name: Name) -> Region
 fn list(_: SignedIn<Text>, request: Request, query: Later<Wanted>) -> Page<RegionView> {
   wanted = paging.read_query(request, query)
   database.read(request, state => {
-    page = state.regions.all()
-      .page(wanted.cursor, wanted.limit, ((network, name), region) => view(network, name, region))
+    page = state.regions.all().page(
+      wanted.cursor,
+      paging.page_size(wanted.limit),
+      ((network, name), region) => view(network, name, region),
+    )
     Page(page.items, page.next)
   })
 }
@@ -155,7 +158,8 @@ fn list_redrawings(
 ) -> Page<RedrawingView> {
   wanted = paging.read_query(request, query)
   database.read(request, state => {
-    page = state.redrawings.all().page(wanted.cursor, wanted.limit, redrawing_view)
+    page =
+      state.redrawings.all().page(wanted.cursor, paging.page_size(wanted.limit), redrawing_view)
     Page(page.items, page.next)
   })
 }

@@ -21,16 +21,16 @@ data Search is http.Query {
   end: Moment?,
   min_latitude: Latitude?,
   max_latitude: Latitude?,
-  min_longitude: Longitude = -180.0,
-  max_longitude: Longitude = 180.0,
+  min_longitude: Longitude?,
+  max_longitude: Longitude?,
   min_depth_km: Depth?,
   max_depth_km: Depth?,
   min_magnitude: Magnitude?,
   max_magnitude: Magnitude?,
   network: Text?,
-  order: Order = :newest,
+  order: Order?,
   cursor: Text = "",
-  limit: PageSize = paging.usual_page_size,
+  limit: PageSize?,
 }
 
 fn is_between(value: F64, low: F64?, high: F64?) -> Bool {
@@ -47,7 +47,7 @@ fn is_in_span(longitude: F64, west: F64, east: F64) -> Bool {
 fn Search.matches(self, solution: Solution) -> Bool {
   quake = solution.estimate
   is_between(quake.latitude, @min_latitude, @max_latitude)
-    and is_in_span(quake.longitude, @min_longitude, @max_longitude)
+    and is_in_span(quake.longitude, @min_longitude else -180.0, @max_longitude else 180.0)
     and is_between(quake.depth_km, @min_depth_km, @max_depth_km)
     and is_between(quake.magnitude, @min_magnitude, @max_magnitude)
     and (@network is none or @network == solution.network)
@@ -84,12 +84,12 @@ fn Search.item_for(self, edit choices: Choices, id: Str, solution: Solution) -> 
 fn find(state: State, asked: Search) -> Page<Found> {
   var rows = state.solutions.all_by(it => it.time).before(asked.end)
   if asked.start is some(start) { rows = rows.from(start) }
-  if asked.order is :newest { rows = rows.reversed() }
+  if (asked.order else :newest) is :newest { rows = rows.reversed() }
 
   var choices = Choices(state)
   page = rows.page(
     asked.cursor,
-    asked.limit,
+    paging.page_size(asked.limit),
     (id, solution) => asked.item_for(edit choices, id, solution),
   )
   Page(page.items, page.next)

@@ -120,10 +120,14 @@ test "a search's memory doesn't grow with the events that it passes over" {
     end: none,
     min_latitude: none,
     max_latitude: none,
+    min_longitude: none,
+    max_longitude: none,
     min_depth_km: none,
     max_depth_km: none,
     min_magnitude: none,
     max_magnitude: none,
+    order: none,
+    limit: none,
   }
 
   page = tasks.isolated(limits: tasks.Limits { memory: 1 << 20 }, () => find(state, asked))

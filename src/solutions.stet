@@ -98,7 +98,11 @@ fn list_revisions(
     if not state.solutions.has(id) { fail error.not_found() }
     page = state.revisions.all()
       .under(id)
-      .page(wanted.cursor, wanted.limit, ((_, number), row) => revision_view(id, number, row))
+      .page(
+        wanted.cursor,
+        paging.page_size(wanted.limit),
+        ((_, number), row) => revision_view(id, number, row),
+      )
     Page(page.items, page.next)
   })
 }

@@ -62,7 +62,8 @@ fn issue(caller: Administrator, request: Request, new: NewToken) -> Response {
 fn list(_: Administrator, request: Request, query: Later<Wanted>) -> Page<TokenView> {
   wanted = paging.read_query(request, query)
   database.read(request, state => {
-    page = state.tokens.all().page(wanted.cursor, wanted.limit, (id, token) => view(id, token))
+    page = state.tokens.all()
+      .page(wanted.cursor, paging.page_size(wanted.limit), (id, token) => view(id, token))
     Page(page.items, page.next)
   })
 }
