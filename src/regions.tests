@@ -1,5 +1,5 @@
-import server/scenarios
-import ./scenes { Area, admin, grant, signed_in, with_server }
+import server/scenarios { Reply }
+import ./scenes { Area, Quake, admin, grant, report, signed_in, with_server }
 
 with scenarios
 
@@ -97,22 +97,61 @@ test "a redrawing that's overtaken saves what the other owes, or is refused if t
   }
 }
 
+// Draws a region of ci's. Each pair is a latitude and a longitude.
+fn draw_through(name: Str, pairs: [(Int, Int)]) -> Reply {
+  corners =
+    pairs.map(((latitude, longitude)) => "\{\"latitude\":{latitude},\"longitude\":{longitude}}")
+  admin().put("/regions/ci/{name}", "\{\"corners\":[{corners.join(",")}]}")
+}
+
+fn refusal_of(pairs: [(Int, Int)]) -> Text {
+  reply = draw_through("socal", pairs)
+  expect reply.status() == 400
+  reply.text_at("error")
+}
+
 // Maps that stop at the date line write a corner on it twice, as 180 and then as -180.
 test "a region that jumps across the date line is refused, and not taken for the rest of the world" {
   with_server(() => {
-    _ = signed_in("fj", "network")
-    corners = [
-      (-25, 170),
-      (-25, 180),
-      (-25, -180),
-      (-25, -170),
-      (-10, -170),
-      (-10, -180),
-      (-10, 180),
-      (-10, 170),
-    ].map(((latitude, longitude)) => "\{\"latitude\":{latitude},\"longitude\":{longitude}}")
+    _ = signed_in("ci", "network")
+    south: List<(Int, Int)> = [(-25, 170), (-25, 180), (-25, -180), (-25, -170)]
+    north: List<(Int, Int)> = [(-10, -170), (-10, -180), (-10, 180), (-10, 170)]
+    expect refusal_of(south + north) == "long_edge"
+  })
+}
 
-    reply = admin().put("/regions/fj/fiji", "\{\"corners\":[{corners.join(",")}]}")
-    expect reply.status() == 400 and reply.text_at("error") == "long_edge"
+test "a box with swapped corners, or written twice, is refused and leaves the region as it was" {
+  with_server(() => {
+    ci = signed_in("ci", "network")
+    box: List<(Int, Int)> = [(32, -121), (32, -114), (37, -114), (37, -121)]
+    drawn = draw_through("socal", box + box[..1])
+    expect drawn.status() == 201 and drawn.int_at("corners.size") == 5
+
+    expect refusal_of([(32, -121), (32, -114), (37, -121), (37, -114)]) == "crosses_itself"
+    expect refusal_of(box + box) == "crosses_itself"
+    expect ci.get("/regions/ci/socal").body == drawn.body
+    expect ci.get("/regions/history").int_at("items.size") == 1
+  })
+}
+
+test "an outline may come close to its own edge, but not touch it" {
+  with_server(() => {
+    _ = signed_in("ci", "network")
+    expect refusal_of([(0, 0), (0, 10), (10, 10), (0, 5), (10, 0)]) == "crosses_itself"
+    expect draw_through("notched", [(0, 0), (0, 10), (10, 10), (1, 5), (10, 0)]).status() == 201
+    expect refusal_of([(0, 0), (1, 1), (2, 2)]) == "no_area"
+  })
+}
+
+test "a ring around Antarctica is refused unless it's closed along the pole" {
+  with_server(() => {
+    ci = signed_in("ci", "network")
+    ring: List<(Int, Int)> = [(-60, -180), (-65, -90), (-62, 0), (-65, 90), (-60, 180)]
+    expect refusal_of(ring) == "long_edge"
+    expect draw_through("cap", ring + [(-90, 180), (-90, -180)]).status() == 201
+    event = report(ci, "a", Quake { latitude: -80.0, longitude: 0.0 }).text_at("event")
+    expect ci.get("/events/{event}").text_at("authority.region") == "cap"
+
+    expect draw_through("band", [(0, -180), (0, 180), (10, 180), (10, -180)]).status() == 201
   })
 }
