@@ -131,3 +131,93 @@ test "however a region near the date line is written, it covers what was meant o
     }
   }
 }
+
+// A corner on a square grid, as its row and its column.
+type Spot = (Int, Int)
+
+// Every fraction of a step that two edges can meet at, on a grid of up to 3 steps, divides this.
+const fine = 12_252_240
+
+// Every place on the edge where another edge of the grid could cross it.
+fn places_on(from: Spot, to: Spot, steps: Int) -> Set<Spot> {
+  var places = Set<Spot>()
+  for parts in 1..=2 * steps * steps {
+    for part in 0..=parts {
+      (ahead, behind) = (fine / parts * part, fine / parts * (parts - part))
+      places.add((from.0 * behind + to.0 * ahead, from.1 * behind + to.1 * ahead))
+    }
+  }
+
+  places
+}
+
+// This model works out no crossing. It walks along each edge, and looks for a place that it's been.
+fn model_is_tangled(edges: [(Spot, Spot)], steps: Int) -> Bool {
+  var visited = Set<Spot>()
+  for (from, to) in edges {
+    for place in places_on(from, to, steps) {
+      // An edge's end is the start of the next.
+      if place == (to.0 * fine, to.1 * fine) { continue }
+      if visited.has(place) { return true }
+      visited.add(place)
+    }
+  }
+
+  false
+}
+
+// What README.md says of an outline. If `is_world`, the grid reaches both poles and both sides of
+// the date line.
+fn model_verdict(spots: [Spot], steps: Int, is_world: Bool) -> Text {
+  is_flat = spots.all(a => spots.all(b => spots.all(c => {
+    (b.0 - a.0) * (c.1 - a.1) == (b.1 - a.1) * (c.0 - a.0)
+  })))
+
+  if is_flat { return "no_area" }
+
+  var edges = List<(Spot, Spot)>()
+  for i, to in spots {
+    from = spots[(i + spots.size - 1) % spots.size]
+    if from != to { edges.push((from, to)) }
+  }
+
+  long = edges.filter(((from, to)) => is_world and (from.1 - to.1).abs() * 2 > steps)
+  is_band = spots.all(spot => spot.1 % steps == 0)
+  is_cap = long is [(from, to)]
+    and (from.1 - to.1).abs() == steps
+    and from.0 == to.0
+    and from.0 % steps == 0
+  if not (long.is_empty() or is_band or is_cap) { return "long_edge" }
+  if model_is_tangled(edges, steps) { "crosses_itself" } else { "accepted" }
+}
+
+// A grid that isn't the world's has steps of a millionth of a degree.
+fn verdict(spots: [Spot], steps: Int, is_world: Bool) -> Text {
+  pairs = spots.map(((row, column)) => if is_world {
+    (F64(row * 180 / steps - 90), F64(column * 360 / steps - 180))
+  } else {
+    (35.0 + F64(row) / 1e6, -118.0 + F64(column) / 1e6)
+  })
+
+  _ = drawn(pairs) catch flaw { return "{flaw.name}" }
+  "accepted"
+}
+
+test "every outline of up to five corners on a small grid is judged as a model says" {
+  set_time_limit(120s)
+  is_world = each(false, true)
+  for number in 0..9.pow(5) {
+    spots = [0, 1, 2, 3, 4].map(digit => number / 9.pow(digit) % 9).map(it => (it / 3, it % 3))
+    expect (spots, verdict(spots, 2, is_world)) == (spots, model_verdict(spots, 2, is_world))
+  }
+}
+
+type Line = Int where 0 <= it <= 3
+type FewSpots = List<(Line, Line)> where 3 <= it.size <= 8
+
+test "any outline is judged as a model says" (outlines: [FewSpots; 16], is_world: Bool) {
+  for corners in outlines {
+    spots = corners.map(((row, column)) => (Int(row), Int(column)))
+    expect verdict(spots, 3, is_world) == model_verdict(spots, 3, is_world)
+  }
+}
