@@ -23,6 +23,7 @@
 9. A token is shown once, to the administrator who issued it. It's never stored or logged.
 10. Only an analyst's merge puts two solutions of one network in the same event.
 11. A list never ignores a parameter that I sent.
+12. No region is newly saved with an outline that crosses or touches itself.
 
 ## Other rules
 - A name is 1 to 64 lower-case letters, digits, `-` or `_`, and a solution's code may have capitals
@@ -32,12 +33,11 @@
 - Once the server's memory is full, writes get 507, but a token can still be revoked.
 - A region can only be drawn for a network that has been issued a token.
 - A network has at most 100 regions, each of 3 to 1,000 corners. Corners and epicenters are compared
-  to a millionth of a degree. Where an outline crosses itself, what it encloses twice is outside.
-- An outline is refused if its corners are in one line, or if an edge spans more than 180 degrees of
-  longitude. One edge may span exactly 360, as a polar cap's does along the pole, and so may both
-  edges of a plain band around the world.
-- An outline around a pole has to run along the map's edge, at 90 or -90. A bare ring of corners is
-  read on the flat map like any other, and leaves the pole out.
+  to a millionth of a degree.
+- A plain band is any outline whose corners are all on one meridian, such as 180 and -180. Any other
+  may have only one edge of 360 degrees, even if a second would run along the other pole.
+- A saved region isn't checked again, and covers what it did. If its outline crosses itself, what it
+  encloses twice is outside, and if it's a bare ring around a pole, so is the pole.
 - In a large catalog, a change of region gets 409 `regions_busy` if another overtakes it.
 - A change of region is in an event's history only if it changed which solution is preferred.
 - Depth is -100 to 1,000 km, and magnitude -10 to 12. A time is kept to the microsecond, and may be

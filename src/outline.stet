@@ -16,7 +16,7 @@ pub data Point { x: Coordinate, y: Coordinate }
 // The two corners of the box around the points let most places be ruled out without testing edges.
 pub data Outline { points: List<Point>, south_west: Point, north_east: Point }
 
-pub type Flaw = no_area | long_edge
+pub type Flaw = no_area | long_edge | crosses_itself
 
 fn to_coordinate(degrees: F64) -> Coordinate {
   (degrees * F64(per_degree)).round().to_int(-full_turn, full_turn)
@@ -34,7 +34,51 @@ fn side(from: Point, to: Point, point: Point) -> Int {
   (to.x - from.x) * (point.y - from.y) - (to.y - from.y) * (point.x - from.x)
 }
 
-// The last corner is joined to the first.
+data Edge { from: Point, to: Point }
+
+// The last corner is joined to the first. One that equals the corner before it makes no edge.
+fn Outline.edges(self) -> List<Edge> {
+  var edges = List<Edge>()
+  for i, from in @points {
+    to = @points[(i + 1) % @points.size]
+    if from != to { edges.push(Edge { from, to }) }
+  }
+
+  edges
+}
+
+fn Edge.width(self) -> Int { (@to.x - @from.x).abs() }
+fn Edge.is_along_pole(self) -> Bool { @from.y == @to.y and @to.y.abs() == 90 * per_degree }
+
+// Whether the point is on this edge, or at either end of it.
+fn Edge.has(self, point: Point) -> Bool {
+  min(@from.x, @to.x) <= point.x <= max(@from.x, @to.x)
+    and min(@from.y, @to.y) <= point.y <= max(@from.y, @to.y)
+    and side(@from, @to, point) == 0
+}
+
+// Whether the other edge has an end on each side of this one's line.
+fn Edge.separates(self, other: Edge) -> Bool {
+  side(@from, @to, other.from).sign() * side(@from, @to, other.to).sign() < 0
+}
+
+// Whether two edges cross, touch or overlap, apart from neighbors at the corner that they share.
+pub fn Outline.crosses_itself(self) -> Bool {
+  edges = @edges()
+  for i, edge in edges {
+    for j, other in edges {
+      // Edges that touch or overlap put a corner on an edge that it isn't an end of, and each
+      // corner is the start of one edge.
+      is_own_corner = j == i or j == (i + 1) % edges.size
+      if not is_own_corner and edge.has(other.from) { return true }
+      if i < j and edge.separates(other) and other.separates(edge) { return true }
+    }
+  }
+
+  false
+}
+
+// Refuses corners that wouldn't cover what was meant.
 pub fn Outline.through(corners: [Corner]) -> Outline {
   points = corners.map(corner => point_at(corner.latitude, corner.longitude))
   first = points.first() else fail Flaw.no_area
@@ -42,18 +86,25 @@ pub fn Outline.through(corners: [Corner]) -> Outline {
   if points.all(point => side(first, second, point) == 0) { fail Flaw.no_area }
 
   // Whoever joins 170 to -170 means to cross the date line, but would get the rest of the world.
-  var full_turns = 0
-  for i, point in points {
-    width = (point.x - points[(i + 1) % points.size].x).abs()
-    if width == full_turn { full_turns += 1 } else if width > full_turn / 2 { fail Flaw.long_edge }
-  }
+  outline = Outline.unchecked(points)
+  long = outline.edges().filter(edge => edge.width() > full_turn / 2)
+  if long.any(edge => edge.width() != full_turn) { fail Flaw.long_edge }
 
-  // So would whoever crosses it by joining 180 to -180, and comes back the same way. A polar cap
-  // needs just one such edge, and a band around the world has all its corners on one meridian.
+  // So would whoever crosses it by joining 180 to -180 and comes back the same way, and whoever
+  // rings a pole that way would leave it out. A cap needs just one such edge, along its pole, and a
+  // band around the world has all its corners on one meridian.
+  is_cap = long is [edge] and edge.is_along_pole()
   is_band = points.all(point => (point.x - first.x) % full_turn == 0)
-  if full_turns > 1 and not is_band { fail Flaw.long_edge }
+  if not (long.is_empty() or is_cap or is_band) { fail Flaw.long_edge }
 
-  var south_west = first, north_east = first
+  if outline.crosses_itself() { fail Flaw.crosses_itself }
+  outline
+}
+
+fn Outline.unchecked(points: [Point]) -> Outline {
+  require not points.is_empty()
+
+  var south_west = points[0], north_east = points[0]
   for point in points {
     south_west = Point { x: min(south_west.x, point.x), y: min(south_west.y, point.y) }
     north_east = Point { x: max(north_east.x, point.x), y: max(north_east.y, point.y) }

@@ -3,6 +3,11 @@ fn drawn(pairs: [(F64, F64)]) -> Outline {
   Outline.through(pairs.map(((latitude, longitude)) => Corner { latitude, longitude }))
 }
 
+// A region that's already saved may have any outline.
+fn saved(pairs: [(F64, F64)]) -> Outline {
+  Outline.unchecked(pairs.map(((latitude, longitude)) => point_at(latitude, longitude)))
+}
+
 fn box(south: F64, north: F64, west: F64, east: F64) -> Outline {
   drawn([(south, west), (south, east), (north, east), (north, west)])
 }
@@ -46,6 +51,25 @@ test "an outline that's surely a mistake is refused" {
   expect drawn([]) fails :no_area
 }
 
+test "a shape across the date line is refused even if it crosses along both poles" {
+  diamond: List<(F64, F64)> = [
+    (-90.0, 180.0),
+    (-90.0, -180.0),
+    (0.0, -170.0),
+    (90.0, -180.0),
+    (90.0, 180.0),
+    (0.0, 170.0),
+  ]
+  expect drawn(diamond) fails :long_edge
+}
+
+test "a corner is on an edge if it rounds to there, however long that edge is" {
+  sign = each(-1.0, 1.0)
+  ends: List<(F64, F64)> = [(10.0, sign * 180.0), (-90.0, sign * 180.0), (90.0, sign * 360.0)]
+  expect drawn(ends + [(90.0, sign * 300.0), (0.0000004, sign * 270.0)]) fails :crosses_itself
+  expect drawn(ends + [(90.0, sign * 300.0), (0.0000006, sign * 270.0)]).covers(-80.0, 180.0)
+}
+
 test "an edge may span 180 degrees, and no more" {
   expect box(0.0, 10.0, -90.0, 90.0).covers(5.0, 0.0)
   expect box(0.0, 10.0, -90.0, each(90.000001, 269.999999)) fails :long_edge
@@ -87,7 +111,12 @@ fn model_covers(corners: [(F64, F64)], point: (F64, F64)) -> Bool {
 // On so small a grid, points often lie on edges, and level with corners.
 test "any polygon covers what a model says it does" (corners: List<(Small, Small)>) {
   pairs = corners.map(((y, x)) => (F64(y), F64(x)))
-  outline = drawn(pairs) catch :no_area { return }
+  outline = drawn(pairs) catch flaw {
+    if flaw is :no_area { return }
+    expect flaw is :crosses_itself
+    saved(pairs)
+  }
+
   for y in -1..8 {
     for x in -1..8 {
       expect outline.covers(F64(y), F64(x)) == model_covers(pairs, (F64(y), F64(x)))
@@ -119,9 +148,21 @@ test "however a region near the date line is written, it covers what was meant o
     }
   }
 
-  meant = drawn(path.map(corner => corner.past_180())) catch :no_area { return }
-  written = drawn(path.map(corner => corner.within_180())) catch :long_edge {
-    expect path.any(corner => corner.is_east) and path.any(corner => not corner.is_east)
+  plain = path.map(corner => corner.past_180())
+  meant = drawn(plain) catch flaw {
+    if flaw is :no_area { return }
+    expect flaw is :crosses_itself
+    saved(plain)
+  }
+
+  written = drawn(path.map(corner => corner.within_180())) catch flaw {
+    is_on_both_sides = path.any(corner => corner.is_east) and path.any(corner => not corner.is_east)
+    expect if is_on_both_sides {
+      flaw is :long_edge
+    } else {
+      flaw is :crosses_itself and meant.crosses_itself()
+    }
+
     return
   }
 

@@ -39,8 +39,12 @@ fn checked_outline(corners: [Corner]) -> Outline {
     fail match flaw {
       :no_area => error.bad_request("the corners are all in one line", code: "no_area")
       :long_edge => error.bad_request(
-        "an edge spans over 180 degrees of longitude. To cross the date line, write -170 as 190. To go the long way, add corners along it",
+        "an edge spans over 180 degrees of longitude. To cross the date line, write -170 as 190. To go the long way, add corners along it. To go around a pole, close the outline along latitude 90 or -90",
         code: "long_edge",
+      )
+      :crosses_itself => error.bad_request(
+        "two edges cross, touch or overlap. List the corners once, in order around the region",
+        code: "crosses_itself",
       )
     }
   }

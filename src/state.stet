@@ -224,6 +224,15 @@ pub State is saved_state.Stored {
       regions.all_changes(before.regions, (_, _, _) => is_administrator),
     )
 
+    // This isn't a `where` on Outline, since regions that were saved without it still have to open.
+    tx.guard_rule(
+      "no region is saved with an outline that crosses itself",
+      regions.all_changes(before.regions, (_, _, now) => {
+        region = now else return true
+        not region.outline.crosses_itself()
+      }),
+    )
+
     redrawings_only_grow = tx.keeps_rule(
       "the regions' history only grows, and names the true author",
       redrawings.all_changes(

@@ -151,6 +151,13 @@ test "only an administrator changes regions" {
   expect broken.contains("changes regions") == (role is not :administrator)
 }
 
+test "no region is saved with an outline that crosses itself" {
+  var twice = triangle()
+  twice.outline.points = twice.outline.points + twice.outline.points
+  expect broken_rule("root", :administrator, state => state.regions.put(("ci", "south"), twice))
+    .contains("crosses itself")
+}
+
 fn State.add_redrawing(edit self, change: Str, redrawing: Redrawing) {
   @redrawings.insert(change, redrawing)
   @unsettled_from = ""
