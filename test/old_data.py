@@ -1,0 +1,83 @@
+#!/usr/bin/env python3
+"""Opens data that today's rules wouldn't let anyone save, and checks that it means what it did.
+
+old_data.zip is the DATA folder of the server at commit f096396. It has two regions of ci's: `socal`,
+a box with two corners swapped, and `ring`, a bare ring around Antarctica. It also has one event,
+with both ci.fore and ci.main.
+
+PROGRAM is the server's path, and PORT a free port.
+"""
+import http.client
+import json
+import os
+import subprocess
+import zipfile
+from pathlib import Path
+
+ADMIN = "a-token-for-this-script-only"
+
+
+def call(token, method, path, body=None, status=200):
+    connection = http.client.HTTPConnection("127.0.0.1", os.environ["PORT"], timeout=60)
+    headers = {"authorization": f"Bearer {token}", "content-type": "application/json"}
+    connection.request(method, path, body and json.dumps(body), headers)
+    response = connection.getresponse()
+    text = response.read()
+    assert response.status == status, (method, path, response.status, text)
+    return json.loads(text or "null")
+
+
+def issue(name, role):
+    return call(ADMIN, "POST", "/tokens", {"name": name, "role": role}, 201)["token"]
+
+
+def estimate(latitude=35.77, longitude=-117.6):
+    return {"time": "2024-01-01T00:00:00Z", "latitude": latitude, "longitude": longitude,
+            "depth_km": 8, "magnitude": 3}
+
+
+def report(token, code, *place):
+    """Returns the event that the solution lands in."""
+    return event_of(call(token, "POST", "/solutions", dict(estimate(*place), code=code), 201)["id"])
+
+
+def event_of(solution):
+    return call(ADMIN, "GET", "/events/" + call(ADMIN, "GET", f"/solutions/{solution}")["event"])
+
+
+def members(event):
+    return [solution["id"] for solution in event["solutions"]]
+
+
+with zipfile.ZipFile(Path(__file__).with_suffix(".zip")) as saved:
+    saved.extractall("data")
+
+env = dict(os.environ, ADMIN_TOKENS=f"root:{ADMIN}", DATA="data")
+with open("server.log", "a") as log:
+    server = subprocess.Popen([env["PROGRAM"]], env=env, stdout=subprocess.PIPE, stderr=log)
+try:
+    assert server.stdout.readline(), "the server didn't start"
+    event = event_of("ci.main")
+    assert members(event) == ["ci.fore", "ci.main"]
+    assert event["preferred"]["id"] == "ci.fore" and event["authority"]["region"] == "socal"
+
+    # The event can still be revised and joined, though not by a third of ci's solutions.
+    ci, us = issue("ci", "network"), issue("us", "network")
+    call(ci, "PUT", "/solutions/ci.main", estimate())
+    assert members(report(us, "a")) == ["ci.fore", "ci.main", "us.a"]
+    assert members(report(ci, "third")) == ["ci.third"]
+
+    # The regions cover what they did, and no more.
+    assert report(ci, "west", 34.5, -120.5)["authority"] is None
+    assert report(ci, "coast", -61, 0)["authority"]["region"] == "ring"
+    assert report(ci, "inland", -80, 0)["authority"] is None
+
+    # The crossed outline can't be saved again, and doesn't get in the way of other changes.
+    corners = call(ADMIN, "GET", "/regions/ci/socal")["corners"]
+    refusal = call(ADMIN, "PUT", "/regions/ci/socal", {"corners": corners}, 400)
+    assert refusal["error"] == "crosses_itself"
+    call(ADMIN, "DELETE", "/regions/ci/ring", status=204)
+    call(ADMIN, "PUT", "/regions/ci/socal", {"corners": corners[:2] + corners[:1:-1]})
+    assert event_of("ci.west")["authority"]["region"] == "socal"
+finally:
+    server.kill()
