@@ -81,6 +81,28 @@ test "an entry says what was changed, when and why" {
   })
 }
 
+test "a split's history names every part, in the analyst's order" {
+  with_server(() => {
+    ridgecrest = Quake { latitude: 35.77, longitude: -117.6, depth_km: 8.0, magnitude: 3.0 }
+    for name in ["ci", "nc", "us"] { _ = report(signed_in(name, "network"), "a", ridgecrest) }
+    whole = event_of("ci.a")
+    ids: List<Text> = ["us.a", "ci.a", "nc.a"]
+    expect split_into(signed_in("ann", "analyst"), whole, ids.map(id => [copy id])).status() == 200
+
+    history = admin().get("/events/{whole}/history")
+    expect history.int_at("items.size") == 3 + 1 + 3
+    expect history.text_at("items.3.action") == "split_into"
+    expect history.json_at("items.3.parts") == json.encode(ids.map(id => event_of(id)))
+    for i, id in ids {
+      entry = "items.{4 + i}"
+      expect history.text_at("{entry}.action") == "split_from"
+      expect history.text_at("{entry}.event") == event_of(id)
+      expect history.text_at("{entry}.source") == whole
+      expect history.json_at("{entry}.solutions") == json.encode([id])
+    }
+  })
+}
+
 test "a region that changes the choice is in the history, and reads the same once it's saved" {
   next_change = each("join", "revise", "absorb", "be absorbed", "split", "redraw")
   with_server(() => {

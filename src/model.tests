@@ -4,22 +4,23 @@ import json
 import time
 import server/scenarios { TestClient, checkpoint, kill, start }
 import ./scenes {
-  Area, Quake, admin, correct, grant, leads_to, merge_into, report, signed_in, split_into,
-  with_server,
+  Area, Quake, admin, correct, grant, leads_to, merge_into, report, signed_in, with_server,
 }
 
 // With so few values, steps often meet. All quakes are on one meridian, half a degree apart.
 type Network = ci | nc | us
 type Few = Int where 0 <= it <= 2
+type Pile = Int where 0 <= it <= 4
 data Guess { tens_of_seconds: Few, place: Few, stations: Few }
 data Band { network: Network, name: Bool, from_place: Few, to_place: Few, priority: Few }
 
-// A u8 picks one of the solutions or current events, or in a split, which solutions go together.
+// A u8 picks one of the solutions or current events. A split deals an event's solutions into piles,
+// going round its array, and may give a reason.
 type Step =
   | submit(Network, Guess)
   | revise(u8, Guess)
   | merge(u8, u8, u8?)
-  | split(u8, u8)
+  | split(u8, [Pile; 5], Bool)
   | draw(Band)
   | erase(Network, Bool)
   | crash
@@ -162,22 +163,25 @@ fn Model.take_step(edit self, step: Step, networks: [TestClient], analyst: TestC
 
       @note(survivor, "ann", "absorbed", "\"duplicates\":{json.encode(duplicates)},{no_reason}")
     }
-    :split(pick, sides) => {
+    :split(pick, piles, has_reason) => {
       event = @pick_event(pick) else return
       members = copy (@current.get(event) else panic("it was picked"))
-      parts = [0, 1].map(side => members.filter(at => Int((sides >> (at % 8)) & 1) == side))
+      parts = [0, 1, 2, 3, 4]
+        .map(pile => members.filter(at => piles[at % piles.size] == pile))
+        .filter(part => not part.is_empty())
       named = parts.map(part => part.map(at => copy @solutions[at].id))
-      reply = split_into(analyst, event, named)
-      expect reply.status() == if parts.any(part => part.is_empty()) { 400 } else { 200 }
+      reason = if has_reason { `"reason":"several quakes"` } else { no_reason }
+      reply = analyst.post("/events/{event}/split", "\{\"parts\":{json.encode(named)},{reason}}")
+      expect reply.status() == if parts.size < 2 { 400 } else { 200 }
       if reply.status() == 400 { return }
 
       _ = @current.swap_remove(event)
       part_ids = parts.map(part => scenes.event_of(@solutions[part[0]].id))
-      @note(event, "ann", "split_into", "\"parts\":{json.encode(part_ids)},{no_reason}")
+      @note(event, "ann", "split_into", "\"parts\":{json.encode(part_ids)},{reason}")
       for i, part_id in part_ids {
         expect not @published.has(part_id) and not @current.has(part_id)
         @current[part_id] = parts[i]
-        details = "\"source\":\"{event}\",\"solutions\":{json.encode(named[i])},{no_reason}"
+        details = "\"source\":\"{event}\",\"solutions\":{json.encode(named[i])},{reason}"
         @note(part_id, "ann", "split_from", details)
       }
     }
@@ -355,5 +359,25 @@ test "the server agrees with a plain model" (first: [Guess; 4], steps: Steps, pa
     model.compare_search(page_size)
     model.compare_revisions(page_size)
     model.compare_regions_history(page_size)
+  })
+}
+
+// Random steps seldom make an event that's large enough to split into many parts.
+test "a split into any number of parts agrees with the model" (guesses: [Guess; 5]) with scenarios {
+  set_time_limit(5m)
+  piles: [Pile; 5] = each([2, 0, 1, 0, 2], [3, 1, 1, 0, 2], [4, 2, 0, 3, 1])
+  with_server(() => {
+    networks = Network.all.map(network => signed_in(network.name, "network"))
+    analyst = signed_in("ann", "analyst")
+    var model = Model {}
+    for i, guess in guesses {
+      model.take_step(:submit(Network.all[i % 3], guess), networks, analyst)
+    }
+
+    model.compare()
+    while model.current.size > 1 { model.take_step(:merge(0, 1, none), networks, analyst) }
+    model.compare()
+    model.take_step(:split(0, piles, true), networks, analyst)
+    model.compare()
   })
 }

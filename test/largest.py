@@ -117,7 +117,15 @@ def largest_event(overflow):
         merged = call(analyst, "POST", f"/events/{parts[0]}/merge", body)
     assert merged["authority"]["region"] == "r099"
     with timed("their history"):
-        assert len(every_page(f"/events/{event}/history?")) == 1000 + 1000 + 1 + 1001 + 1000
+        history = every_page(f"/events/{event}/history?")
+    assert len(history) == 1000 + 1000 + 1 + 1001 + 1000
+    told = [{key: entry[key] for key in entry.keys() - {"change", "at"}} for entry in history[2001:3002]]
+    common = {"by": "ann", "reason": reason}
+    assert told[0] == dict(common, event=event, action="split_into", parts=parts, preferred=None)
+    for i, reply in enumerate(replies):
+        preferred = {"solution": reply["id"], "revision": 2 if i == 0 else 1}
+        assert told[1 + i] == dict(common, event=parts[i], action="split_from", source=event,
+                                   solutions=[reply["id"]], preferred=preferred)
     with timed("the largest event, and every region"):
         assert len(call(ADMIN, "GET", f"/events/{parts[0]}")["solutions"]) == 1000
         assert len(every_page("/regions?")) == len(every_page("/regions/history?")) == 100
