@@ -292,17 +292,36 @@ pub fn split(edit state: State, edit tx: Tx, id: Str, parts: [Members], reason: 
   // No other event changes, and no other solution moves.
   claim if succeeds { leaves_others_alone(old state, state, id) }
 
+  // The history names every part's event, in order, and each of those says where it came from.
+  claim if succeeds {
+    any told: SplitInto {
+      history.has_gained(old state, state, id, :split_into(told))
+        and told.reason == reason
+        and told.parts.size == parts.size
+        and every i, part in parts {
+          is_told_part(old state, state, told.parts[i], id, part, reason)
+        }
+    }
+  }
+
   event = event_to_change(edit state, id)
   if parts.sum(part => part.size) != event.solutions.size { fail parts_mismatch() }
 
   part_ids = parts.map(_ => tx.new_id())
   state.events.put(id, Event { ..event, status: :split })
   history.record(edit state, edit tx, id, :split_into(SplitInto { parts: part_ids, reason }))
+  spec due = SplitInto { parts: part_ids, reason }
   for i, solutions in parts {
     invariant state.events.row(id) == Event { ..event, status: :split }
     invariant if (old state).is_valid() { is_valid_while_leaving(state, id) }
     invariant every part in parts[..i] { is_new_event(old state, state, part) }
     invariant leaves_others_alone(old state, state, id)
+    invariant history.has_only_grown(old state, state)
+    invariant history.has_gained(old state, state, id, :split_into(due))
+    invariant every j in 0..i {
+      is_told_part(old state, state, part_ids[j], id, parts[j], reason)
+    }
+
     invariant every solution: Text {
       state.home(solution) == (old state).home(solution)
         or any part in parts[..i] { part.has(solution) }
@@ -342,6 +361,24 @@ spec fn is_new_event(before: State, after: State, part: [Text]) -> Bool {
     and event.status is :current
     and event.solutions == part
     and every solution in part { after.home(solution) == id }
+}
+
+// Whether the event has just these solutions, and has gained the entry that says they left
+// `source`.
+spec fn is_told_part(
+  before: State,
+  after: State,
+  event: Text,
+  source: Text,
+  solutions: Members,
+  reason: Reason,
+) -> Bool {
+  after.events.row(event)?.solutions == solutions
+    and history.has_gained(before, after, event, :split_from(SplitFrom {
+      source,
+      solutions,
+      reason,
+    }))
 }
 
 // Whether the events that existed, and their solutions, are as they were, apart from this one's.

@@ -42,6 +42,14 @@ pub spec fn is_recorded(before: State, after: State, event: Text, action: Action
   }
 }
 
+// The same, whatever choice the entry cites.
+pub spec fn has_gained(before: State, after: State, event: Text, action: Action) -> Bool {
+  any change: Text {
+    before.history.row((event, change)) is none
+      and after.history.row((event, change))?.action == action
+  }
+}
+
 // Whether every key in the history is still there.
 pub spec fn has_only_grown(before: State, after: State) -> Bool {
   every event: Text, change: Text {
@@ -61,6 +69,10 @@ fn preferred_now(state: State, id: Str) -> Cited? {
 // Call this once the action is done, since it saves which solution is then preferred.
 pub fn record(edit state: State, edit tx: Tx, event: Str, action: Action) {
   claim is_recorded(old state, state, event, action)
+  claim every other: Text, change: Text {
+    was = (old state).history.row((other, change))
+    was is none or state.history.row((other, change)) == was
+  }
 
   entry = Entry { by: tx.user_id, at: tx.now, action, preferred: preferred_now(state, event) }
   state.history.insert((event, tx.new_id()), entry)
