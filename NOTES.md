@@ -1,12 +1,10 @@
 # Notes
 
 ## Open questions about the spec
-- **Does redrawing a region affect past events?** The spec chooses again "after every revision,
-  merge or split", and doesn't list regions. But it also says that an authority is preferred
-  *whenever* there is one. So the regions as they're drawn now apply to the whole catalog.
 - **Can a network withdraw a false alarm?** The spec only lets it submit and revise, so it can't.
-- **Should a network have a quota?** The spec gives none, so one network's token can fill the
-  server's memory, and what it sent stays after the token is revoked.
+- **May an outline have an edge of 360 degrees along each pole?** Outside a plain band it's refused,
+  since it may be a shape across the date line, which would cover the rest of the world. If it's
+  meant, a corner halfway along one of those edges gets it accepted.
 
 ## What must always hold
 1. If any of an event's solutions comes from a network with authority where that solution places the
@@ -15,7 +13,8 @@
 3. An identifier that was ever published still leads to its current event or events.
 4. No solution is lost or counted twice: each is in exactly one current event.
 5. A revision that I cite says what was sent and when it arrived, and reads the same forever.
-6. The history says who made each change, to an event or to a region, and is never rewritten.
+6. The history tells each change truly, to an event or to a region, with who made it, and is never
+   rewritten.
 7. Only a network can submit or revise its solutions, only an analyst can merge or split, and only an
    administrator can draw regions or issue tokens.
 8. A name keeps its role for good. A revoked token stays revoked, and can't save anything, even in a
@@ -30,18 +29,20 @@
   too. A reason is at most 2,000 bytes.
 - A name may have several tokens. Administrators appear in the history as `admin:NAME`.
 - Revoking a network's tokens leaves its solutions and regions as they are.
+- There's no quota, since networks are partners whose tokens can be revoked.
 - Once the server's memory is full, writes get 507, but a token can still be revoked.
+- Regions as they're drawn now apply to past events too.
 - A region can only be drawn for a network that has been issued a token.
 - A network has at most 100 regions, each of 3 to 1,000 corners. Corners and epicenters are compared
   to a millionth of a degree.
-- A plain band is any outline whose corners are all on one meridian, such as 180 and -180. Any other
-  may have only one edge of 360 degrees, even if a second would run along the other pole.
+- A plain band is any outline whose corners are all on one meridian, such as 180 and -180.
 - A saved region isn't checked again, and covers what it did. If its outline crosses itself, what it
   encloses twice is outside, and if it's a bare ring around a pole, so is the pole.
 - In a large catalog, a change of region gets 409 `regions_busy` if another overtakes it.
 - A change of region is in an event's history only if it changed which solution is preferred.
 - Depth is -100 to 1,000 km, and magnitude -10 to 12. A time is kept to the microsecond, and may be
-  any in the years 0 to 9999, even a future one. `stations` is 0 if it's left out, also in a revision.
+  any in the years 0 to 9999, even a future one.
+- A revision replaces the whole estimate, so `stations` is 0 if it's left out, as in a submission.
 - A leap second is kept as the first second of the next day.
 - For grouping, the closest event has the least sum of time apart over 16 s and distance over
   100 km. A tie goes to the earlier time, and then to the first solution id. Depth isn't compared.
