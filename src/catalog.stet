@@ -310,14 +310,17 @@ pub fn split(edit state: State, edit tx: Tx, id: Str, parts: [Members], reason: 
   part_ids = parts.map(_ => tx.new_id())
   state.events.put(id, Event { ..event, status: :split })
   history.record(edit state, edit tx, id, :split_into(SplitInto { parts: part_ids, reason }))
-  spec due = SplitInto { parts: part_ids, reason }
+  spec retired = state
   for i, solutions in parts {
     invariant state.events.row(id) == Event { ..event, status: :split }
     invariant if (old state).is_valid() { is_valid_while_leaving(state, id) }
     invariant every part in parts[..i] { is_new_event(old state, state, part) }
     invariant leaves_others_alone(old state, state, id)
     invariant history.has_only_grown(old state, state)
-    invariant history.has_gained(old state, state, id, :split_into(due))
+    invariant every change: Text {
+      state.history.row((id, change)) == retired.history.row((id, change))
+    }
+
     invariant every j in 0..i {
       is_told_part(old state, state, part_ids[j], id, parts[j], reason)
     }
@@ -336,6 +339,7 @@ pub fn split(edit state: State, edit tx: Tx, id: Str, parts: [Members], reason: 
   }
 
   if event.solutions.any(member => state.solution(member).event == id) { fail parts_mismatch() }
+  prove history.has_gained(old state, state, id, :split_into(SplitInto { parts: part_ids, reason }))
 }
 
 // Whether the event is current, and the parts list each of its solutions once, and no others.

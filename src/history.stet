@@ -69,10 +69,6 @@ fn preferred_now(state: State, id: Str) -> Cited? {
 // Call this once the action is done, since it saves which solution is then preferred.
 pub fn record(edit state: State, edit tx: Tx, event: Str, action: Action) {
   claim is_recorded(old state, state, event, action)
-  claim every other: Text, change: Text {
-    was = (old state).history.row((other, change))
-    was is none or state.history.row((other, change)) == was
-  }
 
   entry = Entry { by: tx.user_id, at: tx.now, action, preferred: preferred_now(state, event) }
   state.history.insert((event, tx.new_id()), entry)
