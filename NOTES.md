@@ -53,7 +53,7 @@
 - Merging or splitting a retired event gets 409, and isn't passed on to its current events.
 - A merge between two pages of an event's history can add earlier entries, which the later pages
   don't show.
-- A list refuses a parameter that it takes if it's sent twice. Other routes don't read their query.
+- A list refuses a parameter that has a value and is sent twice. Other routes ignore their query.
 - A cursor that the server didn't give isn't refused. It gives a list's first page, or in an event's
   history, perhaps an empty one.
 - A search whose `min_longitude` is above its `max_longitude` crosses the date line. An event whose

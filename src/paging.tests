@@ -60,6 +60,19 @@ test "a parameter with an empty value counts as left out" {
   })
 }
 
+test "a parameter that's sent twice is refused, so that neither value is ignored" {
+  with_server(() => {
+    for path in set_up_lists() {
+      for (name, value) in parameters_of(path) {
+        for (first, second) in [(value, value), (value, ""), ("", value)] {
+          reply = admin().get("{path}?{name}={first}&{name}={second}")
+          expect reply.status() == 400 and reply.text_at("field") == name
+        }
+      }
+    }
+  })
+}
+
 // A u8 picks one of a search's parameters, or a place in its name.
 type Spelling = right(u8) | capitals(u8) | dropped_letter(u8, u8) | suffixed(u8, Text) | any(Text)
 
