@@ -1,28 +1,30 @@
 # Notes
 
 ## Open questions about the spec
-- **Can a network withdraw a false alarm?** The spec only lets it submit and revise, so it can't.
-- **May an outline have an edge of 360 degrees along each pole?** Outside a plain band it's refused,
-  since it may be a shape across the date line, which would cover the rest of the world. If it's
-  meant, a corner halfway along one of those edges gets it accepted.
+None.
 
 ## What must always hold
-1. If any of an event's solutions comes from a network with authority where that solution places the
-   quake, then the preferred solution is such a one.
+1. If any of an event's standing solutions comes from a network with authority where that solution
+   places the quake, then the preferred solution is such a one.
 2. Which solution is preferred never depends on the order in which they arrived.
-3. An identifier that was ever published still leads to its current event or events.
-4. No solution is lost or counted twice: each is in exactly one current event.
+3. An identifier that was ever published still leads to its current event or events, even if
+   they're withdrawn.
+4. No solution is lost or counted twice: each is in exactly one event that isn't retired.
 5. A revision that I cite says what was sent and when it arrived, and reads the same forever.
 6. The history tells each change truly, to an event or to a region, with who made it, and is never
    rewritten.
-7. Only a network can submit or revise its solutions, only an analyst can merge or split, and only an
-   administrator can draw regions or issue tokens.
+7. Only a network can submit, revise, withdraw or reinstate its solutions, only an analyst can merge
+   or split, and only an administrator can draw regions or issue tokens.
 8. A name keeps its role for good. A revoked token stays revoked, and can't save anything, even in a
    request that had already begun.
 9. A token is shown once, to the administrator who issued it. It's never stored or logged.
-10. Only an analyst's merge puts two solutions of one network in the same event.
+10. Only an analyst's merge puts two standing solutions of one network in the same event.
 11. A list never ignores a parameter that I sent.
 12. No region is newly saved with an outline that crosses or touches itself.
+13. A withdrawn solution is never preferred, and an ordinary search never finds a withdrawn event.
+14. Withdrawing erases nothing: every identifier still resolves, and every revision reads the same.
+15. Only a reinstatement brings a withdrawn solution back. A delayed update never does.
+16. A new solution never joins a withdrawn event.
 
 ## Other rules
 - A name is 1 to 64 lower-case letters, digits, `-` or `_`, and a solution's code may have capitals
@@ -35,7 +37,9 @@
 - A region can only be drawn for a network that has been issued a token.
 - A network has at most 100 regions, each of 3 to 1,000 corners. Corners and epicenters are compared
   to a millionth of a degree.
-- A plain band is any outline whose corners are all on one meridian, such as 180 and -180.
+- A plain band is any outline whose corners are all on one meridian, such as 180 and -180. Any other
+  outline may have only one edge of 360 degrees, even if a second would run along the other pole. A
+  corner halfway along one of them gets it accepted.
 - A saved region isn't checked again, and covers what it did. If its outline crosses itself, what it
   encloses twice is outside, and if it's a bare ring around a pole, so is the pole.
 - In a large catalog, a change of region gets 409 `regions_busy` if another overtakes it.
@@ -47,8 +51,11 @@
 - For grouping, the closest event has the least sum of time apart over 16 s and distance over
   100 km. A tie goes to the earlier time, and then to the first solution id. Depth isn't compared.
 - Which solutions are grouped can depend on the order of arrival, though the choice among them can't.
-- An event has at most 1,000 solutions. A new solution passes over a full event, and a merge that
-  would overfill one gets 409.
+- An event has at most 1,000 solutions, counting withdrawn ones. A new solution passes over a full
+  event, and a merge that would overfill one gets 409.
+- A withdrawn solution keeps its code, so submitting that code again gets 409 `code_taken`.
+- A reinstated solution isn't grouped again, even if another event has since begun beside its own.
+- A withdrawn event that's merged away or split is retired, so `status=withdrawn` no longer finds it.
 - An event that was saved with two of a network's solutions keeps them until an analyst splits it.
 - Merging or splitting a retired event gets 409, and isn't passed on to its current events.
 - A merge between two pages of an event's history can add earlier entries, which the later pages
