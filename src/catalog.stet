@@ -2,11 +2,11 @@
 // discards its edits if it fails.
 import error
 import server/saved_state { Tx }
-import ./entry { Absorbed, Cited, MergedInto, Reason, SplitFrom, SplitInto }
+import ./entry { Absorbed, Action, Cited, Explained, MergedInto, Reason, SplitFrom, SplitInto }
 import ./estimate { Estimate }
 import ./grouping
 import ./history
-import ./state { max_event_size, Event, Members, Revision, Solution, State, Status }
+import ./state { max_event_size, Event, Members, Notice, Revision, Solution, State, Status }
 
 // Stores the calling network's new solution in a nearby event or a new one, and returns its id.
 pub fn submit(edit state: State, edit tx: Tx, code: Str, estimate: Estimate) -> Text {
@@ -78,8 +78,7 @@ pub fn submit(edit state: State, edit tx: Tx, code: Str, estimate: Estimate) -> 
   id
 }
 
-// Adds a revision. With `based_on`, it's refused unless that revision is still the latest, so that
-// a delayed request can't undo a newer one.
+// Adds a revision with a new estimate.
 pub fn revise(edit state: State, edit tx: Tx, id: Str, estimate: Estimate, based_on: Int?) {
   claim if succeeds and (old state).is_valid() { state.is_valid() }
 
@@ -109,8 +108,48 @@ pub fn revise(edit state: State, edit tx: Tx, id: Str, estimate: Estimate, based
       }))
   }
 
+  solution = solution_to_change(edit state, tx.user_id, id, based_on)
+  if solution.is_withdrawn { fail solution_withdrawn() }
+
+  revision = solution.revision + 1
+  state.revisions.insert((id, revision), Revision { estimate, received_at: tx.now })
+  state.solutions.put(id, Solution { ..solution, revision, estimate })
+  history.record(edit state, edit tx, solution.event, :revised(Cited { solution: id, revision }))
+}
+
+// Withdraws or reinstates a solution, by a revision that repeats its estimate.
+pub fn give_notice(edit state: State, edit tx: Tx, id: Str, notice: Notice, based_on: Int?) {
+  Notice { is_withdrawn, reason } = notice
+  solution = solution_to_change(edit state, tx.user_id, id, based_on)
+  if is_withdrawn {
+    if solution.is_withdrawn { fail solution_withdrawn() }
+  } else if not solution.is_withdrawn {
+    fail error.conflict("that solution isn't withdrawn", code: "not_withdrawn")
+  } else if state.has_standing_from(state.event(solution.event), solution.network) {
+    fail error.conflict(
+      "its event has another of your solutions standing",
+      code: "network_already_in_event",
+    )
+  }
+
+  revision = solution.revision + 1
+  added = Revision { estimate: solution.estimate, received_at: tx.now, notice }
+  state.revisions.insert((id, revision), added)
+  state.solutions.put(id, Solution { ..solution, revision, is_withdrawn })
+  told = Explained { solution: id, revision, reason }
+  action: Action = if is_withdrawn { :withdrawn(told) } else { :reinstated(told) }
+  history.record(edit state, edit tx, solution.event, action)
+}
+
+fn solution_withdrawn() -> error.Error {
+  error.conflict("that solution is withdrawn", code: "solution_withdrawn")
+}
+
+// With `based_on`, the change is refused unless that revision is still the latest, so that a
+// delayed request can't undo a newer one.
+fn solution_to_change(edit state: State, network: Str, id: Str, based_on: Int?) -> Solution {
   solution = error.found(state.solutions.get(id))
-  if solution.network != tx.user_id {
+  if solution.network != network {
     fail error.forbidden("that solution is another network's", code: "not_your_solution")
   }
 
@@ -119,10 +158,7 @@ pub fn revise(edit state: State, edit tx: Tx, id: Str, estimate: Estimate, based
   }
 
   history.settle(edit state, solution.event)
-  revision = solution.revision + 1
-  state.revisions.insert((id, revision), Revision { estimate, received_at: tx.now })
-  state.solutions.put(id, Solution { ..solution, revision, estimate })
-  history.record(edit state, edit tx, solution.event, :revised(Cited { solution: id, revision }))
+  solution
 }
 
 // Whether this revision is new, and is the only difference between the two states' revisions.

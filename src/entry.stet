@@ -4,12 +4,16 @@ import json { Json }
 // An analyst's own words, which may be empty.
 pub type Reason = Text where it.size <= 2_000
 
+// A network's own words for why it withdraws or reinstates a solution.
+pub type RequiredReason = Text where 1 <= it.size <= 2_000
+
 pub data Cited is Json { solution: Text, revision: Int }
 pub data Absorbed { duplicates: List<Text>, reason: Reason }
 pub data MergedInto { survivor: Text, reason: Reason }
 pub data SplitInto { parts: List<Text>, reason: Reason }
 pub data SplitFrom { source: Text, solutions: List<Text>, reason: Reason }
 pub data RegionChanged { network: Text, region: Text }
+pub data Explained { solution: Text, revision: Int, reason: RequiredReason }
 
 pub type Action =
   | created(Cited)
@@ -20,6 +24,8 @@ pub type Action =
   | split_into(SplitInto)
   | split_from(SplitFrom)
   | region_changed(RegionChanged)
+  | withdrawn(Explained)
+  | reinstated(Explained)
 
 pub Action is Json { tag = :member("action") }
 

@@ -4,7 +4,7 @@ import server/request_search
 import server/scenarios { Reply, TestClient, kill, start }
 import ./scenes {
   Area, Quake, admin, correct, event_at, event_of, grant, leads_to, merge_into, preferred_in,
-  report, signed_in, split_into, with_server,
+  reinstate, report, signed_in, split_into, with_server, withdraw,
 }
 
 with scenarios
@@ -41,6 +41,7 @@ test "a huge identifier or cursor gets an ordinary answer" {
     for path in paths { expect us.get(path.replace("*", huge)).status() == refusal }
 
     expect correct(us, huge, Quake {}).status() == refusal
+    expect withdraw(us, huge).status() == refusal and reinstate(us, huge).status() == refusal
     expect grant(huge, "a", Area {}).status() == refusal
     expect admin().delete("/regions/{huge}/a").status() == refusal
     expect admin().delete("/tokens/{huge}").status() == refusal
@@ -97,6 +98,15 @@ fn set_up_callers(name: Str) -> Customer {
   _ = correct(network, "{name}-net.a", Quake { second, stations: 1 })
   revision = `{"based_on":1,"time":"2020-01-01T00:00:00Z","latitude":1,"longitude":2,"depth_km":3,"magnitude":4}`
   _ = network.put("/solutions/{name}-net.b", revision)
+
+  // The first withdrawal and the first reinstatement are sent again, so each is undone afterward.
+  _ = event_at(network, "c", second + 200)
+  for code in ["a", "c"] { _ = withdraw(network, "{name}-net.{code}") }
+  for code in ["c", "a"] { _ = reinstate(network, "{name}-net.{code}") }
+  _ = withdraw(network, "{name}-net.c")
+  _ = network.post("/solutions/{name}-net.b/withdraw", `{"based_on":2,"reason":"noise"}`)
+  _ = network.post("/solutions/{name}-net.b/reinstate", `{"based_on":3,"reason":"real"}`)
+
   _ = merge_into(analyst, a, [b])
   _ = split_into(analyst, a, [["{name}-net.a"], ["{name}-net.b"]])
 

@@ -55,6 +55,14 @@ pub fn correct(network: TestClient, id: Str, quake: Quake) -> Reply {
   network.put("/solutions/{id}", "\{{quake.members()}}")
 }
 
+pub fn withdraw(network: TestClient, id: Str, reason: Str = "checked") -> Reply {
+  network.post("/solutions/{id}/withdraw", json.object().put("reason", reason).finish())
+}
+
+pub fn reinstate(network: TestClient, id: Str, reason: Str = "checked") -> Reply {
+  network.post("/solutions/{id}/reinstate", json.object().put("reason", reason).finish())
+}
+
 // A box, which by default is around a default Quake.
 pub data Area {
   south: F64 = 30.0,

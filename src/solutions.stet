@@ -6,14 +6,17 @@ import server/http { Created, Later, Reply, Request, Response, SignedIn }
 import server/verbs { Verbs }
 import ./access { Network }
 import ./catalog
+import ./entry { RequiredReason }
 import ./estimate { Estimate }
 import ./paging { Page, Wanted }
-import ./state { database, Revision, Solution, State }
+import ./state { database, Notice, Revision, Solution, State }
 
 pub fn add_routes(edit router: http.Router<Text>) {
   router.write("POST /solutions", submit)
   router.read("GET /solutions/:id", show)
   router.write("PUT /solutions/:id", revise)
+  router.write("POST /solutions/:id/withdraw", withdraw)
+  router.write("POST /solutions/:id/reinstate", reinstate)
   router.read("GET /solutions/:id/revisions", list_revisions)
   router.read("GET /solutions/:id/revisions/:number", show_revision)
 }
@@ -23,6 +26,7 @@ pub data SolutionView is Json {
   network: Text,
   event: Text,
   revision: Int,
+  withdrawn: Bool,
   estimate: Flat<Estimate>,
 }
 
@@ -32,14 +36,15 @@ pub spec fn is_true_view(state: State, shown: SolutionView) -> Bool {
     and shown.network == solution.network
     and shown.event == solution.event
     and shown.revision == solution.revision
+    and shown.withdrawn == solution.is_withdrawn
     and shown.estimate.value == solution.estimate
 }
 
 pub fn view(state: State, id: Str) -> SolutionView {
   claim result.id == id and is_true_view(state, result)
 
-  Solution { network, event, revision, estimate } = state.solution(id)
-  SolutionView { id, network, event, revision, estimate: Flat(estimate) }
+  Solution { network, event, revision, estimate, is_withdrawn } = state.solution(id)
+  SolutionView { id, network, event, revision, withdrawn: is_withdrawn, estimate: Flat(estimate) }
 }
 
 const code_letters = ascii_set_where(c => c is 'a'..='z' | 'A'..='Z' | '0'..='9' | '-' | '_')
@@ -74,17 +79,50 @@ fn revise(caller: Network, request: Request, id: Str, new: NewRevision) -> Respo
   })
 }
 
-// Researchers cite this, so it has nothing that could change later.
+data NewNotice is Json { based_on: Int?, reason: RequiredReason }
+
+fn withdraw(caller: Network, request: Request, id: Str, new: NewNotice) -> Response {
+  give_notice(caller, request, id, Notice { is_withdrawn: true, reason: new.reason }, new.based_on)
+}
+
+fn reinstate(caller: Network, request: Request, id: Str, new: NewNotice) -> Response {
+  give_notice(caller, request, id, Notice { is_withdrawn: false, reason: new.reason }, new.based_on)
+}
+
+fn give_notice(
+  caller: Network,
+  request: Request,
+  id: Str,
+  notice: Notice,
+  based_on: Int?,
+) -> Response {
+  database.write(request, caller.by, (state, tx) => {
+    catalog.give_notice(edit state, edit tx, id, notice, based_on)
+    http.json_of(200, view(state, id))
+  })
+}
+
+// Researchers cite this, so it has nothing that could change later. Only a withdrawal or a
+// reinstatement has the last two fields.
 data RevisionView is Json {
   solution: Text,
   revision: Int,
   received_at: Moment,
   estimate: Flat<Estimate>,
+  withdrawn: Bool?,
+  reason: Text?,
 }
 
 fn revision_view(solution: Str, number: Int, revision: Revision) -> RevisionView {
-  Revision { estimate, received_at } = revision
-  RevisionView { solution, revision: number, received_at, estimate: Flat(estimate) }
+  Revision { estimate, received_at, notice } = revision
+  RevisionView {
+    solution,
+    revision: number,
+    received_at,
+    estimate: Flat(estimate),
+    withdrawn: notice?.is_withdrawn,
+    reason: notice?.reason,
+  }
 }
 
 fn list_revisions(

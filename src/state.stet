@@ -2,7 +2,7 @@
 import error
 import server/saved_state { Tx }
 import server/store
-import ./entry { Entry }
+import ./entry { Entry, RequiredReason }
 import ./estimate { Estimate }
 import ./history { saves_all_owed }
 import ./outline { Outline }
@@ -39,15 +39,25 @@ pub TokenIndexes is store.Indexes<Text, Token> {
   }
 }
 
-// `estimate` repeats that of the latest revision, whose number is `revision`.
-pub data Solution { network: Text, revision: Int, estimate: Estimate, event: Text }
+// `estimate` and `is_withdrawn` repeat what the latest revision says, whose number is `revision`. A
+// solution *stands* unless it's withdrawn.
+pub data Solution {
+  network: Text,
+  revision: Int,
+  estimate: Estimate,
+  event: Text,
+  is_withdrawn: Bool = false,
+}
+
 pub data SolutionIndexes { time: store.Index<Moment> }
 
 pub SolutionIndexes is store.Indexes<Text, Solution> {
   fn add_keys(edit self, _id: Text, solution: Solution) { @time.add(solution.estimate.time) }
 }
 
-pub data Revision { estimate: Estimate, received_at: Moment }
+// What a revision also says if it withdraws or reinstates its solution.
+pub data Notice { is_withdrawn: Bool, reason: RequiredReason }
+pub data Revision { estimate: Estimate, received_at: Moment, notice: Notice? = none }
 
 // Far more than any real quake gets. It bounds the work of choosing among them.
 pub const max_event_size = 1_000
@@ -124,6 +134,14 @@ pub fn State.solution(self, id: Str) -> Solution {
 
 pub fn State.event(self, id: Str) -> Event {
   @events.get(id) else panic("an event is never removed")
+}
+
+// Whether one of the network's solutions stands in this event.
+pub fn State.has_standing_from(self, event: Event, network: Str) -> Bool {
+  event.solutions.any(id => {
+    solution = @solution(id)
+    solution.network == network and not solution.is_withdrawn
+  })
 }
 
 // No name has tokens for two roles.
@@ -295,13 +313,29 @@ pub State is saved_state.Stored {
           }
 
           // A merge or a split changes only which event it's in.
-          if earlier.revision == solution.revision { return earlier.estimate == solution.estimate }
+          if earlier.revision == solution.revision {
+            return earlier.estimate == solution.estimate
+              and earlier.is_withdrawn == solution.is_withdrawn
+          }
         }
 
-        revisions.get((id, solution.revision))?.estimate == solution.estimate
+        revisions.get((id, solution.revision)) is some(latest)
+          and latest.estimate == solution.estimate
+          and (latest.notice?.is_withdrawn else false) == solution.is_withdrawn
       }),
     )
     proved require shows_latest_revision
+
+    notices_alternate = tx.keeps_rule(
+      "a withdrawal is followed only by a reinstatement, and both repeat the estimate",
+      revisions.all_changes(before.revisions, ((id, _), _, now) => {
+        revision = now else return true
+        earlier = before.solutions.get(id) else return revision.notice is none
+        notice = revision.notice else return not earlier.is_withdrawn
+        notice.is_withdrawn != earlier.is_withdrawn and revision.estimate == earlier.estimate
+      }),
+    )
+    proved require notices_alternate
 
     events_only_grow = tx.keeps_rule(
       "an event is never removed, never loses a solution, and is fixed once it's retired",

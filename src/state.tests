@@ -131,12 +131,47 @@ test "a solution stays with its network, and shows its latest revision" {
     Solution { ..original, network: "us" },
     Solution { ..original, estimate: quake },
     Solution { ..original, revision: 1, estimate: quake },
+    Solution { ..original, is_withdrawn: true },
   )
 
   expect broken_rule("ci", :network, state => state.solutions.put("ci.a", forged))
     .contains("a solution stays")
   expect broken_rule("ci", :network, state => state.solutions.remove("ci.a"))
     .contains("a solution stays")
+}
+
+// Gives "ci.a" its next revision, which has a notice unless `says_withdrawn` is none.
+fn State.add_revision(edit self, estimate: Estimate, says_withdrawn: Bool?) {
+  was = @solution("ci.a")
+  (revision, is_withdrawn) = (was.revision + 1, says_withdrawn else false)
+  notice = says_withdrawn.map(_ => Notice { is_withdrawn, reason: "checked" })
+  @revisions.insert(("ci.a", revision), Revision { estimate, received_at: Moment.epoch(), notice })
+  @solutions.put("ci.a", Solution { ..was, revision, estimate, is_withdrawn })
+}
+
+test "a solution is withdrawn just if its latest revision says so" {
+  says_withdrawn: Bool? = each(none, some(true))
+  expect broken_rule("ci", :network, state => {
+    state.add_revision(larger_quake, says_withdrawn)
+    expect state.solutions.update("ci.a", it => { it.is_withdrawn = not it.is_withdrawn })
+  }).contains("shows its latest revision")
+}
+
+test "a withdrawal is followed only by a reinstatement, and both repeat the estimate" {
+  (was_withdrawn, estimate) = (each(false, true), each(quake, larger_quake))
+  says_withdrawn: Bool? = each(none, some(false), some(true))
+  var before = sample()
+  if was_withdrawn { before.add_revision(larger_quake, true) }
+  var after = copy before
+  after.add_revision(estimate, says_withdrawn)
+
+  is_fair = match (was_withdrawn, says_withdrawn) {
+    (false, none) => true
+    (false, some(true)) | (true, some(false)) => estimate == larger_quake
+    else => false
+  }
+
+  expect rule_broken_between(before, after, "ci", :network).contains("a withdrawal") == not is_fair
 }
 
 fn triangle() -> Region {
