@@ -9,7 +9,7 @@ import ./entry { Reason }
 import ./identifiers
 import ./preference { Authority }
 import ./solutions { SolutionView }
-import ./state { database, max_event_size, Members, State, Status }
+import ./state { database, max_event_size, Members, State }
 
 pub fn add_routes(edit router: http.Router<Text>) {
   router.read("GET /events/:id", show)
@@ -17,10 +17,13 @@ pub fn add_routes(edit router: http.Router<Text>) {
   router.write("POST /events/:id/split", split)
 }
 
-// `preferred` is null for a retired event. `authority` is too, and also for a fallback.
+// An event is withdrawn if it isn't retired, and none of its solutions stands.
+type ShownStatus = current | withdrawn | merged | split
+
+// `preferred` is null unless the event is current. `authority` is too, and also for a fallback.
 data EventView {
   id: Text,
-  status: Status,
+  status: ShownStatus,
   current_events: List<Text>,
   preferred: SolutionView?,
   authority: Authority?,
@@ -43,16 +46,24 @@ fn view(state: State, id: Str) -> EventView {
   // It lists all of the event's solutions, as they are now.
   claim if succeeds {
     state.events.row(id) is some(row)
-      and result.status == row.status
       and result.solutions.size == row.solutions.size
       and every i, shown in result.solutions {
         shown.id == row.solutions[i] and solutions.is_true_view(state, shown)
       }
   }
 
-  // A current event shows the right choice from all of its solutions, and a retired one shows none.
   claim if succeeds {
-    if state.is_current(id) {
+    match result.status {
+      :current => state.is_current(id) and state.has_standing(id)
+      :withdrawn => state.is_current(id) and not state.has_standing(id)
+      :merged => state.events.row(id)?.status == :merged
+      :split => state.events.row(id)?.status == :split
+    }
+  }
+
+  // A current event shows the right choice from its standing solutions, and any other shows none.
+  claim if succeeds {
+    if result.status is :current {
       result.preferred is some(shown)
         and preference.is_preferred(state, id, shown.id, result.authority)
         and solutions.is_true_view(state, shown)
@@ -62,15 +73,16 @@ fn view(state: State, id: Str) -> EventView {
   }
 
   event = error.found(state.events.get(id))
-  choice = if event.status is :current {
-    some(preference.choose(state, event.solutions))
-  } else {
-    none
+  choice = preference.preferred(state, event)
+  status: ShownStatus = match event.status {
+    :current => if choice is none { :withdrawn } else { :current }
+    :merged => :merged
+    :split => :split
   }
 
   EventView {
     id,
-    status: event.status,
+    status,
     current_events: identifiers.current_events(state, event),
     preferred: choice.map(chosen => solutions.view(state, chosen.id)),
     authority: choice?.authority,

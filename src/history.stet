@@ -22,9 +22,9 @@ pub fn add_routes(edit router: http.Router<Text>) {
 }
 
 // Whether this cites the latest revision of the event's preferred solution, or nothing if the event
-// is retired.
+// is retired or withdrawn.
 spec fn cites_choice(state: State, event: Text, preferred: Cited?) -> Bool {
-  if not state.is_current(event) { return preferred is none }
+  if not state.is_current(event) or not state.has_standing(event) { return preferred is none }
   preferred is some(cited)
     and state.solutions.row(cited.solution)?.revision == cited.revision
     and any authority: Authority? {
@@ -60,9 +60,7 @@ pub spec fn has_only_grown(before: State, after: State) -> Bool {
 fn preferred_now(state: State, id: Str) -> Cited? {
   claim cites_choice(state, id, result)
 
-  event = state.event(id)
-  if event.status is not :current { return none }
-  choice = preference.choose(state, event.solutions)
+  choice = try preference.preferred(state, state.event(id))
   Cited { solution: choice.id, revision: choice.revision }
 }
 

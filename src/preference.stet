@@ -2,12 +2,21 @@
 //
 // The answer is worked out whenever it's needed, from the solutions and regions as they are now. No
 // stored answer is ever served, so no revision, merge, split or new region can leave a stale one.
-import ./state { Priority, Solution, State }
+//
+// An event's *choice* is its best solution, where any that stands ranks above any that's withdrawn.
+// So the choice is withdrawn only if they all are, and then none is preferred.
+import ./state { Event, Priority, Solution, State }
 
 // The region that gives a solution its authority.
 pub data Authority { region: Text, priority: Priority }
 
-pub data Candidate { id: Text, revision: Int, stations: Size, authority: Authority? }
+pub data Candidate {
+  id: Text,
+  revision: Int,
+  is_withdrawn: Bool,
+  stations: Size,
+  authority: Authority?,
+}
 
 // Whether the solution's own network has a region of this name, over the place that it gives.
 spec fn is_covered_by(state: State, solution: Solution, name: Text) -> Bool {
@@ -69,6 +78,7 @@ pub fn candidate(state: State, id: Str) -> Candidate {
   Candidate {
     id,
     revision: solution.revision,
+    is_withdrawn: solution.is_withdrawn,
     stations: solution.estimate.stations,
     authority: authority_of(state, solution),
   }
@@ -79,6 +89,7 @@ fn Candidate.rank(self) -> Int { @authority?.priority else -1 }
 
 // The id settles a tie, since the time of arrival must not.
 fn Candidate.beats(self, other: Candidate) -> Bool {
+  if @is_withdrawn != other.is_withdrawn { return other.is_withdrawn }
   if @rank() != other.rank() { return @rank() > other.rank() }
   if @stations != other.stations { return @stations > other.stations }
   @id < other.id
@@ -98,18 +109,22 @@ fn best_of(candidates: [Candidate]) -> Candidate {
 }
 
 // What README.md says of a preferred solution and its authority, in terms of the stored rows alone.
-// It's one of `ids`, its authority is real, and none of the others has a higher one. One that has
-// as high an authority, as all do if there's none, has fewer stations or else a later id.
+// It's one of `ids`, and stands if any of them does. Its rivals are those that stand, or all of
+// them if none does. Its authority is real, and no rival has a higher one. One that has as high an
+// authority, as all do if there's none, has fewer stations or else a later id.
 pub spec fn is_right_choice(state: State, ids: [Text], id: Text, authority: Authority?) -> Bool {
   chosen = state.solutions.row(id) else return false
   ids.has(id)
     and (if authority is some(found) { is_granted(state, chosen, found) })
     and every other in ids {
       state.solutions.row(other) is some(rival)
-        and is_at_most(state, rival, authority)
-        and if reaches(state, rival, authority) {
-          rival.estimate.stations < chosen.estimate.stations
-            or (rival.estimate.stations == chosen.estimate.stations and id <= other)
+        and (if chosen.is_withdrawn { rival.is_withdrawn })
+        and if chosen.is_withdrawn or not rival.is_withdrawn {
+          is_at_most(state, rival, authority)
+            and if reaches(state, rival, authority) {
+              rival.estimate.stations < chosen.estimate.stations
+                or (rival.estimate.stations == chosen.estimate.stations and id <= other)
+            }
         }
     }
 }
@@ -122,13 +137,15 @@ spec fn reaches(state: State, solution: Solution, authority: Authority?) -> Bool
   }
 }
 
-// The preferred one of these solutions.
-pub fn choose(state: State, ids: [Text]) -> Candidate {
+// The best of these solutions.
+fn choose(state: State, ids: [Text]) -> Candidate {
   require not ids.is_empty()
   claim ids.has(result.id) and result == candidate(state, result.id)
   claim every id in ids { not candidate(state, id).beats(result) }
   claim every id in ids {
-    if state.solutions.row(id) is some(solution) and has_authority(state, solution) {
+    if state.solutions.row(id) is some(solution)
+        and not solution.is_withdrawn
+        and has_authority(state, solution) {
       state.solutions.row(result.id) is some(chosen) and has_authority(state, chosen)
     }
   }
@@ -139,8 +156,19 @@ pub fn choose(state: State, ids: [Text]) -> Candidate {
 }
 
 // Whether this is the right choice from all of an event's solutions.
-pub spec fn is_preferred(state: State, event: Text, id: Text, authority: Authority?) -> Bool {
+pub spec fn is_chosen(state: State, event: Text, id: Text, authority: Authority?) -> Bool {
   state.events.row(event) is some(row) and is_right_choice(state, row.solutions, id, authority)
+}
+
+pub spec fn is_preferred(state: State, event: Text, id: Text, authority: Authority?) -> Bool {
+  is_chosen(state, event, id, authority) and state.stands(id)
+}
+
+// It's none if the event is retired or withdrawn.
+pub fn preferred(state: State, event: Event) -> Candidate? {
+  if event.status is not :current { return none }
+  choice = choose(state, event.solutions)
+  if choice.is_withdrawn { none } else { choice }
 }
 
 // A walk may pass millions of events, and a request's memory is limited.
@@ -149,11 +177,11 @@ const max_remembered = 1_000
 // Remembers recent choices during one walk by time, which meets an event once for each of its
 // solutions, usually close together. It borrows the state, which therefore can't change under it.
 pub type Choices { pub readonly state: read State, known: Map<Text, Candidate> = Map() }
-  claim every event, choice in @known { is_preferred(@state, event, choice.id, choice.authority) }
+  claim every event, choice in @known { is_chosen(@state, event, choice.id, choice.authority) }
   claim @known.size <= max_remembered
 
 pub fn Choices.of_event(edit self, event: Str) -> Candidate {
-  claim is_preferred(@state, event, result.id, result.authority)
+  claim is_chosen(@state, event, result.id, result.authority)
 
   if @known.get(event) is some(known) { return known }
   choice = choose(@state, @state.event(event).solutions)
@@ -169,6 +197,7 @@ pub proof fn authority_is_preferred(state: State, event: Text, id: Text, authori
   require is_preferred(state, event, id, authority)
   claim every other: Text {
     if state.lists(event, other)
+        and state.stands(other)
         and state.solutions.row(other) is some(rival)
         and has_authority(state, rival) {
       state.solutions.row(id) is some(chosen) and has_authority(state, chosen)
@@ -183,8 +212,7 @@ pub proof fn one_choice_is_right(
   first: (Text, Authority?),
   second: (Text, Authority?),
 ) {
-  require is_preferred(state, event, first.0, first.1),
-    is_preferred(state, event, second.0, second.1)
+  require is_chosen(state, event, first.0, first.1), is_chosen(state, event, second.0, second.1)
   claim first.0 == second.0
 }
 

@@ -79,3 +79,17 @@ test "where regions overlap, the highest priority that covers the solution count
   state.add("ci", 37.0)
   expect state.winner() == "us"
 }
+
+test "a standing solution beats a withdrawn authority, which wins again once none stands" {
+  var state = State {}
+  state.draw("ci", "south", 32.0, 36.0)
+  state.add("ci", 35.0)
+  state.add("nc", 35.0, stations: 1)
+  state.add("us", 35.0, stations: 2)
+  for (withdrawn, winner) in [("ci", "us"), ("us", "nc"), ("nc", "ci")] {
+    expect state.solutions.update(withdrawn, it => { it.is_withdrawn = true })
+    expect state.winner() == winner
+  }
+
+  expect preferred(state, Event { solutions: ["ci", "nc", "us"] }) is none
+}

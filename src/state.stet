@@ -64,7 +64,9 @@ pub const max_event_size = 1_000
 
 pub type Members = List<Text> where 1 <= it.size <= max_event_size
 
-// An event that's no longer current is retired. It lists the solutions that it had at the end.
+// An event that's no longer current is retired. It lists the solutions that it had at the end. An
+// event with no standing solution is still current here, and only its view says that it's
+// withdrawn.
 pub type Status = current | merged | split
 pub data Event { solutions: Members, status: Status = :current }
 pub data EventIndexes { solution: store.Index<Text> }
@@ -158,6 +160,14 @@ pub spec fn State.home(self, solution: Text) -> Text? { @solutions.row(solution)
 
 pub spec fn State.is_current(self, event: Text) -> Bool {
   @events.row(event) is some(row) and row.status is :current
+}
+
+pub spec fn State.stands(self, solution: Text) -> Bool {
+  @solutions.row(solution) is some(row) and not row.is_withdrawn
+}
+
+pub spec fn State.has_standing(self, event: Text) -> Bool {
+  any solution: Text { @lists(event, solution) and @stands(solution) }
 }
 
 pub spec fn State.lists(self, event: Text, solution: Text) -> Bool {

@@ -1,0 +1,96 @@
+// What withdrawing and reinstating do to events. solutions.tests has their revisions and refusals.
+import server/scenarios { TestClient, kill, start }
+import ./scenes {
+  Area, Quake, admin, grant, leads_to, reinstate, report, signed_in, with_server, withdraw,
+}
+
+with scenarios
+
+const socal = Area { south: 32.0, north: 37.0, west: -121.0, east: -114.0 }
+
+// The scene is given the networks ci, which has authority in socal, and us.
+fn in_socal(scene: fn(TestClient, TestClient)) {
+  with_server(() => {
+    (ci, us) = (signed_in("ci", "network"), signed_in("us", "network"))
+    expect grant("ci", "socal", socal).status() == 201
+    scene(ci, us)
+  })
+}
+
+// Reports a quake in socal, and returns its event.
+fn send(
+  network: TestClient,
+  code: Str,
+  second: Int,
+  stations: Int = 0,
+  magnitude: F64 = 3.0,
+) -> Text {
+  quake = Quake { second, latitude: 35.77, longitude: -117.6, depth_km: 8.0, magnitude, stations }
+  report(network, code, quake).text_at("event")
+}
+
+fn status_of(event: Str) -> Text { admin().get("/events/{event}").text_at("status") }
+
+// Each entry's action, and what was then preferred.
+fn story(event: Str) -> List<Text> {
+  history = admin().get("/events/{event}/history")
+  List.filled_by(history.int_at("items.size"), i => {
+    (action, cited) = (history.text_at("items.{i}.action"), "items.{i}.preferred")
+    if history.json_at(cited) == "null" { return "{action} null" }
+    "{action} {history.text_at("{cited}.solution")}/{history.int_at("{cited}.revision")}"
+  })
+}
+
+test "a false alarm's event is withdrawn, and comes back under the same identifier" {
+  in_socal((ci, _) => {
+    event = send(ci, "a", 0, magnitude: 6.8)
+    cited = ci.get("/solutions/ci.a/revisions/1").body
+    withdrawn = ci.post("/solutions/ci.a/withdraw", `{"reason":"test signal","based_on":1}`)
+    expect withdrawn.status() == 200 and withdrawn.int_at("revision") == 2
+    expect withdrawn.json_at("withdrawn") == "true"
+
+    shown = ci.get("/events/{event}")
+    expect shown.text_at("status") == "withdrawn" and leads_to(event) == [event]
+    expect shown.json_at("solutions") == "[{withdrawn.body}]"
+    expect shown.json_at("preferred") == "null" and shown.json_at("authority") == "null"
+
+    reinstated = reinstate(ci, "ci.a", "it was real")
+    expect reinstated.int_at("revision") == 3 and reinstated.json_at("withdrawn") == "false"
+    expect status_of(event) == "current"
+
+    expect ci.get("/solutions/ci.a/revisions/1").body == cited
+    for (number, reason, flag) in [(2, "test signal", "true"), (3, "it was real", "false")] {
+      revision = ci.get("/solutions/ci.a/revisions/{number}")
+      expect revision.json_at("magnitude") == "6.8" and revision.text_at("reason") == reason
+      expect revision.json_at("withdrawn") == flag
+    }
+
+    expect story(event) == ["created ci.a/1", "withdrawn null", "reinstated ci.a/3"]
+  })
+}
+
+test "a change of region is told before a withdrawal, and adds nothing to a withdrawn event" {
+  in_socal((ci, us) => {
+    event = send(us, "a", 0, stations: 50)
+    expect send(ci, "a", 1) == event
+    expect admin().delete("/regions/ci/socal").status() == 204
+    expect withdraw(us, "us.a").status() == 200 and withdraw(ci, "ci.a").status() == 200
+    expect grant("ci", "socal", socal).status() == 201
+    expect story(event).size == 5
+    expect reinstate(us, "us.a").status() == 200 and reinstate(ci, "ci.a").status() == 200
+    expect story(event) == [
+      "created us.a/1",
+      "joined ci.a/1",
+      "region_changed us.a/1",
+      "withdrawn ci.a/1",
+      "withdrawn null",
+      "reinstated us.a/3",
+      "reinstated ci.a/3",
+    ]
+
+    told = ci.get("/events/{event}/history").body
+    kill()
+    start([])
+    expect ci.get("/events/{event}/history").body == told
+  })
+}
