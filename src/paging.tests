@@ -43,6 +43,7 @@ fn parameters_of(path: Str) -> List<(Text, Text)> {
   if path != "/events" { return taken }
 
   taken.append([("start", time_at(0)), ("end", time_at(9)), ("network", "ci"), ("order", "oldest")])
+  taken.push(("status", "withdrawn"))
   for measure in ["latitude", "longitude", "depth_km", "magnitude"] {
     taken.append([("min_{measure}", "1"), ("max_{measure}", "2")])
   }

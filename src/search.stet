@@ -1,4 +1,4 @@
-// Searching the current events by their preferred solutions.
+// Searching the current events by their preferred solutions, or the withdrawn ones by their best.
 import json { Json }
 import server/http { Later, Request, SignedIn }
 import server/verbs { Verbs }
@@ -14,6 +14,7 @@ pub fn add_routes(edit router: http.Router<Text>) {
 }
 
 type Order = newest | oldest
+type Sought = current | withdrawn
 
 // Every bound is included, except for `end`, so that consecutive periods don't overlap.
 data Search is http.Query {
@@ -28,6 +29,7 @@ data Search is http.Query {
   min_magnitude: Magnitude?,
   max_magnitude: Magnitude?,
   network: Text?,
+  status: Sought?,
   order: Order?,
   cursor: Text = "",
   limit: PageSize?,
@@ -51,33 +53,60 @@ fn Search.matches(self, solution: Solution) -> Bool {
     and is_between(quake.depth_km, @min_depth_km, @max_depth_km)
     and is_between(quake.magnitude, @min_magnitude, @max_magnitude)
     and (@network is none or @network == solution.network)
+    and solution.is_withdrawn == (@status == :withdrawn)
 }
 
-data Found { id: Text, preferred: SolutionView, authority: Authority? }
+// Only a withdrawn event's item has `best_withdrawn`, and its `preferred` and `authority` are null.
+data Found {
+  id: Text,
+  preferred: SolutionView?,
+  authority: Authority?,
+  best_withdrawn: SolutionView??,
+}
+
 Found is Json { writes_null = true }
 
 // The search's item for this solution, if it matches and is its event's choice.
 fn Search.item_for(self, edit choices: Choices, id: Str, solution: Solution) -> Found? {
   spec state = old choices.state
-  claim if result is some(found) {
-    @matches(solution)
-      and found.id == solution.event
-      and found.preferred.id == id
-      and solutions.is_true_view(state, found.preferred)
+  claim if result is some(found) { @matches(solution) and found.id == solution.event }
+  claim if result is some(found) and state.has_standing(found.id) {
+    found.preferred is some(shown)
+      and shown.id == id
+      and solutions.is_true_view(state, shown)
       and preference.is_preferred(state, found.id, id, found.authority)
+      and found.best_withdrawn is none
+  }
+
+  claim if result is some(found) and not state.has_standing(found.id) {
+    found.best_withdrawn is some(some(shown))
+      and shown.id == id
+      and solutions.is_true_view(state, shown)
+      and (any authority: Authority? { preference.is_chosen(state, found.id, id, authority) })
+      and found.preferred is none
+      and found.authority is none
   }
 
   claim if result is none and @matches(solution) {
     any other: Text, authority: Authority? {
-      other != id and preference.is_preferred(state, solution.event, other, authority)
+      other != id and preference.is_chosen(state, solution.event, other, authority)
     }
   }
 
   if not @matches(solution) { return none }
   choice = choices.of_event(solution.event)
   if choice.id != id { return none }
-  preferred = solutions.view(choices.state, id)
-  Found { id: solution.event, preferred, authority: choice.authority }
+  shown = solutions.view(choices.state, id)
+  if choice.is_withdrawn {
+    Found { id: solution.event, preferred: none, authority: none, best_withdrawn: some(shown) }
+  } else {
+    Found {
+      id: solution.event,
+      preferred: shown,
+      authority: choice.authority,
+      best_withdrawn: none,
+    }
+  }
 }
 
 // Goes through the solutions by time.

@@ -3,18 +3,22 @@ import server/scenarios
 import ./estimate { Estimate }
 import ./scenes {
   Area, Quake, admin, correct, event_at, grant, merge_into, report, signed_in, split_into, time_at,
-  with_server,
+  with_server, withdraw,
 }
 import ./state { Event }
 
 with scenarios
 
-// Reads every page, and returns the events' preferred solutions.
+// Reads every page, and returns the solutions that the events were found by.
 fn hits(query: Str) -> Text {
   var ids = List<Text>(), cursor = ""
   loop {
     page = json.decode<Page<Found>>(admin().get("/events?{query}&cursor={cursor}").body)
-    for item in page.items { ids.push(item.preferred.id) }
+    for item in page.items {
+      shown = item.best_withdrawn else item.preferred
+      ids.push(shown?.id else panic("an item has one or the other"))
+    }
+
     cursor = page.next else return ids.join(" ")
   }
 }
@@ -90,6 +94,27 @@ test "an event is found with the same solution and authority that it shows" {
   })
 }
 
+test "withdrawn events are filtered, ordered and paged by their best solutions" {
+  with_server(() => {
+    (ci, us) = (signed_in("ci", "network"), signed_in("us", "network"))
+    _ = report(ci, "a", Quake { magnitude: 4.0 })
+    _ = report(us, "a", Quake { second: 10, magnitude: 6.0, stations: 9 })
+    _ = report(us, "far", Quake { second: 5, latitude: 0.0 })
+    _ = report(us, "real", Quake { second: 100 })
+    for (network, id) in [(ci, "ci.a"), (us, "us.a"), (us, "us.far")] { _ = withdraw(network, id) }
+
+    expect hits("") == "us.real" and hits("status=current") == "us.real"
+    expect hits("status=withdrawn&limit=1") == "us.a us.far"
+    expect hits("status=withdrawn&order=oldest") == "us.far us.a"
+    expect hits("status=withdrawn&max_magnitude=4") == ""
+
+    _ = grant("ci", "south", Area {})
+    expect hits("status=withdrawn&limit=1") == "us.far ci.a"
+    expect hits("status=withdrawn&max_magnitude=4") == "ci.a"
+    expect hits("status=withdrawn&start={time_at(1)}") == "us.far"
+  })
+}
+
 test "a filter that makes no sense is refused" {
   with_server(() => {
     for query in ["start=today", "min_magnitude=NaN", "max_latitude=91", "order=big", "limit=0"] {
@@ -126,6 +151,7 @@ test "a search's memory doesn't grow with the events that it passes over" {
     max_depth_km: none,
     min_magnitude: none,
     max_magnitude: none,
+    status: none,
     order: none,
     limit: none,
   }

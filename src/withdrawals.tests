@@ -1,7 +1,8 @@
 // What withdrawing and reinstating do to events. solutions.tests has their revisions and refusals.
 import server/scenarios { TestClient, kill, start }
 import ./scenes {
-  Area, Quake, admin, grant, leads_to, reinstate, report, signed_in, with_server, withdraw,
+  Area, Quake, admin, grant, leads_to, merge_into, preferred_in, reinstate, report, signed_in,
+  with_server, withdraw,
 }
 
 with scenarios
@@ -31,6 +32,12 @@ fn send(
 
 fn status_of(event: Str) -> Text { admin().get("/events/{event}").text_at("status") }
 
+// The events that a search finds.
+fn found(query: Str) -> List<Text> {
+  page = admin().get("/events?{query}")
+  List.filled_by(page.int_at("items.size"), i => page.text_at("items.{i}.id"))
+}
+
 // Each entry's action, and what was then preferred.
 fn story(event: Str) -> List<Text> {
   history = admin().get("/events/{event}/history")
@@ -54,9 +61,16 @@ test "a false alarm's event is withdrawn, and comes back under the same identifi
     expect shown.json_at("solutions") == "[{withdrawn.body}]"
     expect shown.json_at("preferred") == "null" and shown.json_at("authority") == "null"
 
+    expect found("") == [] and found("status=withdrawn&min_magnitude=6") == [event]
+    expect ci.get("/events?status=withdrawn").json_at("items.0")
+      == "\{\"id\":\"{event}\",\"preferred\":null,\"authority\":null,\"best_withdrawn\":{withdrawn.body}}"
+
     reinstated = reinstate(ci, "ci.a", "it was real")
     expect reinstated.int_at("revision") == 3 and reinstated.json_at("withdrawn") == "false"
     expect status_of(event) == "current"
+      and found("") == [event]
+      and found("status=withdrawn") == []
+    expect not ci.get("/events").contains("best_withdrawn")
 
     expect ci.get("/solutions/ci.a/revisions/1").body == cited
     for (number, reason, flag) in [(2, "test signal", "true"), (3, "it was real", "false")] {
@@ -66,6 +80,24 @@ test "a false alarm's event is withdrawn, and comes back under the same identifi
     }
 
     expect story(event) == ["created ci.a/1", "withdrawn null", "reinstated ci.a/3"]
+  })
+}
+
+test "a merge revives a withdrawn event, and a retired identifier leads to it either way" {
+  in_socal((ci, us) => {
+    first = send(ci, "a", 0)
+    _ = withdraw(ci, "ci.a")
+    second = send(us, "a", 100, stations: 50)
+    expect second != first
+    expect merge_into(signed_in("ann", "analyst"), first, [second]).text_at("status") == "current"
+    expect preferred_in(first) == "us.a"
+
+    _ = withdraw(us, "us.a")
+    expect status_of(first) == "withdrawn"
+    expect status_of(second) == "merged" and leads_to(second) == [first]
+    expect found("status=withdrawn") == [first] and found("status=withdrawn&network=us") == []
+    expect us.get("/events?status=withdrawn").text_at("items.0.best_withdrawn.id") == "ci.a"
+    expect us.get("/events?status=merged").status() == 400 and found("status=") == []
   })
 }
 
