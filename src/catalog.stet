@@ -39,7 +39,9 @@ pub fn submit(edit state: State, edit tx: Tx, code: Str, estimate: Estimate) -> 
   // Two codes from one network are two quakes, so neither can hide the other.
   claim if succeeds and (old state).is_valid() {
     every other: Text {
-      if other != result and state.solutions.row(other)?.network == old tx.user_id {
+      if other != result
+          and state.stands(other)
+          and state.solutions.row(other)?.network == old tx.user_id {
         state.home(other) != state.home(result)
       }
     }

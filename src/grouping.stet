@@ -26,16 +26,16 @@ fn separation(a: Estimate, b: Estimate) -> F64? {
   if in_time <= 1.0 and in_space <= 1.0 { in_time + in_space } else { none }
 }
 
-// Whether the event is current, and has none of the network's solutions.
+// Whether the event is current and has a standing solution, but none of the network's.
 spec fn is_open_to(state: State, event: Text, network: Text) -> Bool {
-  state.is_current(event) and every id: Text {
-    if state.lists(event, id) { state.solutions.row(id)?.network != network }
+  state.is_current(event) and state.has_standing(event) and every id: Text {
+    if state.lists(event, id) and state.stands(id) { state.solutions.row(id)?.network != network }
   }
 }
 
 // The event whose preferred solution is closest to the estimate, if any is close enough. Its other
-// solutions don't count, or a swarm of quakes would be chained into one event. An event that has
-// one of the network's solutions is passed over, since two codes from one network are two quakes.
+// solutions don't count, or a swarm of quakes would be chained into one event. An event with a
+// standing solution of the network's is passed over, since two of its codes are two quakes.
 pub fn event_for(state: State, network: Str, estimate: Estimate) -> Text? {
   claim if result is some(event) and state.is_valid() { is_open_to(state, event, network) }
 
@@ -51,12 +51,12 @@ pub fn event_for(state: State, network: Str, estimate: Estimate) -> Text? {
     }
 
     solution = row.value()
-    if solution.network == network { continue }
+    if solution.network == network or solution.is_withdrawn { continue }
     apart = separation(estimate, solution.estimate) else continue
     if closest is some((least, _)) and least <= apart { continue }
     if choices.of_event(solution.event).id != row.key() { continue }
-    members = state.event(solution.event).solutions
-    if members.size < max_event_size and members.all(id => state.solution(id).network != network) {
+    nearby = state.event(solution.event)
+    if nearby.solutions.size < max_event_size and not state.has_standing_from(nearby, network) {
       closest = (apart, solution.event)
     }
   }

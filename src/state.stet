@@ -65,8 +65,7 @@ pub const max_event_size = 1_000
 pub type Members = List<Text> where 1 <= it.size <= max_event_size
 
 // An event that's no longer current is retired. It lists the solutions that it had at the end. An
-// event with no standing solution is still current here, and only its view says that it's
-// withdrawn.
+// event with no standing solution is still current here, though its view calls it withdrawn.
 pub type Status = current | merged | split
 pub data Event { solutions: Members, status: Status = :current }
 pub data EventIndexes { solution: store.Index<Text> }
@@ -386,17 +385,19 @@ pub State is saved_state.Stored {
       }),
     )
 
-    // Only a solution that arrives in an event is tested, since others may be there with it
-    // already.
+    // Only a solution that arrives in an event or is reinstated is tested, since others may be
+    // there with it already.
     tx.guard_rule(
-      "only an analyst puts two of a network's solutions in one event",
+      "only an analyst puts two of a network's standing solutions in one event",
       is_analyst or solutions.all_changes(before.solutions, (id, was, now) => {
         solution = now else return true
-        if was?.event == solution.event { return true }
+        if solution.is_withdrawn { return true }
+        if was?.event == solution.event and was?.is_withdrawn == false { return true }
         event = events.get(solution.event) else return true
-        event.solutions.all(
-          other => other == id or solutions.get(other)?.network != solution.network
-        )
+        event.solutions.all(member => {
+          other = solutions.get(member) else return true
+          member == id or other.is_withdrawn or other.network != solution.network
+        })
       }),
     )
 

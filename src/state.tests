@@ -307,20 +307,33 @@ test "no event lists a solution twice" {
 
 // Adds a solution to the event that has "ci.a".
 fn State.add_beside(edit self, network: Str, code: Str) {
-  id = "{network}.{code}"
+  (id, event) = ("{network}.{code}", @solution("ci.a").event)
   @revisions.insert((id, 1), Revision { estimate: quake, received_at: Moment.epoch() })
-  @solutions.insert(id, Solution { ..@solution("ci.a"), network, revision: 1, estimate: quake })
-  @edit_event_of("ci.a", event => { event.solutions = event.solutions + [id] })
+  @solutions.insert(id, Solution { network, revision: 1, estimate: quake, event })
+  @edit_event_of("ci.a", it => { it.solutions = it.solutions + [id] })
 }
 
-test "only an analyst puts two of a network's solutions in one event" {
-  network = each("ci", "us", "nc")
+test "only an analyst puts two of a network's standing solutions in one event" {
+  (network, is_withdrawn) = (each("ci", "us", "nc"), each(false, true))
   var before = sample()
+  if is_withdrawn { before.add_revision(larger_quake, true) }
   for code in ["a", "b"] { before.add_beside("us", code) }
   var after = copy before
   after.add_beside(network, "new")
   broken = rule_broken_between(before, after, network, :network)
-  expect broken.contains("two of a network's") == (network != "nc")
+  has_another = network == "us" or (network == "ci" and not is_withdrawn)
+  expect broken.contains("two of a network's") == has_another
+}
+
+test "a solution isn't reinstated beside another of its network's" {
+  network = each("ci", "us")
+  var before = sample()
+  before.add_beside(network, "new")
+  before.add_revision(larger_quake, true)
+  var after = copy before
+  after.add_revision(larger_quake, false)
+  broken = rule_broken_between(before, after, "ci", :network)
+  expect broken.contains("two of a network's") == (network == "ci")
 }
 
 test "an event's history only grows, and names the true author, time and region" {

@@ -1,8 +1,9 @@
 // What withdrawing and reinstating do to events. solutions.tests has their revisions and refusals.
+import tasks
 import server/scenarios { TestClient, kill, start }
 import ./scenes {
-  Area, Quake, admin, grant, leads_to, merge_into, preferred_in, reinstate, report, signed_in,
-  with_server, withdraw,
+  Area, Quake, admin, event_of, grant, leads_to, merge_into, preferred_in, reinstate, report,
+  signed_in, split_into, with_server, withdraw,
 }
 
 with scenarios
@@ -83,11 +84,75 @@ test "a false alarm's event is withdrawn, and comes back under the same identifi
   })
 }
 
+test "once the authority withdraws, the next solution is preferred, found and joined" {
+  in_socal((ci, us) => {
+    event = send(ci, "a", 0)
+    expect send(us, "a", 10, stations: 50) == event
+    expect send(signed_in("nc", "network"), "a", 5, stations: 20) == event
+    expect preferred_in(event) == "ci.a"
+
+    _ = withdraw(ci, "ci.a")
+    shown = ci.get("/events/{event}")
+    expect shown.text_at("status") == "current" and shown.int_at("solutions.size") == 3
+    expect shown.text_at("preferred.id") == "us.a" and shown.json_at("authority") == "null"
+    expect found("network=ci") == [] and found("status=withdrawn") == []
+    expect send(signed_in("nn", "network"), "a", 25) == event
+  })
+}
+
+test "a replacement joins the event, and the original can't come back until they're split" {
+  in_socal((ci, us) => {
+    ann = signed_in("ann", "analyst")
+    event = send(ci, "a", 0)
+    expect send(us, "a", 1) == event
+    _ = withdraw(ci, "ci.a")
+    expect send(ci, "b", 2) == event and preferred_in(event) == "ci.b"
+
+    refused = reinstate(ci, "ci.a")
+    expect refused.status() == 409 and refused.text_at("error") == "network_already_in_event"
+    expect ci.get("/solutions/ci.a/revisions").int_at("items.size") == 2
+    partial = split_into(ann, event, [["us.a"], ["ci.b"]])
+    expect partial.status() == 409 and partial.text_at("error") == "parts_mismatch"
+
+    expect split_into(ann, event, [["ci.a"], ["us.a", "ci.b"]]).status() == 200
+    (alone, rest) = (event_of("ci.a"), event_of("us.a"))
+    expect status_of(alone) == "withdrawn" and story(alone).last() == "split_from null"
+    expect status_of(rest) == "current" and leads_to(event) == [alone, rest]
+    expect reinstate(ci, "ci.a").status() == 200 and found("") == [rest, alone]
+  })
+}
+
+test "a solution that a merge brought also keeps its network's other from being reinstated" {
+  in_socal((ci, _) => {
+    _ = merge_into(signed_in("ann", "analyst"), send(ci, "a", 0), [send(ci, "b", 100)])
+    expect reinstate(ci, "ci.a").text_at("error") == "not_withdrawn"
+    expect withdraw(ci, "ci.a").status() == 200
+    expect reinstate(ci, "ci.a").text_at("error") == "network_already_in_event"
+    expect withdraw(ci, "ci.b").status() == 200 and reinstate(ci, "ci.a").status() == 200
+  })
+}
+
+test "of a reinstatement and a replacement at the same moment, only one stands in the event" {
+  in_socal((ci, us) => {
+    event = send(ci, "a", 0)
+    _ = send(us, "a", 1)
+    _ = withdraw(ci, "ci.a")
+    got_in = simulate(only: [], () => {
+      tasks.map_index(2, i => {
+        if i == 0 { reinstate(ci, "ci.a").status() == 200 } else { send(ci, "b", 2) == event }
+      })
+    })
+
+    expect got_in.sorted() == [false, true]
+    expect preferred_in(event) == if got_in[0] { "ci.a" } else { "ci.b" }
+  })
+}
+
 test "a merge revives a withdrawn event, and a retired identifier leads to it either way" {
   in_socal((ci, us) => {
     first = send(ci, "a", 0)
     _ = withdraw(ci, "ci.a")
-    second = send(us, "a", 100, stations: 50)
+    second = send(us, "a", 0, stations: 50)
     expect second != first
     expect merge_into(signed_in("ann", "analyst"), first, [second]).text_at("status") == "current"
     expect preferred_in(first) == "us.a"
