@@ -61,6 +61,7 @@ test "whatever fails, what was acknowledged is kept, and a retry does nothing tw
     ann = signed_in("ann", "analyst")
     a = event_at(ci, "a", 0)
     b = report(us, "b", Quake { second: 100, stations: 9 }).text_at("event")
+    c = event_at(us, "c", 200)
 
     first_tries = simulate(() => make_changes(us, ann, a, b))
     retries = make_changes(us, ann, a, b)
@@ -71,6 +72,8 @@ test "whatever fails, what was acknowledged is kept, and a retry does nothing tw
 
     expect leads_to(b) == [a] and preferred_in(a) == "ci.a"
     expect us.get("/solutions/us.b").int_at("revision") == 2
+    expect us.get("/solutions/us.c").int_at("revision") == 3 and preferred_in(c) == "us.c"
+    expect us.get("/events/{c}/history").int_at("items.size") == 3
     expect us.get("/regions/history").int_at("items.size") == 2
     history = us.get("/events/{a}/history").body
     expect ["absorbed", "merged_into", "revised"].all(action => history.count(action) == 1)
@@ -83,6 +86,8 @@ fn make_changes(us: TestClient, ann: TestClient, a: Text, b: Text) -> List<Reply
     keyed(admin(), "first").put("/regions/ci/first", Area {}.body()),
     keyed(admin(), "second").put("/regions/ci/second", Area {}.body()),
     correct(keyed(us, "revise"), "us.b", Quake { second: 100, stations: 10 }),
+    withdraw(keyed(us, "withdraw"), "us.c"),
+    reinstate(keyed(us, "reinstate"), "us.c"),
   ]
 }
 

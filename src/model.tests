@@ -4,7 +4,8 @@ import json
 import time
 import server/scenarios { TestClient, checkpoint, kill, start }
 import ./scenes {
-  Area, Quake, admin, correct, grant, leads_to, merge_into, report, signed_in, with_server,
+  Area, Quake, admin, correct, grant, leads_to, merge_into, reinstate, report, signed_in,
+  with_server, withdraw,
 }
 
 // With so few values, steps often meet. All quakes are on one meridian, half a degree apart.
@@ -19,6 +20,10 @@ data Band { network: Network, name: Bool, from_place: Few, to_place: Few, priori
 type Step =
   | submit(Network, Guess)
   | revise(u8, Guess)
+  | withdraw(u8)
+  | reinstate(u8)
+  | withdraw_event(u8)
+  | reinstate_event(u8)
   | merge(u8, u8, u8?)
   | split(u8, [Pile; 5], Bool)
   | draw(Band)
@@ -34,7 +39,7 @@ fn Guess.quake(self) -> Quake {
   Quake { second: @tens_of_seconds * 10, latitude: latitude_of(@place), stations: @stations }
 }
 
-data Known { id: Text, network: Network, guess: Guess, revision: Int }
+data Known { id: Text, network: Network, guess: Guess, revision: Int, stands: Bool = true }
 
 // When a step was taken, in milliseconds by the server's clock.
 data Span { from: Int, to: Int }
@@ -46,7 +51,14 @@ fn Span.has(self, at: Str) -> Bool {
 // An entry that's due in an event's history. `says` has the rest of its JSON's members.
 data Due { event: Text, span: Span, says: Text }
 
-data Sent { solution: Text, guess: Guess, span: Span }
+data Sent {
+  solution: Text,
+  guess: Guess,
+  span: Span,
+  withdrawn: Bool? = none,
+  reason: Text? = none,
+}
+
 data Drawn { network: Network, name: Bool, band: Band?, span: Span }
 
 type Model {
@@ -56,7 +68,7 @@ type Model {
   log: List<Due> = [],  // every event's entries, oldest first
   solutions: List<Known> = [],
   bands: List<Band> = [],
-  current: Map<Text, List<Int>> = Map(),    // each current event's solutions, by position
+  current: Map<Text, List<Int>> = Map(),    // each unretired event's solutions, by position
   published: Map<Text, List<Int>> = Map(),  // the same for every identifier, as last seen
   entries: Map<Text, List<Text>> = Map(),   // each event's history, as last seen
 }
@@ -67,7 +79,8 @@ fn Model.bands_over(self, known: Known) -> List<Band> {
   })
 }
 
-fn Model.preferred(self, members: [Int]) -> Known {
+// The one that would be preferred if they all stood.
+fn Model.best(self, members: [Int]) -> Known {
   ranked = members.map(at => @solutions[at]).sorted_by(known => {
     priorities = @bands_over(known).map(band => Int(band.priority))
     (priorities.is_empty(), -(priorities.max() else 0), -known.guess.stations, copy known.id)
@@ -76,11 +89,20 @@ fn Model.preferred(self, members: [Int]) -> Known {
   ranked[0]
 }
 
+fn Model.preferred(self, members: [Int]) -> Known? {
+  standing = members.filter(at => @solutions[at].stands)
+  if standing.is_empty() { none } else { @best(standing) }
+}
+
+fn Model.stands_among(self, network: Network, members: [Int]) -> Bool {
+  members.any(at => @solutions[at].network == network and @solutions[at].stands)
+}
+
 // One step in time is 10 s and one in place is 56 km, so two steps of either are too far.
 fn Model.nearby(self, network: Network, guess: Guess) -> Text? {
   near = @current.filter_map((event, members) => {
-    if members.any(at => @solutions[at].network == network) { return none }
-    chosen = @preferred(members)
+    if @stands_among(network, members) { return none }
+    chosen = try @preferred(members)
     in_time = (chosen.guess.tens_of_seconds - guess.tens_of_seconds).abs()
     in_place = (chosen.guess.place - guess.place).abs()
     if in_time > 1 or in_place > 1 { return none }
@@ -106,22 +128,59 @@ fn Known.cited(self) -> Text { "\"solution\":\"{@id}\",\"revision\":{@revision}"
 
 // Call this once the model has taken the action. `details` are members of a JSON object.
 fn Model.note(edit self, event: Text, by: Str, action: Str, details: Str) {
-  preferred = @current.get(event).map(members => "\{{@preferred(members).cited()}}") else "null"
+  preferred = @preferred(@current.get(event) else []).map(it => "\{{it.cited()}}") else "null"
   says = "\"by\":\"{by}\",\"action\":\"{action}\",{details},\"preferred\":{preferred}"
   @log.push(Due { event, span: @step_so_far(), says })
 }
 
 // Replaces a band, or with none erases it, and notes that in each event whose choice it changes.
 fn Model.redraw(edit self, network: Network, name: Bool, band: Band?) {
-  before = @current.map((event, members) => (copy event, @preferred(members).id)).sorted()
+  before = @current.map((event, members) => (copy event, @preferred(members)?.id))
   @bands.retain(other => (other.network, other.name) != (network, name))
   if band is some(new) { @bands.push(new) }
   @drawn.push(Drawn { network, name, band, span: @step_so_far() })
-  for (event, chosen) in before {
-    if @preferred(@current[event]).id == chosen { continue }
+  for (event, chosen) in before.sorted_by(it => copy it.0) {
+    if @preferred(@current[event])?.id == chosen { continue }
     details = "\"network\":\"{network.name}\",\"region\":\"{name}\""
     @note(event, "admin:root", "region_changed", details)
   }
+}
+
+// Has a solution's network try to withdraw it, or else to reinstate it.
+fn Model.give_notice(edit self, at: Int, withdrawn: Bool, networks: [TestClient]) {
+  (was, event) = (@solutions[at], @event_of(at))
+  (network, reason) = (networks[Int(was.network)], "reason {@sent.size}")
+  reply = if withdrawn {
+    withdraw(network, was.id, reason)
+  } else {
+    reinstate(network, was.id, reason)
+  }
+
+  refusal = match (withdrawn, was.stands) {
+    (true, false) => "solution_withdrawn"
+    (false, true) => "not_withdrawn"
+    (false, false) if @stands_among(was.network, @current[event]) => "network_already_in_event"
+    else => ""
+  }
+
+  if refusal != "" {
+    expect reply.status() == 409 and reply.text_at("error") == refusal
+    return
+  }
+
+  expect reply.status() == 200
+  known = Known { ..was, revision: was.revision + 1, stands: not withdrawn }
+  @solutions[at] = known
+  @sent.push(Sent {
+    solution: known.id,
+    guess: known.guess,
+    span: @step_so_far(),
+    withdrawn,
+    reason,
+  })
+
+  action = if withdrawn { "withdrawn" } else { "reinstated" }
+  @note(event, known.network.name, action, "{known.cited()},\"reason\":\"{reason}\"")
 }
 
 fn Model.take_step(edit self, step: Step, networks: [TestClient], analyst: TestClient) {
@@ -142,10 +201,20 @@ fn Model.take_step(edit self, step: Step, networks: [TestClient], analyst: TestC
     :revise(pick, guess) => if not @solutions.is_empty() {
       at = pick % @solutions.size
       known = Known { ..@solutions[at], guess, revision: @solutions[at].revision + 1 }
-      expect correct(networks[Int(known.network)], known.id, guess.quake()).status() == 200
+      expect correct(networks[Int(known.network)], known.id, guess.quake()).status()
+        == if known.stands { 200 } else { 409 }
+      if not known.stands { return }
+
       @solutions[at] = known
       @sent.push(Sent { solution: known.id, guess, span: @step_so_far() })
       @note(@event_of(at), known.network.name, "revised", known.cited())
+    }
+    :withdraw(pick) | :reinstate(pick) => if not @solutions.is_empty() {
+      @give_notice(pick % @solutions.size, step is :withdraw(_), networks)
+    }
+    :withdraw_event(pick) | :reinstate_event(pick) => {
+      event = @pick_event(pick) else return
+      for at in copy @current[event] { @give_notice(at, step is :withdraw_event(_), networks) }
     }
     :merge(first, second, third) => {
       survivor = @pick_event(first) else return
@@ -217,10 +286,10 @@ fn members_of(object: Str, except: [Str] = []) -> List<Text> {
 }
 
 // Reads every page of a list.
-fn every_item(path: Str, limit: Int) -> List<Text> {
+fn every_item(path: Str, limit: Int, filters: Str = "") -> List<Text> {
   var items = List<Text>(), cursor = ""
   loop {
-    page = json.parse(admin().get("{path}?limit={limit}&cursor={cursor}").body)
+    page = json.parse(admin().get("{path}?limit={limit}&cursor={cursor}{filters}").body)
     for item in page.at("items").items() { items.push("{item.json()}") }
     cursor = page.at("next").opt_text() else return items
   }
@@ -257,12 +326,13 @@ fn Model.is_authority_of(self, known: Known, shown: Str) -> Bool {
   })
 }
 
+fn newest_first(events: [(Text, Known)]) -> List<(Text, Known)> {
+  events.sorted_by(((_, chosen)) => (chosen.guess.tens_of_seconds, copy chosen.id)).reversed()
+}
+
 // A search lists each current event once, by its preferred solution's time.
 fn Model.compare_search(self, page_size: Int) {
-  due = @current
-    .map((event, members) => (copy event, @preferred(members)))
-    .sorted_by(((_, chosen)) => (chosen.guess.tens_of_seconds, copy chosen.id))
-    .reversed()
+  due = newest_first(@current.filter_map((event, members) => (copy event, try @preferred(members))))
   items = every_item("/events", page_size)
   expect items.size == due.size
   for i, (event, chosen) in due {
@@ -270,6 +340,21 @@ fn Model.compare_search(self, page_size: Int) {
     expect found.at("id").text() == event and found.at("preferred").at("id").text() == chosen.id
     expect chosen.guess.is_shown_in("{found.at("preferred").json()}")
     expect @is_authority_of(chosen, "{found.at("authority").json()}")
+    expect members_of(items[i], except: ["id", "preferred", "authority"]).is_empty()
+  }
+}
+
+fn Model.compare_withdrawn_search(self, page_size: Int) {
+  due = newest_first(@current.filter_map((event, members) => {
+    if @preferred(members) is none { some((copy event, @best(members))) } else { none }
+  }))
+
+  items = every_item("/events", page_size, filters: "&status=withdrawn")
+  expect items.size == due.size
+  for i, (event, best) in due {
+    solution = admin().get("/solutions/{best.id}").body
+    expect members_of(items[i])
+      == ["authority: null", "best_withdrawn: {solution}", "id: \"{event}\"", "preferred: null"]
   }
 }
 
@@ -282,6 +367,8 @@ fn Model.compare_revisions(self, page_size: Int) {
       shown = json.parse(item)
       expect shown.at("solution").text() == known.id and shown.at("revision").int() == i + 1
       expect due[i].guess.is_shown_in(item) and due[i].span.has(shown.at("received_at").text())
+      expect shown.at("withdrawn").opt_bool() == due[i].withdrawn
+      expect shown.at("reason").opt_text() == due[i].reason
       expect members_of(admin().get("/solutions/{known.id}/revisions/{i + 1}").body)
         == members_of(item)
     }
@@ -313,21 +400,31 @@ fn Model.compare(edit self) {
   }
 
   @compare_search(page_size: 1_000)
+  @compare_withdrawn_search(page_size: 1_000)
   listed = admin().get("/events")
-  expect listed.int_at("items.size") == @current.size
+  expect listed.int_at("items.size")
+    == @current.count((_, members) => @preferred(members) is not none)
   for event, members in @current {
-    chosen = @preferred(members)
     shown = admin().get("/events/{event}")
-    expect shown.text_at("preferred.id") == chosen.id and listed.contains("\"{chosen.id}\"")
-    expect @is_authority_of(chosen, shown.json_at("authority"))
     expect shown.int_at("solutions.size") == members.size
     for i, at in members {
       known = @solutions[at]
       expect shown.text_at("solutions.{i}.id") == known.id
         and shown.text_at("solutions.{i}.event") == event
       expect shown.int_at("solutions.{i}.revision") == known.revision
+      expect shown.json_at("solutions.{i}.withdrawn") == "{not known.stands}"
       expect known.guess.is_shown_in(shown.json_at("solutions.{i}"))
     }
+
+    chosen = @preferred(members) else {
+      expect shown.text_at("status") == "withdrawn"
+      expect shown.json_at("preferred") == "null" and shown.json_at("authority") == "null"
+      continue
+    }
+
+    expect shown.text_at("status") == "current"
+    expect shown.text_at("preferred.id") == chosen.id and listed.contains("\"{chosen.id}\"")
+    expect @is_authority_of(chosen, shown.json_at("authority"))
 
     // Whatever changed the choice is in the history.
     last = @entries.get(event)?.last() else panic("an event has a history")
@@ -357,6 +454,7 @@ test "the server agrees with a plain model" (first: [Guess; 4], steps: Steps, pa
 
     for id in model.published.keys() { model.compare_history(id, page_size) }
     model.compare_search(page_size)
+    model.compare_withdrawn_search(page_size)
     model.compare_revisions(page_size)
     model.compare_regions_history(page_size)
   })
