@@ -1,9 +1,13 @@
 #!/usr/bin/env python3
-"""Opens data that today's rules wouldn't let anyone save, and checks that it means what it did.
+"""Opens data that earlier servers saved, and checks that it means what it did.
 
 old_data.zip is the DATA folder of the server at commit f096396. It has two regions of ci's: `socal`,
 a box with two corners swapped, and `ring`, a bare ring around Antarctica. It also has one event,
-with both ci.fore and ci.main.
+with both ci.fore and ci.main. Today's rules wouldn't let anyone save those.
+
+before_withdrawals.zip is that of the server at commit b6bdc4f. It has ci.a, revised once and alone
+in its event, and us.b, whose history has every other kind of entry and is still owed its last.
+replies.json has the revisions and histories as that server gave them, by path.
 
 PROGRAM is the server's path, and PORT a free port.
 """
@@ -12,19 +16,24 @@ import json
 import os
 import subprocess
 import zipfile
+from contextlib import contextmanager
 from pathlib import Path
 
 ADMIN = "a-token-for-this-script-only"
 
 
-def call(token, method, path, body=None, status=200):
+def call_for_bytes(token, method, path, body=None, status=200):
     connection = http.client.HTTPConnection("127.0.0.1", os.environ["PORT"], timeout=60)
     headers = {"authorization": f"Bearer {token}", "content-type": "application/json"}
     connection.request(method, path, body and json.dumps(body), headers)
     response = connection.getresponse()
     text = response.read()
     assert response.status == status, (method, path, response.status, text)
-    return json.loads(text or "null")
+    return text
+
+
+def call(token, method, path, body=None, status=200):
+    return json.loads(call_for_bytes(token, method, path, body, status) or "null")
 
 
 def issue(name, role):
@@ -49,14 +58,26 @@ def members(event):
     return [solution["id"] for solution in event["solutions"]]
 
 
-with zipfile.ZipFile(Path(__file__).with_suffix(".zip")) as saved:
-    saved.extractall("data")
+def unpack(name):
+    with zipfile.ZipFile(Path(__file__).with_name(f"{name}.zip")) as saved:
+        saved.extractall(name)
+    return Path(name)
 
-env = dict(os.environ, ADMIN_TOKENS=f"root:{ADMIN}", DATA="data")
-with open("server.log", "a") as log:
-    server = subprocess.Popen([env["PROGRAM"]], env=env, stdout=subprocess.PIPE, stderr=log)
-try:
-    assert server.stdout.readline(), "the server didn't start"
+
+@contextmanager
+def serving(folder):
+    env = dict(os.environ, ADMIN_TOKENS=f"root:{ADMIN}", DATA=str(folder))
+    with open("server.log", "a") as log:
+        server = subprocess.Popen([env["PROGRAM"]], env=env, stdout=subprocess.PIPE, stderr=log)
+    try:
+        assert server.stdout.readline(), "the server didn't start"
+        yield
+    finally:
+        server.kill()
+        server.wait()
+
+
+with serving(unpack("old_data")):
     event = event_of("ci.main")
     assert members(event) == ["ci.fore", "ci.main"]
     assert event["preferred"]["id"] == "ci.fore" and event["authority"]["region"] == "socal"
@@ -79,5 +100,26 @@ try:
     call(ADMIN, "DELETE", "/regions/ci/ring", status=204)
     call(ADMIN, "PUT", "/regions/ci/socal", {"corners": corners[:2] + corners[:1:-1]})
     assert event_of("ci.west")["authority"]["region"] == "socal"
-finally:
-    server.kill()
+
+folder = unpack("before_withdrawals")
+replies = json.loads((folder / "replies.json").read_text())
+with serving(folder):
+    for path, reply in replies.items():
+        assert call_for_bytes(ADMIN, "GET", path) == reply.encode(), path
+    for solution in ["ci.a", "ci.b", "ci.c", "us.b"]:
+        assert call(ADMIN, "GET", f"/solutions/{solution}")["withdrawn"] is False
+
+    ci, us = issue("ci", "network"), issue("us", "network")
+    assert call(ci, "POST", "/solutions/ci.a/withdraw", {"reason": "checked"})["revision"] == 3
+    call(us, "POST", "/solutions/us.b/withdraw", {"reason": "checked"})
+
+# After a restart, each list has gained the withdrawal, and all that came before reads as it did.
+with serving(folder):
+    assert event_of("ci.a")["status"] == "withdrawn"
+    for path, reply in replies.items():
+        now = call_for_bytes(ADMIN, "GET", path).decode()
+        if "items" in json.loads(reply):
+            assert now.startswith(reply.removesuffix('],"next":null}') + ","), path
+            assert len(json.loads(now)["items"]) == len(json.loads(reply)["items"]) + 1, path
+        else:
+            assert now == reply, path
