@@ -82,6 +82,8 @@ def full_event():
     with timed("1,000 networks' solutions in one event"):
         events = {report(network, "c" * 64, -1000)["event"] for network in networks[:1000]}
     assert len(events) == 1
+    # A withdrawn solution keeps its place, so this makes no room.
+    call(networks[0], "POST", f"/solutions/{0:064}.{'c' * 64}/withdraw", {"reason": "noise"})
     with timed("one more, which starts another event"):
         overflow = report(networks[1000], "c" * 64, -1000)["event"]
     assert overflow not in events
@@ -129,7 +131,31 @@ def largest_event(overflow):
     with timed("the largest event, and every region"):
         assert len(call(ADMIN, "GET", f"/events/{parts[0]}")["solutions"]) == 1000
         assert len(every_page("/regions?")) == len(every_page("/regions/history?")) == 100
-    return event, parts[0]
+    return event, largest_withdrawn(network, analyst, parts[0], [reply["id"] for reply in replies])
+
+
+def largest_withdrawn(network, analyst, event, solutions):
+    """They're withdrawn while they're apart, which is far quicker. Returns their event afterward."""
+    body = {"reason": "x" * 2000}
+    with timed("1,000 withdrawn solutions, merged into one event"):
+        apart = {"parts": [[solution] for solution in solutions]}
+        event, *duplicates = call(analyst, "POST", f"/events/{event}/split", apart)["current_events"]
+        for solution in solutions:
+            call(network, "POST", f"/solutions/{solution}/withdraw", body)
+        merged = call(analyst, "POST", f"/events/{event}/merge", {"duplicates": duplicates})
+    assert merged["status"] == "withdrawn" and len(merged["solutions"]) == 1000
+    with timed("a reinstatement and a withdrawal in that event"):
+        for verb in ["reinstate", "withdraw"]:
+            call(network, "POST", f"/solutions/{solutions[-1]}/{verb}", body)
+    with timed("a search for withdrawn events"):
+        [found] = every_page("/events?status=withdrawn&")
+    assert found["id"] == event and found["best_withdrawn"]["id"] == solutions[0]
+    with timed("reinstating one, and being refused another"):
+        call(network, "POST", f"/solutions/{solutions[-1]}/reinstate", body)
+        refusal = call(network, "POST", f"/solutions/{solutions[0]}/reinstate", body, 409)
+    assert refusal["error"] == "network_already_in_event"
+    assert call(ADMIN, "GET", f"/events/{event}")["preferred"]["id"] == solutions[-1]
+    return event
 
 
 def busy_catalog():
@@ -151,6 +177,8 @@ def busy_catalog():
         assert len(every_page("/events?network=ci&")) == QUAKES
     with timed("a search that finds none"):
         assert every_page("/events?network=us&") == []
+    with timed("a search that finds none withdrawn"):
+        assert every_page("/events?status=withdrawn&") == []
     with timed("erasing the region, which first saves their histories"):
         call(ADMIN, "DELETE", "/regions/ci/home", status=204)
     return events
