@@ -22,10 +22,11 @@ pub fn submit(edit state: State, edit tx: Tx, code: Str, estimate: Estimate) -> 
       and saved.estimate == estimate
       and saved.network == old tx.user_id
       and saved.revision == 1
+      and not saved.is_withdrawn
   }
 
   claim if succeeds {
-    adds_revision(old state, state, result, 1, estimate, old tx.now)
+    adds_revision(old state, state, result, 1, estimate, none, old tx.now)
   }
 
   claim if succeeds {
@@ -45,6 +46,12 @@ pub fn submit(edit state: State, edit tx: Tx, code: Str, estimate: Estimate) -> 
         state.home(other) != state.home(result)
       }
     }
+  }
+
+  // A false alarm's identifier is never given to a new quake.
+  claim if succeeds and (old state).is_valid() {
+    state.home(result) is some(event)
+      and ((old state).events.row(event) is none or (old state).has_standing(event))
   }
 
   claim if succeeds {
@@ -84,10 +91,11 @@ pub fn submit(edit state: State, edit tx: Tx, code: Str, estimate: Estimate) -> 
 pub fn revise(edit state: State, edit tx: Tx, id: Str, estimate: Estimate, based_on: Int?) {
   claim if succeeds and (old state).is_valid() { state.is_valid() }
 
-  // A network can always revise its own solution, and nobody else can.
+  // A network can always revise its own standing solution, and nobody else can.
   claim succeeds
     == ((old state).solutions.row(id) is some(was)
       and was.network == old tx.user_id
+      and not was.is_withdrawn
       and (based_on is none or based_on == was.revision))
 
   // It adds one revision, and the solution stays in its event.
@@ -97,7 +105,8 @@ pub fn revise(edit state: State, edit tx: Tx, id: Str, estimate: Estimate, based
       and saved.estimate == estimate
       and saved.revision == was.revision + 1
       and saved.event == was.event
-      and adds_revision(old state, state, id, saved.revision, estimate, old tx.now)
+      and not saved.is_withdrawn
+      and adds_revision(old state, state, id, saved.revision, estimate, none, old tx.now)
   }
 
   claim if succeeds { state.solutions.differs_only_at((old state).solutions, id) }
@@ -121,6 +130,50 @@ pub fn revise(edit state: State, edit tx: Tx, id: Str, estimate: Estimate, based
 
 // Withdraws or reinstates a solution, by a revision that repeats its estimate.
 pub fn give_notice(edit state: State, edit tx: Tx, id: Str, notice: Notice, based_on: Int?) {
+  claim if succeeds and (old state).is_valid() { state.is_valid() }
+
+  // A network can always withdraw its own standing solution. It can reinstate a withdrawn one
+  // unless another of its own stands in that event.
+  claim if (old state).is_valid() {
+    succeeds
+      == ((old state).solutions.row(id) is some(was)
+        and was.network == old tx.user_id
+        and (based_on is none or based_on == was.revision)
+        and was.is_withdrawn != notice.is_withdrawn
+        and (notice.is_withdrawn or not stands_in(old state, was.event, was.network)))
+  }
+
+  // It adds one revision, and the solution keeps its estimate and its event.
+  claim if succeeds {
+    (old state).solutions.row(id) is some(was)
+      and state.solutions.row(id) is some(saved)
+      and saved.is_withdrawn == notice.is_withdrawn
+      and saved.estimate == was.estimate
+      and saved.revision == was.revision + 1
+      and saved.event == was.event
+      and adds_revision(old state, state, id, saved.revision, was.estimate, notice, old tx.now)
+  }
+
+  // A reinstated solution never hides another of its network's, or is hidden by one.
+  claim if succeeds and (old state).is_valid() and state.stands(id) {
+    every other: Text {
+      if other != id and state.stands(other) and state.home(other) == state.home(id) {
+        state.solutions.row(other)?.network != old tx.user_id
+      }
+    }
+  }
+
+  claim if succeeds { state.solutions.differs_only_at((old state).solutions, id) }
+  claim identical(state.events, (old state).events)
+  claim if succeeds and state.solutions.row(id) is some(saved) {
+    told = Explained { solution: id, revision: saved.revision, reason: notice.reason }
+    if notice.is_withdrawn {
+      history.is_recorded(old state, state, saved.event, :withdrawn(told))
+    } else {
+      history.is_recorded(old state, state, saved.event, :reinstated(told))
+    }
+  }
+
   Notice { is_withdrawn, reason } = notice
   solution = solution_to_change(edit state, tx.user_id, id, based_on)
   if is_withdrawn {
@@ -141,6 +194,12 @@ pub fn give_notice(edit state: State, edit tx: Tx, id: Str, notice: Notice, base
   told = Explained { solution: id, revision, reason }
   action: Action = if is_withdrawn { :withdrawn(told) } else { :reinstated(told) }
   history.record(edit state, edit tx, solution.event, action)
+}
+
+spec fn stands_in(state: State, event: Text, network: Text) -> Bool {
+  any id: Text {
+    state.lists(event, id) and state.stands(id) and state.solutions.row(id)?.network == network
+  }
 }
 
 fn solution_withdrawn() -> error.Error {
@@ -170,11 +229,13 @@ spec fn adds_revision(
   id: Text,
   number: Int,
   estimate: Estimate,
+  notice: Notice?,
   at: Moment,
 ) -> Bool {
   before.revisions.row((id, number)) is none
     and after.revisions.row((id, number)) is some(added)
     and added.estimate == estimate
+    and added.notice == notice
     and added.received_at == at
     and after.revisions.differs_only_at(before.revisions, (id, number))
 }

@@ -178,10 +178,12 @@ const max_remembered = 1_000
 // solutions, usually close together. It borrows the state, which therefore can't change under it.
 pub type Choices { pub readonly state: read State, known: Map<Text, Candidate> = Map() }
   claim every event, choice in @known { is_chosen(@state, event, choice.id, choice.authority) }
+  claim every _, choice in @known { choice.is_withdrawn != @state.stands(choice.id) }
   claim @known.size <= max_remembered
 
 pub fn Choices.of_event(edit self, event: Str) -> Candidate {
   claim is_chosen(@state, event, result.id, result.authority)
+  claim result.is_withdrawn != @state.stands(result.id)
 
   if @known.get(event) is some(known) { return known }
   choice = choose(@state, @state.event(event).solutions)

@@ -70,6 +70,13 @@ Found is Json { writes_null = true }
 fn Search.item_for(self, edit choices: Choices, id: Str, solution: Solution) -> Found? {
   spec state = old choices.state
   claim if result is some(found) { @matches(solution) and found.id == solution.event }
+
+  // Given the stored row, an ordinary search never finds a withdrawn event, and a search for those
+  // finds no other.
+  claim if result is some(found) and state.solutions.row(id) == solution {
+    state.has_standing(found.id) == (@status != :withdrawn)
+  }
+
   claim if result is some(found) and state.has_standing(found.id) {
     found.preferred is some(shown)
       and shown.id == id
