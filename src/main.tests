@@ -61,7 +61,6 @@ test "whatever fails, what was acknowledged is kept, and a retry does nothing tw
     ann = signed_in("ann", "analyst")
     a = event_at(ci, "a", 0)
     b = report(us, "b", Quake { second: 100, stations: 9 }).text_at("event")
-    c = event_at(us, "c", 200)
 
     first_tries = simulate(() => make_changes(us, ann, a, b))
     retries = make_changes(us, ann, a, b)
@@ -72,8 +71,6 @@ test "whatever fails, what was acknowledged is kept, and a retry does nothing tw
 
     expect leads_to(b) == [a] and preferred_in(a) == "ci.a"
     expect us.get("/solutions/us.b").int_at("revision") == 2
-    expect us.get("/solutions/us.c").int_at("revision") == 3 and preferred_in(c) == "us.c"
-    expect us.get("/events/{c}/history").int_at("items.size") == 3
     expect us.get("/regions/history").int_at("items.size") == 2
     history = us.get("/events/{a}/history").body
     expect ["absorbed", "merged_into", "revised"].all(action => history.count(action) == 1)
@@ -86,9 +83,30 @@ fn make_changes(us: TestClient, ann: TestClient, a: Text, b: Text) -> List<Reply
     keyed(admin(), "first").put("/regions/ci/first", Area {}.body()),
     keyed(admin(), "second").put("/regions/ci/second", Area {}.body()),
     correct(keyed(us, "revise"), "us.b", Quake { second: 100, stations: 10 }),
-    withdraw(keyed(us, "withdraw"), "us.c"),
-    reinstate(keyed(us, "reinstate"), "us.c"),
   ]
+}
+
+test "whatever fails, a withdrawal or a reinstatement that's retried is saved just once" {
+  set_time_limit(5m)
+  with_server(() => {
+    us = signed_in("us", "network")
+    (a, b) = (event_at(us, "a", 0), event_at(us, "b", 100))
+    _ = withdraw(us, "us.b")
+
+    first_tries = simulate(() => give_notices(us))
+    for i, retry in give_notices(us) {
+      expect retry.status() == 200
+      if first_tries[i].end is :status(200) { expect retry.body == first_tries[i].body }
+    }
+
+    expect us.get("/events/{a}").text_at("status") == "withdrawn" and preferred_in(b) == "us.b"
+    expect us.get("/events/{a}/history").int_at("items.size") == 2
+    expect us.get("/events/{b}/history").int_at("items.size") == 3
+  })
+}
+
+fn give_notices(us: TestClient) -> List<Reply> {
+  [withdraw(keyed(us, "withdraw"), "us.a"), reinstate(keyed(us, "reinstate"), "us.b")]
 }
 
 // Everyone shares one catalog, so a "customer" here is just one caller in each role.
