@@ -1,7 +1,10 @@
 # Notes
 
 ## Open questions about the spec
-None.
+- **May a search give one filter under two of its names,** as in `minmag=5&min_magnitude=6`, or `end`
+  with `endtime`? The ticket doesn't say, and choosing one would break rule 11. So it gets 400
+  `bad_request` even if the values agree, as a parameter that's sent twice does. `field` is the second
+  of them in the order of README.md's table. A name with an empty value doesn't count.
 
 ## What must always hold
 1. If any of an event's standing solutions comes from a network with authority where that solution
@@ -25,6 +28,9 @@ None.
 14. Withdrawing erases nothing: every identifier still resolves, and every revision reads the same.
 15. Only a reinstatement brings a withdrawn solution back. A delayed update never does.
 16. A new solution never joins a withdrawn event.
+17. Apart from a quake exactly at `endtime`, a search finds the same events in the same order,
+    whichever name I choose for a filter.
+18. A search that was accepted before there were standard names still gives the same answer.
 
 ## Other rules
 - A name is 1 to 64 lower-case letters, digits, `-` or `_`, and a solution's code may have capitals
@@ -66,3 +72,6 @@ None.
 - A search whose `min_longitude` is above its `max_longitude` crosses the date line. An event whose
   preferred solution changes between two pages may be on both or neither. Events with the same time
   are in the order of their preferred solutions' ids.
+- A date alone is the midnight that begins it even in `endtime`, so the rest of that day is left out.
+- A search's time needs its seconds, with or without a zone, and is read to the microsecond. With a
+  time of day, it may be outside the years 0 to 9999, as `+010000-01-01T00:00:00Z` is.
