@@ -5,6 +5,7 @@ import server/verbs { Verbs }
 import ./estimate { Depth, Latitude, Longitude, Magnitude }
 import ./paging { Page, PageSize }
 import ./preference { Authority, Choices }
+import ./search_time { SearchTime }
 import ./solutions { SolutionView }
 import ./state { database, Solution, State }
 
@@ -18,8 +19,8 @@ type Sought = current | withdrawn
 
 // Every bound is included, except for `end`, so that consecutive periods don't overlap.
 data Search is http.Query {
-  start: Moment?,
-  end: Moment?,
+  start: SearchTime?,
+  end: SearchTime?,
   min_latitude: Latitude?,
   max_latitude: Latitude?,
   min_longitude: Longitude?,
@@ -118,8 +119,8 @@ fn Search.item_for(self, edit choices: Choices, id: Str, solution: Solution) -> 
 
 // Goes through the solutions by time.
 fn find(state: State, asked: Search) -> Page<Found> {
-  var rows = state.solutions.all_by(it => it.time).before(asked.end)
-  if asked.start is some(start) { rows = rows.from(start) }
+  var rows = state.solutions.all_by(it => it.time).before(asked.end?.moment)
+  if asked.start is some(start) { rows = rows.from(start.moment) }
   if (asked.order else :newest) is :newest { rows = rows.reversed() }
 
   var choices = Choices(state)

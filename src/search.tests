@@ -1,5 +1,5 @@
 import tasks
-import server/scenarios
+import server/scenarios { Reply, TestClient }
 import ./estimate { Estimate }
 import ./scenes {
   Area, Quake, admin, correct, event_at, grant, merge_into, report, signed_in, split_into, time_at,
@@ -119,6 +119,48 @@ test "a filter that makes no sense is refused" {
   with_server(() => {
     for query in ["start=today", "min_magnitude=NaN", "max_latitude=91", "order=big", "limit=0"] {
       expect admin().get("/events?{query}").status() == 400
+    }
+  })
+}
+
+fn report_at(network: TestClient, code: Str, time: Str, quake: Quake) -> Reply {
+  members = quake.members().replace(time_at(quake.second), time)
+  network.post("/solutions", "\{\"code\":\"{code}\",{members}}")
+}
+
+// Each is an event of its own. The scene is given the network ci.
+fn with_three_quakes(scene: fn(TestClient)) {
+  with_server(() => {
+    (ci, us) = (signed_in("ci", "network"), signed_in("us", "network"))
+    a = Quake { latitude: 35.0, longitude: -118.0, depth_km: 8.0, magnitude: 7.1 }
+    b = Quake { latitude: -18.0, longitude: 179.0, depth_km: 550.0, magnitude: 5.0 }
+    c = Quake { latitude: -20.0, longitude: -175.0, depth_km: 30.0, magnitude: 3.0 }
+    expect report_at(ci, "a", "2024-01-01T12:00:00Z", a).status() == 201
+    expect report_at(us, "b", "2024-01-02T00:00:00Z", b).status() == 201
+    expect report_at(us, "c", "2024-01-03T06:30:00.5Z", c).status() == 201
+    scene(ci)
+  })
+}
+
+// The parameter that the search is refused for.
+fn bad_field_in(query: Str) -> Text {
+  reply = admin().get("/events?{query}")
+  expect reply.status() == 400 and reply.text_at("error") == "bad_request"
+  reply.text_at("field")
+}
+
+test "a search's time may be a date or have no zone, but a solution's may not" {
+  with_three_quakes(ci => {
+    expect hits("start=2024-01-02") == "us.c us.b" and hits("end=2024-01-02") == "ci.a"
+    expect hits("start=2024-01-03T06:30:00.5") == "us.c"
+    expect hits("end=2024-01-03T06:30:00.5") == "us.b ci.a"
+    expect hits("end=2024-01-03T06:30:01") == "us.c us.b ci.a"
+    expect hits("end=9999-12-31T23:59:59-08:00") == "us.c us.b ci.a"
+    expect bad_field_in("start=2024-02-30") == "start" and bad_field_in("end=2024-01") == "end"
+
+    for time in ["2024-01-05", "2024-01-05T00:00:00"] {
+      reply = report_at(ci, "d", time, Quake {})
+      expect reply.status() == 400 and reply.text_at("field") == "time"
     }
   })
 }
