@@ -1,6 +1,6 @@
 import json
 import server/scenarios
-import ./scenes { Area, admin, event_at, grant, signed_in, time_at, with_server }
+import ./scenes { Area, admin, event_at, grant, signed_in, standard_names, time_at, with_server }
 
 with scenarios
 
@@ -30,8 +30,9 @@ fn unknown_in(target: Str) -> Text {
 test "a misspelled filter is refused, and isn't answered with the whole list" {
   with_server(() => {
     for path in set_up_lists() { expect unknown_in("{path}?limt=5") == "limt" }
-    expect unknown_in("/events?minmagnitude=7") == "minmagnitude"
-    expect unknown_in("/events?min_magnitude=7&starttime=2024-01-01T00:00:00Z") == "starttime"
+    expect unknown_in("/events?min_mag=7") == "min_mag"
+    expect unknown_in("/events?min_magnitude=7&start_time=2024-01-01T00:00:00Z") == "start_time"
+    expect unknown_in("/events?minmag=7&maxradius=5") == "maxradius"
     expect unknown_in("/regions?network=us") == "network"
     expect admin().get("/events?min_magnitude=&cursor=").int_at("items.size") == 2
   })
@@ -48,8 +49,15 @@ fn parameters_of(path: Str) -> List<(Text, Text)> {
     taken.append([("min_{measure}", "1"), ("max_{measure}", "2")])
   }
 
+  values = Map.of_pairs(taken)
+  for (name, own) in standard_names {
+    taken.push((name, if name == "orderby" { "time-asc" } else { values[own] }))
+  }
+
   taken
 }
+
+fn own_name(name: Str) -> Text { Map.of_pairs(standard_names).get(name) else name }
 
 test "a parameter with an empty value counts as left out" {
   with_server(() => {
@@ -69,6 +77,25 @@ test "a parameter that's sent twice is refused, so that neither value is ignored
           reply = admin().get("{path}?{name}={first}&{name}={second}")
           expect reply.status() == 400 and reply.text_at("field") == name
         }
+      }
+    }
+  })
+}
+
+test "two of a search's parameters clash just if they name one filter, and both have values" {
+  with_server(() => {
+    all = parameters_of("/events")
+    for i, (first, a) in all {
+      for (second, b) in all[i + 1..] {
+        reply = admin().get("/events?{second}={b}&{first}={a}")
+        if own_name(first) != own_name(second) {
+          expect reply.status() == 200
+          continue
+        }
+
+        expect reply.status() == 400 and reply.text_at("field") == second
+        expect admin().get("/events?{first}=&{second}={b}").status() == 200
+        expect admin().get("/events?{first}={a}&{second}=").status() == 200
       }
     }
   })
@@ -106,7 +133,12 @@ test "each list answers only if it takes every parameter that was sent" (sent: S
         names.map(name => "{name.percent_encode()}={(taken.get(name) else other).percent_encode()}")
       reply = admin().get("{path}?{query.join("&")}")
       if names.all(name => taken.has(name)) {
-        expect reply.status() == 200
+        if Set.of(names.map(name => own_name(name))).size == names.size {
+          expect reply.status() == 200
+        } else {
+          expect reply.status() == 400 and reply.text_at("error") == "bad_request"
+        }
+
         continue
       }
 

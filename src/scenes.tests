@@ -104,6 +104,27 @@ pub fn split_into(analyst: TestClient, event: Str, parts: List<List<Text>>) -> R
 
 pub fn event_of(solution: Str) -> Text { admin().get("/solutions/{solution}").text_at("event") }
 
+// Each of a search's standard names, with this catalog's own name for that filter.
+pub const standard_names: List<(Text, Text)> = [
+  ("starttime", "start"),
+  ("endtime", "end"),
+  ("minlatitude", "min_latitude"),
+  ("minlat", "min_latitude"),
+  ("maxlatitude", "max_latitude"),
+  ("maxlat", "max_latitude"),
+  ("minlongitude", "min_longitude"),
+  ("minlon", "min_longitude"),
+  ("maxlongitude", "max_longitude"),
+  ("maxlon", "max_longitude"),
+  ("mindepth", "min_depth_km"),
+  ("maxdepth", "max_depth_km"),
+  ("minmagnitude", "min_magnitude"),
+  ("minmag", "min_magnitude"),
+  ("maxmagnitude", "max_magnitude"),
+  ("maxmag", "max_magnitude"),
+  ("orderby", "order"),
+]
+
 // A catalog in which ci places each quake at (0, 0), and then us, with more stations, just south of
 // there. Its history ends within a minute of the epoch.
 pub fn disputed_quakes(count: Int) -> State {

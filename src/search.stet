@@ -5,7 +5,7 @@ import server/verbs { Verbs }
 import ./estimate { Depth, Latitude, Longitude, Magnitude }
 import ./paging { Page, PageSize }
 import ./preference { Authority, Choices }
-import ./search_time { SearchTime }
+import ./search_parameters { Parameters }
 import ./solutions { SolutionView }
 import ./state { database, Solution, State }
 
@@ -14,13 +14,13 @@ pub fn add_routes(edit router: http.Router<Text>) {
   router.with(http.Options { slow: :cut }, group => group.read("GET /events", search))
 }
 
-type Order = newest | oldest
-type Sought = current | withdrawn
+pub type Order = newest | oldest
+pub type Sought = current | withdrawn
 
 // Every bound is included, except for `end`, so that consecutive periods don't overlap.
-data Search is http.Query {
-  start: SearchTime?,
-  end: SearchTime?,
+pub data Search {
+  start: Moment?,
+  end: Moment?,
   min_latitude: Latitude?,
   max_latitude: Latitude?,
   min_longitude: Longitude?,
@@ -119,8 +119,8 @@ fn Search.item_for(self, edit choices: Choices, id: Str, solution: Solution) -> 
 
 // Goes through the solutions by time.
 fn find(state: State, asked: Search) -> Page<Found> {
-  var rows = state.solutions.all_by(it => it.time).before(asked.end?.moment)
-  if asked.start is some(start) { rows = rows.from(start.moment) }
+  var rows = state.solutions.all_by(it => it.time).before(asked.end)
+  if asked.start is some(start) { rows = rows.from(start) }
   if (asked.order else :newest) is :newest { rows = rows.reversed() }
 
   var choices = Choices(state)
@@ -132,7 +132,7 @@ fn find(state: State, asked: Search) -> Page<Found> {
   Page(page.items, page.next)
 }
 
-fn search(_: SignedIn<Text>, request: Request, query: Later<Search>) -> Page<Found> {
-  asked = paging.read_query(request, query)
+fn search(_: SignedIn<Text>, request: Request, query: Later<Parameters>) -> Page<Found> {
+  asked = paging.read_query(request, query).search()
   database.read(request, state => find(state, asked))
 }

@@ -165,6 +165,87 @@ test "a search's time may be a date or have no zone, but a solution's may not" {
   })
 }
 
+test "magnitude and depth have standard names" {
+  with_three_quakes(_ => {
+    expect hits("minmagnitude=5") == "us.b ci.a" and hits("minmag=5") == "us.b ci.a"
+    expect hits("maxmagnitude=5") == "us.c us.b" and hits("maxmag=5") == "us.c us.b"
+    expect hits("mindepth=30") == "us.c us.b" and hits("maxdepth=30") == "us.c ci.a"
+    expect hits("minmag=") == "us.c us.b ci.a"
+    expect hits("minmag=4&max_depth_km=100") == "ci.a"
+  })
+}
+
+test "latitude and longitude have standard names, which may cross the date line" {
+  with_three_quakes(_ => {
+    expect hits("minlatitude=-18") == "us.b ci.a" and hits("minlat=-18") == "us.b ci.a"
+    expect hits("maxlatitude=-18") == "us.c us.b" and hits("maxlat=-18") == "us.c us.b"
+    expect hits("minlongitude=170&maxlongitude=-170") == "us.c us.b"
+    expect hits("minlon=170&maxlon=-170") == "us.c us.b"
+    expect hits("minlon=170&max_longitude=-170") == "us.c us.b"
+  })
+}
+
+test "starttime and endtime include a quake at exactly that time, and none beyond it" {
+  with_three_quakes(_ => {
+    expect hits("starttime=2024-01-02") == "us.c us.b"
+    expect hits("starttime=2024-01-01T16:00:00-08:00") == "us.c us.b"
+    expect hits("starttime=2024-01-02T00:00:00.000001") == "us.c"
+    expect hits("endtime=2024-01-02") == "us.b ci.a"
+    expect hits("endtime=2024-01-03T06:30:00") == "us.b ci.a"
+    expect hits("endtime=2024-01-03T06:30:00.4999999") == "us.b ci.a"
+    expect hits("endtime=2024-01-03T06:30:00.5") == "us.c us.b ci.a"
+    expect hits("starttime=2024-01-02&endtime=2024-01-02") == "us.b"
+  })
+}
+
+test "endtime reaches the last time that a solution may have" {
+  with_three_quakes(ci => {
+    expect report_at(ci, "last", "9999-12-31T23:59:59.999999Z", Quake {}).status() == 201
+    expect hits("endtime=9999-12-31T23:59:59.999999") == "ci.last us.c us.b ci.a"
+  })
+}
+
+test "orderby sorts by time, either way, and its pages follow on" {
+  with_three_quakes(ci => {
+    expect hits("orderby=time") == "us.c us.b ci.a"
+
+    target = "/events?orderby=time-asc&minmag=5&limit=1"
+    first = ci.get(target)
+    expect first.int_at("items.size") == 1 and first.text_at("items.0.preferred.id") == "ci.a"
+    second = ci.get("{target}&cursor={first.text_at("next")}")
+    expect second.int_at("items.size") == 1 and second.text_at("items.0.preferred.id") == "us.b"
+    expect second.json_at("next") == "null"
+  })
+}
+
+test "a bad value is refused under the name that was sent" {
+  with_three_quakes(_ => {
+    queries = [
+      "minmag=13", "maxlat=north", "starttime=2024-02-30", "endtime=2024-01", "orderby=magnitude",
+      "orderby=oldest", "orderby=time_asc", "order=time-asc", "order=time",
+    ]
+    for query in queries { expect bad_field_in(query) == query.cut('=').0 }
+  })
+}
+
+test "standard names find withdrawn events only when those are asked for" {
+  with_three_quakes(ci => {
+    _ = withdraw(ci, "ci.a")
+    expect hits("minmag=7") == ""
+    found = ci.get("/events?status=withdrawn&minmag=7&endtime=2024-01-01T12:00:00")
+    expect found.int_at("items.size") == 1 and found.text_at("items.0.best_withdrawn.id") == "ci.a"
+  })
+}
+
+test "a filter can't have values under two names, since one would be ignored" {
+  with_three_quakes(_ => {
+    expect bad_field_in("minmag=5&min_magnitude=6") == "minmag"
+    expect bad_field_in("end=2024-01-02&endtime=2024-01-03") == "endtime"
+    expect bad_field_in("order=oldest&orderby=time") == "orderby"
+    expect hits("minmag=5&min_magnitude=") == "us.b ci.a"
+  })
+}
+
 // A request has 256 MiB, and a real catalog has millions of events. This is the same in small.
 test "a search's memory doesn't grow with the events that it passes over" {
   set_time_limit(120s)
