@@ -2,8 +2,8 @@ import tasks
 import server/scenarios { Reply, TestClient }
 import ./estimate { Estimate }
 import ./scenes {
-  Area, Quake, admin, correct, event_at, grant, merge_into, report, signed_in, split_into, time_at,
-  with_server, withdraw,
+  Area, Quake, admin, correct, event_at, grant, merge_into, report, signed_in, split_into,
+  standard_names, time_at, with_server, withdraw,
 }
 import ./state { Event }
 
@@ -243,6 +243,56 @@ test "a filter can't have values under two names, since one would be ignored" {
     expect bad_field_in("end=2024-01-02&endtime=2024-01-03") == "endtime"
     expect bad_field_in("order=oldest&orderby=time") == "orderby"
     expect hits("minmag=5&min_magnitude=") == "us.b ci.a"
+  })
+}
+
+test "each standard name takes and refuses the same values as this catalog's own" {
+  // These are at and just past each limit. No quake is at any of the times.
+  values = """
+    -180.1 -180 -100.1 -100 -90.1 -90 -10.1 -10 5 12 12.1 90 90.1 180 180.1 1000 1000.1 NaN x
+    2024-01 2024-01-03 2024-01-01T13:00:00 2024-01-01T13:00:00-12:00 9999-12-31T23:59:60Z
+    """
+  with_three_quakes(ci => {
+    for (name, own) in standard_names {
+      for value in values.words() {
+        (reply, due) = (ci.get("/events?{name}={value}"), ci.get("/events?{own}={value}"))
+        expect reply.status() == due.status() and reply.body == due.body.replace(own, name)
+      }
+    }
+  })
+}
+
+// The u8s pick a standard name, and a value for it.
+type Filter { name: u8, value: u8, is_standard: Bool }
+type Filters = List<Filter> where it.size <= 5
+
+// Values on and between the three quakes', each as the standard's name and our own would take it.
+fn values_for(own: Str) -> List<(Text, Text)> {
+  match own {
+    "order" => [("time", "newest"), ("time-asc", "oldest")]
+    "start" => [("2024-01-01", "2024-01-01T00:00:00Z"), ("2024-01-02", "2024-01-02T00:00:00Z")]
+    "end" => [("2024-01-03", "2024-01-03T00:00:00Z"), ("2024-01-04", "2024-01-04T00:00:00Z")]
+    "min_magnitude" | "max_magnitude" => [("3", "3"), ("5", "5"), ("7.1", "7.1")]
+    else => [("-18", "-18"), ("8", "8"), ("30", "30")]
+  }
+}
+
+test "any mix of names finds the same events in the same order" (filters: Filters) {
+  var seen = Set<Text>(), mixed = "limit=1", plain = "limit=1"
+  for filter in filters {
+    (name, own) = standard_names[filter.name % standard_names.size]
+    if seen.has(own) { continue }
+    seen.add(own)
+    values = values_for(own)
+    (value, own_value) = values[filter.value % values.size]
+    mixed += if filter.is_standard { "&{name}={value}" } else { "&{own}={own_value}" }
+    plain += "&{own}={own_value}"
+  }
+
+  with_three_quakes(ci => {
+    expect hits(mixed) == hits(plain)
+    _ = withdraw(ci, "ci.a")
+    expect hits("{mixed}&status=withdrawn") == hits("{plain}&status=withdrawn")
   })
 }
 

@@ -174,7 +174,12 @@ def busy_catalog():
     with timed("a region that changes every choice"):
         call(ADMIN, "PUT", "/regions/ci/home", circle(40), 201)
     with timed("a search that finds them all"):
-        assert len(every_page("/events?network=ci&")) == QUAKES
+        found = every_page("/events?network=ci&")
+    assert len(found) == QUAKES
+    with timed("the same with every filter, by its standard name"):
+        filters = ("starttime=0000-01-01&endtime=9999-12-31T23:59:59.999999&minlat=-90&maxlat=90&"
+                   "minlon=-180&maxlon=180&mindepth=-100&maxdepth=1000&minmag=-10&maxmag=12&")
+        assert every_page(f"/events?network=ci&orderby=time-asc&{filters}") == found[::-1]
     with timed("a search that finds none"):
         assert every_page("/events?network=us&") == []
     with timed("a search that finds none withdrawn"):
