@@ -1,7 +1,7 @@
 // A search's query. Most filters have this catalog's own name, and the FDSN standard's too.
 import error
 import server/http
-import ./estimate { Depth, Latitude, Longitude, Magnitude }
+import ./estimate { Depth, Latitude, Longitude, Magnitude, OriginTime }
 import ./paging { PageSize }
 import ./search { Order, Search, Sought }
 import ./search_time { SearchTime }
@@ -52,6 +52,13 @@ pub data Parameters is http.Query {
 // A filter's value, given what was sent under each of its names. A second value is refused, since
 // one of the two would be ignored.
 fn one_of<T: Plain>(sent: [(Str, T?)]) -> T? {
+  claim fails == (sent.count(each => each.1 is not none) > 1)
+  claim if succeeds {
+    every (_, value) in sent { value is none or identical(value, result) }
+  }
+
+  claim if succeeds { (result is none) == sent.all(each => each.1 is none) }
+
   var found: T? = none
   for (name, value) in sent {
     if value is none { continue }
@@ -65,7 +72,37 @@ fn one_of<T: Plain>(sent: [(Str, T?)]) -> T? {
   found
 }
 
+// No value that was sent is ignored, and the filter has none that wasn't sent.
+spec fn is_as_sent<T: Plain>(filter: T?, sent: [T?]) -> Bool {
+  (every value in sent { value is none or identical(value, filter) })
+    and (any value in sent { identical(value, filter) })
+}
+
 pub fn Parameters.search(self) -> Search {
+  claim if succeeds {
+    is_as_sent(result.start, [@start?.moment, @starttime?.moment])
+      and is_as_sent(result.min_latitude, [@min_latitude, @minlatitude, @minlat])
+      and is_as_sent(result.max_latitude, [@max_latitude, @maxlatitude, @maxlat])
+      and is_as_sent(result.min_longitude, [@min_longitude, @minlongitude, @minlon])
+      and is_as_sent(result.max_longitude, [@max_longitude, @maxlongitude, @maxlon])
+      and is_as_sent(result.min_depth_km, [@min_depth_km, @mindepth])
+      and is_as_sent(result.max_depth_km, [@max_depth_km, @maxdepth])
+      and is_as_sent(result.min_magnitude, [@min_magnitude, @minmagnitude, @minmag])
+      and is_as_sent(result.max_magnitude, [@max_magnitude, @maxmagnitude, @maxmag])
+      and is_as_sent(result.order, [@order, @orderby?.order])
+      and (result.network, result.status) == (@network, @status)
+      and (result.cursor, result.limit) == (@cursor, @limit)
+  }
+
+  // A quake is too late just if it's at or after `end`, or after `endtime`.
+  claim if succeeds {
+    every quake: OriginTime {
+      (result.end is some(bound) and quake >= bound)
+        == ((@end is some(end) and quake >= end.moment)
+          or (@endtime is some(last) and quake > last.moment))
+    }
+  }
+
   // `endtime` is included and `end` isn't. Times are whole microseconds, so this adds no other.
   after_endtime = @endtime.map(last => last.moment + 1us)
 
