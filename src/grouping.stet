@@ -1,4 +1,4 @@
-// Which event a new solution belongs to.
+// Which event a new solution belongs to, and whether a solution is near the rest of its event.
 import ./estimate { Estimate }
 import ./preference
 import ./state { max_event_size, State }
@@ -62,4 +62,28 @@ pub fn event_for(state: State, network: Str, estimate: Estimate) -> Text? {
   }
 
   closest?.1
+}
+
+// These are far wider than the limits for joining, so that a poor first estimate can be put right.
+fn is_near(a: Estimate, b: Estimate) -> Bool {
+  (a.time - b.time).abs() <= 10m and km_apart(a, b) <= 1_000.0
+}
+
+// Whether the solution, if it had this estimate, would be near another standing one in its event.
+pub fn is_near_another(state: State, id: Str, estimate: Estimate) -> Bool {
+  claim result == any other: Text {
+    state.home(id) is some(event)
+      and other != id
+      and state.lists(event, other)
+      and state.stands(other)
+      and state.solutions.row(other) is some(row)
+      and is_near(estimate, row.estimate)
+  }
+
+  solution = state.solutions.get(id) else return false
+  event = state.events.get(solution.event) else return false
+  event.solutions.any(member => {
+    other = state.solutions.get(member) else return false
+    member != id and not other.is_withdrawn and is_near(estimate, other.estimate)
+  })
 }

@@ -38,6 +38,15 @@ test "neither the date line nor a pole keeps solutions apart" {
   expect grouped([at(0.0, 89.9, 0.0), at(0.0, 89.9, 180.0)]) == [0, 0]
 }
 
+test "solutions up to 10 minutes and 1,000 km apart are near, even across the date line or a pole" {
+  first = at(0.0, 0.0, 0.0)
+  expect is_near(first, at(each(-600.0, 600.0), each(-8.9932, 8.9932), 0.0))
+  expect not is_near(first, Estimate { ..first, time: first.time + (10m + 1us) * each(-1, 1) })
+  expect not is_near(first, at(0.0, 0.0, each(-8.9933, 8.9933, 180.0)))
+  expect is_near(at(0.0, -18.0, 176.0), at(0.0, -18.0, -176.0))
+  expect is_near(at(0.0, 86.0, 0.0), at(0.0, 86.0, 180.0))
+}
+
 test "a solution between two events joins the closer, or in a tie the earlier" {
   (early, late) = (at(0.0, 0.0, 0.0), at(20.0, 0.0, 0.0))
   expect grouped([early, late, at(11.0, 0.0, 0.0)]) == [0, 1, 1]

@@ -12,14 +12,32 @@ import ./scenes {
 type Network = ci | nc | us
 type Few = Int where 0 <= it <= 2
 type Pile = Int where 0 <= it <= 4
-data Guess { tens_of_seconds: Few, place: Few, stations: Few }
+data Close { tens_of_seconds: Few, place: Few, stations: Few }
+data Guess { tens_of_seconds: Int, place: Int, stations: Few }
 data Band { network: Network, name: Bool, from_place: Few, to_place: Few, priority: Few }
+
+// A leap takes a revision to about the limit of what's near the usual guesses.
+type Leap = north | later
+
+fn Close.guess(self, leap: Leap? = none) -> Guess {
+  Guess {
+    tens_of_seconds: @tens_of_seconds + if leap == :later { 61 } else { 0 },
+    place: @place + if leap == :north { 18 } else { 0 },
+    stations: @stations,
+  }
+}
+
+// 17 steps in place are 945 km, and 18 are just over 1,000.
+fn Guess.is_near(self, other: Guess) -> Bool {
+  (@tens_of_seconds - other.tens_of_seconds).abs() <= 60 and (@place - other.place).abs() <= 17
+}
 
 // A u8 picks one of the solutions or current events. A split deals an event's solutions into piles,
 // going round its array, and may give a reason.
 type Step =
-  | submit(Network, Guess)
-  | revise(u8, Guess)
+  | submit(Network, Close)
+  | revise(u8, Close)
+  | leap(u8, Close, Leap)
   | withdraw(u8)
   | reinstate(u8)
   | withdraw_event(u8)
@@ -33,7 +51,7 @@ type Step =
 type Steps = List<Step> where it.size <= 20
 type SmallPage = Int where 1 <= it <= 4
 
-fn latitude_of(place: Few) -> F64 { 35.0 + F64(place) / 2.0 }
+fn latitude_of(place: Int) -> F64 { 35.0 + F64(place) / 2.0 }
 
 fn Guess.quake(self) -> Quake {
   Quake { second: @tens_of_seconds * 10, latitude: latitude_of(@place), stations: @stations }
@@ -183,10 +201,33 @@ fn Model.give_notice(edit self, at: Int, withdrawn: Bool, networks: [TestClient]
   @note(event, known.network.name, action, "{known.cited()},\"reason\":\"{reason}\"")
 }
 
+fn Model.revise(edit self, pick: u8, guess: Guess, networks: [TestClient]) {
+  if @solutions.is_empty() { return }
+  at = pick % @solutions.size
+  (was, event) = (@solutions[at], @event_of(at))
+  reply = correct(networks[Int(was.network)], was.id, guess.quake())
+
+  others = @current[event].filter(other => other != at and @solutions[other].stands)
+  strays = others.any(other => @solutions[other].guess.is_near(was.guess))
+    and not others.any(other => @solutions[other].guess.is_near(guess))
+  if not was.stands or strays {
+    expect reply.status() == 409
+    expect reply.text_at("error") == if was.stands { "too_far" } else { "solution_withdrawn" }
+    return
+  }
+
+  expect reply.status() == 200
+  known = Known { ..was, guess, revision: was.revision + 1 }
+  @solutions[at] = known
+  @sent.push(Sent { solution: known.id, guess, span: @step_so_far() })
+  @note(event, known.network.name, "revised", known.cited())
+}
+
 fn Model.take_step(edit self, step: Step, networks: [TestClient], analyst: TestClient) {
   @step_began = checkpoint().at
   match step {
-    :submit(network, guess) => {
+    :submit(network, close) => {
+      guess = close.guess()
       reply = report(networks[Int(network)], "s{@solutions.size}", guess.quake())
       event = reply.text_at("event")
       nearby = @nearby(network, guess)
@@ -198,17 +239,8 @@ fn Model.take_step(edit self, step: Step, networks: [TestClient], analyst: TestC
       @sent.push(Sent { solution: known.id, guess, span: @step_so_far() })
       @note(event, network.name, if nearby is none { "created" } else { "joined" }, known.cited())
     }
-    :revise(pick, guess) => if not @solutions.is_empty() {
-      at = pick % @solutions.size
-      known = Known { ..@solutions[at], guess, revision: @solutions[at].revision + 1 }
-      expect correct(networks[Int(known.network)], known.id, guess.quake()).status()
-        == if known.stands { 200 } else { 409 }
-      if not known.stands { return }
-
-      @solutions[at] = known
-      @sent.push(Sent { solution: known.id, guess, span: @step_so_far() })
-      @note(@event_of(at), known.network.name, "revised", known.cited())
-    }
+    :revise(pick, close) => @revise(pick, close.guess(), networks)
+    :leap(pick, close, leap) => @revise(pick, close.guess(leap), networks)
     :withdraw(pick) | :reinstate(pick) => if not @solutions.is_empty() {
       @give_notice(pick % @solutions.size, step is :withdraw(_), networks)
     }
@@ -435,7 +467,7 @@ fn Model.compare(edit self) {
 }
 
 // The first solutions give the later steps something to work on.
-test "the server agrees with a plain model" (first: [Guess; 4], steps: Steps, page_size: SmallPage)
+test "the server agrees with a plain model" (first: [Close; 4], steps: Steps, page_size: SmallPage)
     with scenarios {
   set_time_limit(5m)
   with_server(() => {
@@ -461,7 +493,7 @@ test "the server agrees with a plain model" (first: [Guess; 4], steps: Steps, pa
 }
 
 // Random steps seldom make an event that's large enough to split into many parts.
-test "a split into any number of parts agrees with the model" (guesses: [Guess; 5]) with scenarios {
+test "a split into any number of parts agrees with the model" (guesses: [Close; 5]) with scenarios {
   set_time_limit(5m)
   piles: [Pile; 5] = each([2, 0, 1, 0, 2], [3, 1, 1, 0, 2], [4, 2, 0, 3, 1])
   with_server(() => {

@@ -4,6 +4,7 @@ import server/saved_state { Tx }
 import server/store
 import ./entry { Entry, RequiredReason }
 import ./estimate { Estimate }
+import ./grouping { is_near_another }
 import ./history { saves_all_owed }
 import ./outline { Outline }
 
@@ -345,6 +346,18 @@ pub State is saved_state.Stored {
       }),
     )
     proved require notices_alternate
+
+    revisions_stay_near = tx.keeps_rule(
+      "a revision never takes a solution that's near another standing one away from all of them",
+      solutions.all_changes(before.solutions, (id, was, now) => {
+        earlier = was else return true
+        solution = now else return true
+        solution.estimate == earlier.estimate
+          or not is_near_another(before, id, earlier.estimate)
+          or is_near_another(after, id, solution.estimate)
+      }),
+    )
+    proved require revisions_stay_near
 
     events_only_grow = tx.keeps_rule(
       "an event is never removed, never loses a solution, and is fixed once it's retired",

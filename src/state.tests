@@ -336,6 +336,25 @@ test "a solution isn't reinstated beside another of its network's" {
   expect broken.contains("two of a network's") == (network == "ci")
 }
 
+test "a revision never takes a solution that's near another standing one away from all of them" {
+  // These are 890 km apart in turn, so each is near only itself and its neighbors.
+  places = [35.0, 43.0, 51.0, 59.0].map(latitude => Estimate { ..quake, latitude })
+  (us_at, nc_at, to, is_withdrawn) = (each(0..4), each(0..4), each(0..4), each(false, true))
+  var before = sample()
+  for (network, at) in [("us", us_at), ("nc", nc_at)] {
+    before.add_beside(network, "a")
+    expect before.solutions.update("{network}.a", it => { it.estimate = places[at] })
+  }
+
+  expect before.solutions.update("nc.a", it => { it.is_withdrawn = is_withdrawn })
+  var after = copy before
+  after.add_revision(places[to], none)
+
+  standing: List<Int> = if is_withdrawn { [us_at] } else { [us_at, nc_at] }
+  strays = standing.any(at => at <= 1) and standing.all(at => (at - to).abs() > 1)
+  expect rule_broken_between(before, after, "ci", :network).contains("away from all") == strays
+}
+
 test "an event's history only grows, and names the true author, time and region" {
   entry = copy sample().history.all().values()[0]
   expect broken_rule("ci", :network, state => state.history.insert(("new", "1"), entry)) == ""
