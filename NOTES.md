@@ -31,6 +31,8 @@
 17. Apart from a quake exactly at `endtime`, a search finds the same events in the same order,
     whichever name I choose for a filter.
 18. A search that was accepted before there were standard names still gives the same answer.
+19. A revision never takes a solution that's near another standing one in its event away from all of
+    them.
 
 ## Other rules
 - A name is 1 to 64 lower-case letters, digits, `-` or `_`, and a solution's code may have capitals

@@ -4,7 +4,7 @@ import error
 import server/saved_state { Tx }
 import ./entry { Absorbed, Action, Cited, Explained, MergedInto, Reason, SplitFrom, SplitInto }
 import ./estimate { Estimate }
-import ./grouping
+import ./grouping { is_near_another }
 import ./history
 import ./state { max_event_size, Event, Members, Notice, Revision, Solution, State, Status }
 
@@ -91,12 +91,16 @@ pub fn submit(edit state: State, edit tx: Tx, code: Str, estimate: Estimate) -> 
 pub fn revise(edit state: State, edit tx: Tx, id: Str, estimate: Estimate, based_on: Int?) {
   claim if succeeds and (old state).is_valid() { state.is_valid() }
 
-  // A network can always revise its own standing solution, and nobody else can.
+  // A network can revise its own standing solution, unless that would take it away from the rest of
+  // its event. Nobody else can.
   claim succeeds
     == ((old state).solutions.row(id) is some(was)
       and was.network == old tx.user_id
       and not was.is_withdrawn
-      and (based_on is none or based_on == was.revision))
+      and (based_on is none or based_on == was.revision)
+      and if is_near_another(old state, id, was.estimate) {
+        is_near_another(old state, id, estimate)
+      })
 
   // It adds one revision, and the solution stays in its event.
   claim if succeeds {
@@ -121,6 +125,12 @@ pub fn revise(edit state: State, edit tx: Tx, id: Str, estimate: Estimate, based
 
   solution = solution_to_change(edit state, tx.user_id, id, based_on)
   if solution.is_withdrawn { fail solution_withdrawn() }
+  if is_near_another(state, id, solution.estimate) and not is_near_another(state, id, estimate) {
+    fail error.conflict(
+      "that would leave the solution over 1,000 km or 10 minutes from each other standing one in its event. If it's another quake, withdraw it and submit a new code",
+      code: "too_far",
+    )
+  }
 
   revision = solution.revision + 1
   state.revisions.insert((id, revision), Revision { estimate, received_at: tx.now })

@@ -35,8 +35,8 @@ test "the choice follows each revision and each change of region" {
     _ = grant("ci", "south", Area {})
     expect preferred_in(event) == "ci.a"
 
-    // It stays in its event, however far it moves.
-    expect correct(ci, "ci.a", Quake { latitude: 45.0 }).text_at("event") == event
+    // It stays in its event, though it's now too far away to have joined it.
+    expect correct(ci, "ci.a", Quake { latitude: 43.0 }).text_at("event") == event
     expect preferred_in(event) == "us.a"
     _ = correct(ci, "ci.a", Quake { latitude: 40.0 })
     expect preferred_in(event) == "ci.a"

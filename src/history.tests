@@ -122,7 +122,7 @@ test "a region that changes the choice is in the history, and reads the same onc
     start([])
     reply = match next_change {
       "join" => report(signed_in("nc", "network"), "b", Quake { stations: 9 })
-      "revise" => correct(ci, "ci.a", Quake { latitude: 50.0 })
+      "revise" => correct(ci, "ci.a", Quake { latitude: 43.0 })
       "absorb" => merge_into(ann, event, [other])
       "be absorbed" => merge_into(ann, other, [event])
       "split" => split_into(ann, event, [["ci.a"], ["us.a"]])

@@ -349,12 +349,11 @@ pub State is saved_state.Stored {
 
     revisions_stay_near = tx.keeps_rule(
       "a revision never takes a solution that's near another standing one away from all of them",
-      solutions.all_changes(before.solutions, (id, was, now) => {
-        earlier = was else return true
-        solution = now else return true
-        solution.estimate == earlier.estimate
-          or not is_near_another(before, id, earlier.estimate)
-          or is_near_another(after, id, solution.estimate)
+      revisions.all_changes(before.revisions, ((id, _), _, now) => {
+        revision = now else return true
+        earlier = before.solutions.get(id) else return true
+        not is_near_another(before, id, earlier.estimate)
+          or is_near_another(after, id, revision.estimate)
       }),
     )
     proved require revisions_stay_near
