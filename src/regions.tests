@@ -1,5 +1,6 @@
+import tasks
 import server/scenarios { Reply }
-import ./scenes { Area, Quake, admin, grant, report, signed_in, with_server }
+import ./scenes { Area, Quake, admin, grant, preferred_in, report, signed_in, with_server }
 
 with scenarios
 
@@ -21,6 +22,57 @@ test "an administrator draws, redraws and erases a region, and anyone can see wh
     expect history.int_at("items.size") == 3 and history.text_at("items.0.by") == "admin:root"
     expect history.json_at("items.0.corners.0.latitude") == "30"
     expect history.json_at("items.2.is_erased") == "true"
+  })
+}
+
+const socal = Area { south: 32.0, north: 37.0, west: -121.0, east: -114.0, priority: none }
+
+test "moving a border keeps the region's priority, and so its past events" {
+  moved = Area { ..socal, north: 37.5 }.body()
+  body = each(moved, moved.replace(`"corners"`, `"priority":null,"corners"`))
+  with_server(() => {
+    (ci, nc) = (signed_in("ci", "network"), signed_in("nc", "network"))
+    _ = grant("ci", "socal", Area { ..socal, priority: 500 })
+    _ = grant("nc", "norcal", Area { ..socal, priority: 1 })
+    california = Quake { latitude: 35.77, longitude: -117.6 }
+    event = report(ci, "a", california).text_at("event")
+    expect report(nc, "a", california).text_at("event") == event
+
+    reply = admin().put("/regions/ci/socal", body)
+    expect reply.status() == 200 and reply.int_at("priority") == 500
+    expect reply.json_at("corners.2.latitude") == "37.5"
+    expect ci.get("/regions/ci/socal").body == reply.body
+    expect ci.get("/regions/history").int_at("items.2.priority") == 500
+    expect preferred_in(event) == "ci.a"
+    expect ci.get("/events/{event}/history").int_at("items.size") == 2
+
+    _ = grant("ci", "socal", Area { ..socal, priority: 0 })
+    expect preferred_in(event) == "nc.a"
+
+    _ = grant("ci", "socal", Area { ..socal, priority: 500 })
+    _ = admin().delete("/regions/ci/socal")
+    drawn = admin().put("/regions/ci/socal", body)
+    expect drawn.status() == 201 and drawn.int_at("priority") == 0
+  })
+}
+
+test "a border that's moved just as the priority is changed doesn't bring the old one back" {
+  with_server(() => {
+    ci = signed_in("ci", "network")
+    _ = grant("ci", "socal", Area { ..socal, priority: 500 })
+    replies = simulate(only: [], () => {
+      tasks.map_index(2, i => if i == 0 {
+        admin("deputy").put("/regions/ci/socal", Area { ..socal, priority: 7 }.body())
+      } else {
+        grant("ci", "socal", Area { ..socal, north: 37.5 })
+      })
+    })
+
+    expect ci.get("/regions/ci/socal").int_at("priority") == 7
+    history = ci.get("/regions/history")
+    was_moved_first = history.text_at("items.1.by") == "admin:root"
+    expect replies[1].int_at("priority") == if was_moved_first { 500 } else { 7 }
+    expect history.int_at("items.1.priority") == replies[1].int_at("priority")
   })
 }
 

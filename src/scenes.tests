@@ -63,20 +63,21 @@ pub fn reinstate(network: TestClient, id: Str, reason: Str = "checked") -> Reply
   network.post("/solutions/{id}/reinstate", json.object().put("reason", reason).finish())
 }
 
-// A box, which by default is around a default Quake.
+// A box, which by default is around a default Quake. A `priority` of none is left out.
 pub data Area {
   south: F64 = 30.0,
   north: F64 = 40.0,
   west: F64 = -125.0,
   east: F64 = -110.0,
-  priority: Int = 0,
+  priority: Int? = 0,
 }
 
 pub fn Area.body(self) -> Text {
   corners = [(@south, @west), (@south, @east), (@north, @east), (@north, @west)].map(
     ((latitude, longitude)) => "\{\"latitude\":{latitude},\"longitude\":{longitude}}"
   )
-  "\{\"priority\":{@priority},\"corners\":[{corners.join(",")}]}"
+  priority = @priority.map(number => "\"priority\":{number},") else ""
+  "\{{priority}\"corners\":[{corners.join(",")}]}"
 }
 
 pub fn grant(network: Str, name: Str, area: Area) -> Reply {
