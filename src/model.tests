@@ -33,7 +33,7 @@ fn Guess.is_near(self, other: Guess) -> Bool {
 }
 
 // A u8 picks one of the solutions or current events. A split deals an event's solutions into piles,
-// going round its array, and may give a reason.
+// going round its array, and may give a reason. A drawing may leave its priority out.
 type Step =
   | submit(Network, Close)
   | revise(u8, Close)
@@ -44,7 +44,7 @@ type Step =
   | reinstate_event(u8)
   | merge(u8, u8, u8?)
   | split(u8, [Pile; 5], Bool)
-  | draw(Band)
+  | draw(Band, sends_priority: Bool)
   | erase(Network, Bool)
   | crash
 
@@ -286,12 +286,15 @@ fn Model.take_step(edit self, step: Step, networks: [TestClient], analyst: TestC
         @note(part_id, "ann", "split_from", details)
       }
     }
-    :draw(band) => if band.from_place <= band.to_place {
+    :draw(band, sends_priority) => if band.from_place <= band.to_place {
       // Quakes at `from_place` lie exactly on the border.
       south = latitude_of(band.from_place)
-      area = Area { south, north: latitude_of(band.to_place) + 0.1, priority: band.priority }
-      expect grant(band.network.name, "{band.name}", area).status() < 300
-      @redraw(band.network, band.name, band)
+      sent: Int? = if sends_priority { band.priority } else { none }
+      area = Area { south, north: latitude_of(band.to_place) + 0.1, priority: sent }
+      had = @bands.first_where(it => (it.network, it.name) == (band.network, band.name))?.priority
+      priority = if sends_priority { band.priority } else { had else 0 }
+      expect grant(band.network.name, "{band.name}", area).int_at("priority") == priority
+      @redraw(band.network, band.name, Band { ..band, priority })
     }
     :erase(network, name) => {
       exists = @bands.any(band => (band.network, band.name) == (network, name))

@@ -27,7 +27,7 @@ const max_regions_per_network = 100
 
 type Corners = List<Corner> where 3 <= it.size <= 1_000
 
-data NewRegion is Json { priority: Priority = 0, corners: Corners }
+data NewRegion is Json { priority: Priority?, corners: Corners }
 data RegionView is Json { network: Text, name: Text, priority: Int, corners: List<Corner> }
 
 fn view(network: Str, name: Str, region: Region) -> RegionView {
@@ -79,6 +79,33 @@ fn redraw(edit state: State, edit tx: Tx, network: Str, name: Str, region: Regio
   })
 }
 
+// Saves a drawing, and returns the region as it then is. `priority` is none if it wasn't sent.
+fn save_drawing(
+  edit state: State,
+  edit tx: Tx,
+  network: Str,
+  name: Str,
+  outline: Outline,
+  priority: Priority?,
+) -> Region {
+  claim if succeeds {
+    state.regions.row((network, name)) == result
+      and result.outline == outline
+      and state.regions.differs_only_at((old state).regions, (network, name))
+  }
+
+  claim if succeeds and priority is some(sent) { result.priority == sent }
+
+  // A region's priority changes only when one is sent, and a new region's starts at 0.
+  claim if succeeds and priority is none {
+    result.priority == ((old state).regions.row((network, name))?.priority else 0)
+  }
+
+  region = Region { priority: priority else 0, outline }
+  redraw(edit state, edit tx, network, name, region)
+  region
+}
+
 fn draw(
   caller: Administrator,
   request: Request,
@@ -86,7 +113,7 @@ fn draw(
   name: Name,
   new: NewRegion,
 ) -> Response {
-  region = Region { priority: new.priority, outline: checked_outline(new.corners) }
+  outline = checked_outline(new.corners)
   settle_history(caller)
   database.write(request, caller.by, (state, tx) => {
     if state.role_of(network) != :network { fail error.not_found("no network has that name") }
@@ -96,7 +123,7 @@ fn draw(
       fail error.conflict("that network has too many regions", code: "too_many_regions")
     }
 
-    redraw(edit state, edit tx, network, name, region)
+    region = save_drawing(edit state, edit tx, network, name, outline, new.priority)
     http.json_of(if is_new { 201 } else { 200 }, view(network, name, region))
   })
 }
