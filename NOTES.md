@@ -33,6 +33,7 @@
 18. A search that was accepted before there were standard names still gives the same answer.
 19. A revision never takes a solution that's near another standing one in its event away from all of
     them.
+20. Once a region is drawn, its priority changes only when an administrator sends one.
 
 ## Other rules
 - A name is 1 to 64 lower-case letters, digits, `-` or `_`, and a solution's code may have capitals

@@ -101,7 +101,8 @@ fn save_drawing(
     result.priority == ((old state).regions.row((network, name))?.priority else 0)
   }
 
-  region = Region { priority: priority else 0, outline }
+  kept = state.regions.get((network, name))?.priority
+  region = Region { priority: priority else kept else 0, outline }
   redraw(edit state, edit tx, network, name, region)
   region
 }
