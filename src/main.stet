@@ -20,6 +20,19 @@ import ./tokens
 // No route gives a list unless its query has been checked for parameters that it would ignore.
 claim before paging.Page.new(_, _) inside http.run_route { paging.read_query returned _ }
 
+// Nor does any route give another answer, or save anything, until its query has been checked.
+claim before http.route_answers(_, _, answer) inside http.run_route {
+  if answer is :passed(_) { paging.read_query returned _ }
+}
+
+claim before saved_state.Database.write(_, _, _, _) inside http.run_route {
+  paging.read_query returned _
+}
+
+claim before saved_state.Database.change(_, _, _) inside http.run_route {
+  paging.read_query returned _
+}
+
 fn add_routes(edit router: http.Router<Text>) {
   tokens.add_routes(edit router)
   solutions.add_routes(edit router)

@@ -1,5 +1,7 @@
 import server/scenarios { Reply, TestClient, anonymous }
-import ./scenes { Area, Quake, admin, correct, report, signed_in, with_server }
+import ./scenes {
+  Area, Quake, admin, correct, event_at, issue_token, report, signed_in, with_server,
+}
 
 with scenarios
 
@@ -48,4 +50,115 @@ test "an empty query, a conditional read and a health check's query are let thro
     expect refusal(correct(signed_in("ann", "analyst"), "ci.a?based_on=1", Quake {}))
       == "403 wrong_role"
   })
+}
+
+// A request that its caller may make, once those before it in `every_route` have been made.
+data Fair { caller: TestClient, method: Text, path: Text, body: Text = "" }
+
+fn Fair.send(self, query: Str = "") -> Reply { @caller.call(@method, @path + query, @body) }
+
+// There's one for each route but /healthz. The callers are ci, ann and an administrator.
+fn every_route() -> List<Fair> {
+  (ci, ann) = (signed_in("ci", "network"), signed_in("ann", "analyst"))
+  (a, b) = (event_at(ci, "a", 0), event_at(ci, "b", 100))
+  token = issue_token("rae", "reader").text_at("id")
+  (estimate, reason) = (Quake {}.members(), `{"reason":"checked"}`)
+  requests: List<(TestClient, Text, Text)> = [
+    (admin(), "POST /tokens", `{"name":"us","role":"network"}`),
+    (admin(), "GET /tokens", ""),
+    (admin(), "DELETE /tokens/{token}", ""),
+    (admin(), "PUT /regions/ci/south", Area {}.body()),
+    (ann, "GET /regions/ci/south", ""),
+    (ann, "GET /regions", ""),
+    (ann, "GET /regions/history", ""),
+    (admin(), "DELETE /regions/ci/south", ""),
+    (ci, "POST /solutions", "\{\"code\":\"c\",{estimate}}"),
+    (ci, "PUT /solutions/ci.a", "\{{estimate}}"),
+    (ci, "POST /solutions/ci.a/withdraw", reason),
+    (ci, "POST /solutions/ci.a/reinstate", reason),
+    (ann, "GET /solutions/ci.a", ""),
+    (ann, "GET /solutions/ci.a/revisions", ""),
+    (ann, "GET /solutions/ci.a/revisions/1", ""),
+    (ann, "POST /events/{a}/merge", "\{\"duplicates\":[\"{b}\"]}"),
+    (ann, "POST /events/{a}/split", `{"parts":[["ci.a"],["ci.b"]]}`),
+    (ann, "GET /events", ""),
+    (ann, "GET /events/{a}", ""),
+    (ann, "GET /events/{a}/history", ""),
+  ]
+
+  requests.map(((caller, line, body)) => {
+    (method, path) = line.cut(' ')
+    Fair { caller, method, path: path else panic("each has a path"), body }
+  })
+}
+
+// The same request with other faults that would be refused: a bad body, or a path to nothing.
+fn Fair.with_other_faults(self) -> List<Fair> {
+  elsewhere = [("ci.a", "ci.none"), ("south", "NORTH"), ("revisions/1", "revisions/first")]
+  elsewhere.map(((right, wrong)) => Fair { ..self, path: @path.replace(right, wrong) })
+    + [Fair { ..self, body: if @body == "" { "" } else { "\{" } }]
+}
+
+// All that a write could change shows in one of these.
+fn everything() -> List<Text> {
+  ["/tokens", "/regions/history", "/events", "/events?status=withdrawn"].map(
+    path => admin().get(path).body
+  )
+}
+
+// A body's fields, since they're the likeliest to be misplaced, or any other name.
+type Stray = based_on | priority | revision | reason | code | other(Text)
+
+test "every route refuses a parameter that it doesn't take" (stray: Stray, value: Text) {
+  name = if stray is :other(suffix) { "x{suffix}" } else { "{stray}".trim_prefix(":") }
+  query = "?{name.percent_encode()}={value.percent_encode()}&second=1"
+  with_server(() => {
+    reader = signed_in("rae", "reader")
+    for fair in every_route() {
+      before = everything()
+      for sent in fair.with_other_faults() + [fair] {
+        expect refusal(sent.send(query)) == "400 unknown_name {name}"
+      }
+
+      expect Fair { ..fair, caller: anonymous() }.send(query).status() == 401
+      if fair.method != "GET" or fair.path == "/tokens" {
+        expect refusal(Fair { ..fair, caller: reader }.send(query)) == "403 wrong_role"
+      }
+
+      expect everything() == before and fair.send("?").status() < 300
+    }
+  })
+}
+
+test "every write refuses a conditional header, even as a retry, and no read does" {
+  header = each("If-Match", "if-none-match", "IF-UNMODIFIED-SINCE")
+  values: List<Text> = each(["*"], [""], ["Mon, 01 Jan 2024 00:00:00 GMT", `"1"`])
+  with_server(() => {
+    reader = signed_in("rae", "reader")
+    for i, fair in every_route() {
+      keyed = Fair { ..fair, caller: fair.caller.with_header("idempotency-key", "{i}") }
+      guarded = keyed.with_header(header, values)
+      if fair.method == "GET" {
+        expect guarded.send().body == fair.send().body
+        continue
+      }
+
+      before = everything()
+      for sent in guarded.with_other_faults() + [guarded] {
+        expect refusal(sent.send()) == "400 unsupported_header"
+      }
+
+      expect Fair { ..fair, caller: anonymous() }.with_header(header, values).send().status() == 401
+      expect refusal(Fair { ..fair, caller: reader }.with_header(header, values).send())
+        == "403 wrong_role"
+      expect everything() == before and keyed.send().status() < 300
+      expect refusal(guarded.send()) == "400 unsupported_header"
+    }
+  })
+}
+
+// Each value is sent on a line of its own.
+fn Fair.with_header(take self, name: Str, values: [Text]) -> Fair {
+  for value in values { @caller.headers.push((name, value)) }
+  self
 }
