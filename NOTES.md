@@ -22,7 +22,7 @@
    request that had already begun.
 9. A token is shown once, to the administrator who issued it. It's never stored or logged.
 10. Only an analyst's merge puts two standing solutions of one network in the same event.
-11. A list never ignores a parameter that I sent.
+11. No route but `/healthz` ignores a query parameter that I sent.
 12. No region is newly saved with an outline that crosses or touches itself.
 13. A withdrawn solution is never preferred, and an ordinary search never finds a withdrawn event.
 14. Withdrawing erases nothing: every identifier still resolves, and every revision reads the same.
@@ -69,7 +69,10 @@
 - Merging or splitting a retired event gets 409, and isn't passed on to its current events.
 - A merge between two pages of an event's history can add earlier entries, which the later pages
   don't show.
-- A list refuses a parameter that has a value and is sent twice. Other routes ignore their query.
+- A list refuses a parameter that has a value and is sent twice.
+- A request gets the first of these that applies: 401, `wrong_role`, `unknown_name`,
+  `unsupported_header`, and then any refusal of its path's values or its body. That holds even for a
+  retry under an idempotency key. A read ignores `If-Match` and the like.
 - A cursor that the server didn't give isn't refused. It gives a list's first page, or in an event's
   history, perhaps an empty one.
 - A search whose `min_longitude` is above its `max_longitude` crosses the date line. An event whose

@@ -5,6 +5,7 @@ import server/auth
 import server/config
 import server/http { SignedIn }
 import server/verbs
+import ./requests { NoQuery, Sent }
 import ./state { database, Role }
 
 // Administrators' tokens come from a setting, and everyone else's from the store.
@@ -28,13 +29,24 @@ fn require_role(caller: SignedIn<Text>, role: Role) {
   }
 }
 
-pub check Administrator { pub readonly by: SignedIn<Text> }
+// Anyone who's signed in, since every role may read. Q has the parameters that the route takes.
+pub check Reader<Q = NoQuery> { pub readonly query: Q }
 
-pub Administrator is verbs.Caller<Text> {
+pub Reader<Q: http.Query + http.Input + Owned> is verbs.Caller<Text> {
+  checks = []
+  may_write = false
+  fn admit(take _by: SignedIn<Text>, sent: Sent<Q>, edit _tx: verbs.NoDatabase) -> Reader<Q> {
+    Reader { query: requests.check(sent) }
+  }
+}
+
+pub check Administrator<Q = NoQuery> { pub readonly by: SignedIn<Text>, pub readonly query: Q }
+
+pub Administrator<Q: http.Query + http.Input + Owned> is verbs.Caller<Text> {
   checks = ["administrator"]
-  fn admit(take by: SignedIn<Text>, _given: (), edit _tx: verbs.NoDatabase) -> Administrator {
+  fn admit(take by: SignedIn<Text>, sent: Sent<Q>, edit _tx: verbs.NoDatabase) -> Administrator<Q> {
     require_role(by, :administrator)
-    Administrator { by }
+    Administrator { by, query: requests.check(sent) }
   }
 }
 
@@ -43,8 +55,9 @@ pub check Network { pub readonly by: SignedIn<Text> }
 
 pub Network is verbs.Caller<Text> {
   checks = ["network"]
-  fn admit(take by: SignedIn<Text>, _given: (), edit _tx: verbs.NoDatabase) -> Network {
+  fn admit(take by: SignedIn<Text>, sent: Sent<NoQuery>, edit _tx: verbs.NoDatabase) -> Network {
     require_role(by, :network)
+    _ = requests.check(sent)
     Network { by }
   }
 }
@@ -53,8 +66,9 @@ pub check Analyst { pub readonly by: SignedIn<Text> }
 
 pub Analyst is verbs.Caller<Text> {
   checks = ["analyst"]
-  fn admit(take by: SignedIn<Text>, _given: (), edit _tx: verbs.NoDatabase) -> Analyst {
+  fn admit(take by: SignedIn<Text>, sent: Sent<NoQuery>, edit _tx: verbs.NoDatabase) -> Analyst {
     require_role(by, :analyst)
+    _ = requests.check(sent)
     Analyst { by }
   }
 }

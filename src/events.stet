@@ -1,9 +1,9 @@
 // The routes for events.
 import error
 import json { Json }
-import server/http { Request, Response, SignedIn }
+import server/http { Request, Response }
 import server/verbs { Verbs }
-import ./access { Analyst }
+import ./access { Analyst, Reader }
 import ./catalog
 import ./entry { Reason }
 import ./identifiers
@@ -90,7 +90,7 @@ fn view(state: State, id: Str) -> EventView {
   }
 }
 
-fn show(_: SignedIn<Text>, request: Request, id: Str) -> EventView {
+fn show(_: Reader, request: Request, id: Str) -> EventView {
   database.read(request, state => view(state, id))
 }
 

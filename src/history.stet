@@ -7,9 +7,10 @@
 import error
 import format { Flat }
 import json { Json }
-import server/http { Later, Request, SignedIn }
+import server/http { Request }
 import server/saved_state { Tx }
 import server/verbs { Verbs }
+import ./access { Reader }
 import ./entry { Action, Cited, Entry, RegionChanged }
 import ./identifiers
 import ./paging { Page, Wanted }
@@ -171,8 +172,8 @@ fn merged_page(state: State, events: [Text], wanted: Wanted) -> Page<EntryView> 
   Page(items, next.map(item => "{item.change}.{item.event}"))
 }
 
-fn show(_: SignedIn<Text>, request: Request, id: Str, query: Later<Wanted>) -> Page<EntryView> {
-  wanted = paging.read_query(request, query)
+fn show(caller: Reader<Wanted>, request: Request, id: Str) -> Page<EntryView> {
+  wanted = caller.query
   database.read(request, state => {
     merged_page(state, identifiers.lineage(state, error.found(state.events.get(id))), wanted)
   })

@@ -12,25 +12,26 @@ import ./events
 import ./history
 import ./paging
 import ./regions
+import ./requests
 import ./search
 import ./solutions
 import ./state { database }
 import ./tokens
 
-// No route gives a list unless its query has been checked for parameters that it would ignore.
-claim before paging.Page.new(_, _) inside http.run_route { paging.read_query returned _ }
+// No route makes a list, gives any other answer or saves anything until its request has been
+// checked for parts that it would ignore.
+claim before paging.Page.new(_, _) inside http.run_route { requests.check returned _ }
 
-// Nor does any route give another answer, or save anything, until its query has been checked.
 claim before http.route_answers(_, _, answer) inside http.run_route {
-  if answer is :passed(_) { paging.read_query returned _ }
+  if answer is :passed(_) { requests.check returned _ }
 }
 
 claim before saved_state.Database.write(_, _, _, _) inside http.run_route {
-  paging.read_query returned _
+  requests.check returned _
 }
 
 claim before saved_state.Database.change(_, _, _) inside http.run_route {
-  paging.read_query returned _
+  requests.check returned _
 }
 
 fn add_routes(edit router: http.Router<Text>) {

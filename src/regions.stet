@@ -1,10 +1,10 @@
 // The routes by which administrators say where each network is the authority.
 import error
 import json { Json }
-import server/http { Later, Request, Response, SignedIn }
+import server/http { Request, Response }
 import server/saved_state { Tx }
 import server/verbs { Verbs }
-import ./access { Administrator }
+import ./access { Administrator, Reader }
 import ./history
 import ./outline { Corner, Outline }
 import ./paging { Page, Wanted }
@@ -138,15 +138,15 @@ fn erase(caller: Administrator, request: Request, network: Str, name: Name) -> R
   })
 }
 
-fn show(_: SignedIn<Text>, request: Request, network: Str, name: Name) -> RegionView {
+fn show(_: Reader, request: Request, network: Str, name: Name) -> RegionView {
   database.read(
     request,
     state => view(network, name, error.found(state.regions.get((network, name)))),
   )
 }
 
-fn list(_: SignedIn<Text>, request: Request, query: Later<Wanted>) -> Page<RegionView> {
-  wanted = paging.read_query(request, query)
+fn list(caller: Reader<Wanted>, request: Request) -> Page<RegionView> {
+  wanted = caller.query
   database.read(request, state => {
     page = state.regions.all().page(
       wanted.cursor,
@@ -183,12 +183,8 @@ fn redrawing_view(change: Str, redrawing: Redrawing) -> RedrawingView {
   }
 }
 
-fn list_redrawings(
-  _: SignedIn<Text>,
-  request: Request,
-  query: Later<Wanted>,
-) -> Page<RedrawingView> {
-  wanted = paging.read_query(request, query)
+fn list_redrawings(caller: Reader<Wanted>, request: Request) -> Page<RedrawingView> {
+  wanted = caller.query
   database.read(request, state => {
     page =
       state.redrawings.all().page(wanted.cursor, paging.page_size(wanted.limit), redrawing_view)

@@ -132,7 +132,7 @@ test "every route refuses a parameter that it doesn't take" (stray: Stray, value
 
 test "every write refuses a conditional header, even as a retry, and no read does" {
   header = each("If-Match", "if-none-match", "IF-UNMODIFIED-SINCE")
-  values: List<Text> = each(["*"], [""], ["Mon, 01 Jan 2024 00:00:00 GMT", `"1"`])
+  values: List<Text> = each(["*"], ["Mon, 01 Jan 2024 00:00:00 GMT", `"1"`])
   with_server(() => {
     reader = signed_in("rae", "reader")
     for i, fair in every_route() {

@@ -1,7 +1,8 @@
 // Searching the current events by their preferred solutions, or the withdrawn ones by their best.
 import json { Json }
-import server/http { Later, Request, SignedIn }
+import server/http { Request }
 import server/verbs { Verbs }
+import ./access { Reader }
 import ./estimate { Depth, Latitude, Longitude, Magnitude }
 import ./paging { Page, PageSize }
 import ./preference { Authority, Choices }
@@ -132,7 +133,7 @@ fn find(state: State, asked: Search) -> Page<Found> {
   Page(page.items, page.next)
 }
 
-fn search(_: SignedIn<Text>, request: Request, query: Later<Parameters>) -> Page<Found> {
-  asked = paging.read_query(request, query).search()
+fn search(caller: Reader<Parameters>, request: Request) -> Page<Found> {
+  asked = caller.query.search()
   database.read(request, state => find(state, asked))
 }

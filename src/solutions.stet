@@ -2,9 +2,9 @@
 import error
 import format { Flat }
 import json { Json }
-import server/http { Created, Later, Reply, Request, Response, SignedIn }
+import server/http { Created, Reply, Request, Response }
 import server/verbs { Verbs }
-import ./access { Network }
+import ./access { Network, Reader }
 import ./catalog
 import ./entry { RequiredReason }
 import ./estimate { Estimate }
@@ -63,7 +63,7 @@ fn submit(caller: Network, request: Request, new: NewSolution) -> Response {
   })
 }
 
-fn show(_: SignedIn<Text>, request: Request, id: Str) -> SolutionView {
+fn show(_: Reader, request: Request, id: Str) -> SolutionView {
   database.read(request, state => {
     if not state.solutions.has(id) { fail error.not_found() }
     view(state, id)
@@ -125,13 +125,8 @@ fn revision_view(solution: Str, number: Int, revision: Revision) -> RevisionView
   }
 }
 
-fn list_revisions(
-  _: SignedIn<Text>,
-  request: Request,
-  id: Str,
-  query: Later<Wanted>,
-) -> Page<RevisionView> {
-  wanted = paging.read_query(request, query)
+fn list_revisions(caller: Reader<Wanted>, request: Request, id: Str) -> Page<RevisionView> {
+  wanted = caller.query
   database.read(request, state => {
     if not state.solutions.has(id) { fail error.not_found() }
     page = state.revisions.all()
@@ -145,7 +140,7 @@ fn list_revisions(
   })
 }
 
-fn show_revision(_: SignedIn<Text>, request: Request, id: Str, number: Int) -> RevisionView {
+fn show_revision(_: Reader, request: Request, id: Str, number: Int) -> RevisionView {
   database.read(request, state => {
     revision_view(id, number, error.found(state.revisions.get((id, number))))
   })

@@ -3,7 +3,7 @@ import codec
 import error
 import json { Json }
 import server/auth
-import server/http { Created, Later, Reply, Request, Response }
+import server/http { Created, Reply, Request, Response }
 import server/verbs { Verbs }
 import ./access { Administrator }
 import ./paging { Page, Wanted }
@@ -59,8 +59,8 @@ fn issue(caller: Administrator, request: Request, new: NewToken) -> Response {
   })
 }
 
-fn list(_: Administrator, request: Request, query: Later<Wanted>) -> Page<TokenView> {
-  wanted = paging.read_query(request, query)
+fn list(caller: Administrator<Wanted>, request: Request) -> Page<TokenView> {
+  wanted = caller.query
   database.read(request, state => {
     page = state.tokens.all()
       .page(wanted.cursor, paging.page_size(wanted.limit), (id, token) => view(id, token))
