@@ -149,6 +149,19 @@ fn bad_field_in(query: Str) -> Text {
   reply.text_at("field")
 }
 
+test "a network that can't be a name is refused, and not answered with an empty list" {
+  with_three_quakes(ci => {
+    for network in ["CI", "ci,us", "c*", "ci%20", "c".repeat(65)] {
+      expect bad_field_in("network={network}") == "network"
+      expect ci.get("/events?network={network}")
+        .contains("1 to 64 lower-case letters, digits, - or _")
+    }
+
+    expect hits("network=ci") == "ci.a" and hits("network=") == "us.c us.b ci.a"
+    expect hits("network=zz") == "" and hits("network={"c".repeat(64)}") == ""
+  })
+}
+
 test "a search's time may be a date or have no zone, but a solution's may not" {
   with_three_quakes(ci => {
     expect hits("start=2024-01-02") == "us.c us.b" and hits("end=2024-01-02") == "ci.a"
