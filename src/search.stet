@@ -8,7 +8,7 @@ import ./paging { Page, PageSize }
 import ./preference { Authority, Choices }
 import ./search_parameters { Parameters }
 import ./solutions { SolutionView }
-import ./state { database, Solution, State }
+import ./state { database, Name, Solution, State }
 
 pub fn add_routes(edit router: http.Router<Text>) {
   // A search that matches little goes through every solution in its period, so it may run long.
@@ -30,7 +30,7 @@ pub data Search {
   max_depth_km: Depth?,
   min_magnitude: Magnitude?,
   max_magnitude: Magnitude?,
-  network: Text?,
+  network: Name?,
   status: Sought?,
   order: Order?,
   cursor: Text = "",

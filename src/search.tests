@@ -162,6 +162,16 @@ test "a network that can't be a name is refused, and not answered with an empty 
   })
 }
 
+test "a search takes just the networks that could be issued a token" (before: Text, after: Text) {
+  with_server(() => {
+    for name in ["{before}ci", "ci{after}", "{before}c{after}"] {
+      could_exist = scenes.issue_token(name, "network").status() == 201
+      query = "network={name.percent_encode()}"
+      expect if could_exist { hits(query) == "" } else { bad_field_in(query) == "network" }
+    }
+  })
+}
+
 test "a search's time may be a date or have no zone, but a solution's may not" {
   with_three_quakes(ci => {
     expect hits("start=2024-01-02") == "us.c us.b" and hits("end=2024-01-02") == "ci.a"
