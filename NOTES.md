@@ -30,7 +30,8 @@
 16. A new solution never joins a withdrawn event.
 17. Apart from a quake exactly at `endtime`, a search finds the same events in the same order,
     whichever name I choose for a filter.
-18. A search that was accepted before there were standard names still gives the same answer.
+18. A search that was accepted before there were standard names still gives the same answer,
+    unless its `network` can't be a name.
 19. A revision never takes a solution that's near another standing one in its event away from all of
     them.
 20. Once a region is drawn, its priority changes only when an administrator sends one.

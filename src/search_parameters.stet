@@ -5,6 +5,7 @@ import ./estimate { Depth, Latitude, Longitude, Magnitude, OriginTime }
 import ./paging { PageSize }
 import ./search { Order, Search, Sought }
 import ./search_time { SearchTime }
+import ./state { Name }
 
 table OrderBy | order: Order {
   time        | :newest
@@ -41,7 +42,7 @@ pub data Parameters is http.Query {
   max_magnitude: Magnitude?,
   maxmagnitude: Magnitude?,
   maxmag: Magnitude?,
-  network: Text?,
+  network: Name?,
   status: Sought?,
   order: Order?,
   orderby: OrderBy?,
