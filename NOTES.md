@@ -41,7 +41,8 @@
   too. A reason is at most 2,000 bytes.
 - A name may have several tokens. Administrators appear in the history as `admin:NAME`.
 - Revoking a network's tokens leaves its solutions and regions as they are.
-- There's no quota, since networks are partners whose tokens can be revoked.
+- There's no quota, even on idempotency keys, since networks are partners whose tokens can be
+  revoked.
 - Once the server's memory is full, writes get 507, but a token can still be revoked.
 - Regions as they're drawn now apply to past events too.
 - A region can only be drawn for a network that has been issued a token.

@@ -50,10 +50,14 @@ fn main() {
   port = settings.port("PORT") else 8080
   administrators = config.tokens_from_env("ADMIN_TOKENS")
   http_config = http.Config { max_body: 256 << 10 }
+  store_options = saved_state.Options {
+    idempotency_key_ttl: 24h,
+    max_idempotency_keys_per_caller: system.no_limit,
+  }
 
   // Check the settings first, since opening the data may upgrade it, and that can't be undone.
   http_config.validate(host)
-  with saved_state.Store = database.open() {
+  with saved_state.Store = database.open(store_options) {
     cores.each(config.core_count(port), _ => {
       http.serve(
         host,

@@ -1,7 +1,7 @@
 // Scenes about the whole server: crashes, long chains of changes, and every route at once.
 import server/access_test { Customer }
 import server/request_search
-import server/scenarios { Reply, TestClient, kill, start }
+import server/scenarios { Reply, TestClient, kill, start, wait }
 import ./scenes {
   Area, Quake, admin, correct, event_at, event_of, grant, leads_to, merge_into, preferred_in,
   reinstate, report, signed_in, split_into, with_server, withdraw,
@@ -52,6 +52,22 @@ test "a huge identifier or cursor gets an ordinary answer" {
 }
 
 fn keyed(client: TestClient, key: Str) -> TestClient { client.with_header("idempotency-key", key) }
+
+test "a key lasts 24 hours, and after that only based_on stops a retry" {
+  with_server(() => {
+    ci = signed_in("ci", "network")
+    _ = report(ci, "a", Quake {})
+    (client, body) = (keyed(ci, "revise"), "\{\"based_on\":1,{Quake {}.members()}}")
+    first = client.put("/solutions/ci.a", body)
+    _ = correct(ci, "ci.a", Quake { magnitude: 7.0 })
+
+    wait(24h - 1m)
+    expect first.status() == 200 and client.put("/solutions/ci.a", body).body == first.body
+    wait(2m)
+    expect client.put("/solutions/ci.a", body).text_at("error") == "stale_revision"
+    expect ci.get("/solutions/ci.a").json_at("magnitude") == "7"
+  })
+}
 
 // This runs many times, with a crash, a power loss or a bad disk at each write and sync in turn.
 test "whatever fails, what was acknowledged is kept, and a retry does nothing twice" {
