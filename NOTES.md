@@ -1,10 +1,7 @@
 # Notes
 
 ## Open questions about the spec
-- **May a search give one filter under two of its names,** as in `minmag=5&min_magnitude=6`, or `end`
-  with `endtime`? The ticket doesn't say, and choosing one would break rule 11. So it gets 400
-  `bad_request` even if the values agree, as a parameter that's sent twice does. `field` is the second
-  of them in the order of README.md's table. A name with an empty value doesn't count.
+None.
 
 ## What must always hold
 1. If any of an event's standing solutions comes from a network with authority where that solution
@@ -72,6 +69,11 @@
 - A merge between two pages of an event's history can add earlier entries, which the later pages
   don't show.
 - A list refuses a parameter that has a value and is sent twice.
+- A search that gives one filter values under two of its names, as in `minmag=5&min_magnitude=6`, gets
+  400 `bad_request` even if they agree. `field` is the second of them in the order of README.md's
+  table. A name with an empty value doesn't count.
+- A value with a malformed percent escape, as in `network=c%`, gets 400 with a message about that, and
+  not about what the parameter may be.
 - A request gets the first of these that applies: 401, `wrong_role`, `unknown_name`,
   `unsupported_header`, and then any refusal of its path's values or its body. That holds even for a
   retry under an idempotency key. A read ignores `If-Match` and the like.

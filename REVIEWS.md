@@ -1,4 +1,6 @@
 # Reviews
+The owner has answered the questions below. 1, 7, 8 and 12 to 14 led to rules that README.md now
+gives, and the others call for no change of behavior.
 
 ## 2027-01-06, of aeaaa41
 **No bug was found.**
