@@ -106,6 +106,9 @@ def largest_event(overflow):
     with timed("a revision in that event"):
         body = {key: replies[0][key] for key in ["time", "latitude", "longitude", "depth_km"]}
         call(network, "PUT", f"/solutions/{replies[0]['id']}", dict(body, magnitude=4))
+    with timed("one that's too far from all 999 others"):
+        far = dict(body, magnitude=4, latitude=10)
+        assert call(network, "PUT", f"/solutions/{replies[0]['id']}", far, 409)["error"] == "too_far"
 
     reason = "x" * 2000
     with timed("a split into 1,000 parts"):
@@ -162,7 +165,10 @@ def busy_catalog():
     ci, us = issue("ci", "network"), issue("us", "network")
     with timed("20 more regions, far from any quake"):
         for i in range(20):
-            call(ADMIN, "PUT", f"/regions/ci/far{i}", circle(-60 + i), 201)
+            call(ADMIN, "PUT", f"/regions/ci/far{i}", circle(-60 + i, priority=i), 201)
+    with timed("one of them redrawn without its priority"):
+        moved = call(ADMIN, "PUT", "/regions/ci/far19", {"corners": circle(-70)["corners"]})
+    assert moved["priority"] == 19
 
     def report_twice(i):
         event = report(us, f"q{i}", i * 60, latitude=40, stations=9)["event"]
