@@ -69,14 +69,15 @@ None.
 - A merge between two pages of an event's history can add earlier entries, which the later pages
   don't show.
 - A list refuses a parameter that has a value and is sent twice.
-- A search that gives one filter values under two of its names, as in `minmag=5&min_magnitude=6`, gets
-  400 `bad_request` even if they agree. `field` is the second of them in the order of README.md's
-  table. A name with an empty value doesn't count.
-- A value with a malformed percent escape, as in `network=c%`, gets 400 with a message about that, and
-  not about what the parameter may be.
-- A request gets the first of these that applies: 401, `wrong_role`, `unknown_name`,
-  `unsupported_header`, and then any refusal of its path's values or its body. That holds even for a
-  retry under an idempotency key. A read ignores `If-Match` and the like.
+- A search that gives one filter values under two of its names, as in `minmag=5&min_magnitude=6`,
+  gets 400 `bad_request` even if they agree. `field` is the second of them in the order of
+  README.md's table. A name with an empty value doesn't count.
+- A value with a malformed percent escape, as in `network=c%`, gets 400 with a message about that,
+  and not about what the parameter may be.
+- Unless it's too large, a request to a route gets the first of these that applies: 401,
+  `wrong_role`, `unknown_name`, `unsupported_header`, and then any refusal of its path's values or
+  its body. That holds even for a retry under an idempotency key.
+- A read ignores `If-Match`, `If-None-Match` and `If-Unmodified-Since`.
 - A cursor that the server didn't give isn't refused. It gives a list's first page, or in an event's
   history, perhaps an empty one.
 - A search whose `min_longitude` is above its `max_longitude` crosses the date line. An event whose
