@@ -2,7 +2,8 @@
 import tasks
 import server/scenarios { Reply, TestClient }
 import ./scenes {
-  Area, Quake, admin, grant, preferred_in, reinstate, signed_in, time_at, with_server, withdraw,
+  Area, Quake, admin, grant, outcome, preferred_in, reinstate, signed_in, time_at, with_server,
+  withdraw,
 }
 
 with scenarios
@@ -17,10 +18,8 @@ fn submit(network: TestClient, code: Str, quake: Quake) -> Reply {
   network.post("/solutions", "\{\"code\":\"{code}\",{members_at(quake, midnight)}}")
 }
 
-// Gives "200", or the refusal's status and code.
 fn revise(network: TestClient, id: Str, quake: Quake, time: Str = midnight) -> Text {
-  reply = network.put("/solutions/{id}", "\{{members_at(quake, time)}}")
-  if reply.status() == 200 { "200" } else { "{reply.status()} {reply.text_at("error")}" }
+  outcome(network.put("/solutions/{id}", "\{{members_at(quake, time)}}"))
 }
 
 // The scene is given ci, which has a region in California, us, and the event of ci.a and us.a.

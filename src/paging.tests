@@ -1,6 +1,8 @@
 import json
 import server/scenarios
-import ./scenes { Area, admin, event_at, grant, signed_in, standard_names, time_at, with_server }
+import ./scenes {
+  Area, admin, event_at, grant, outcome, signed_in, standard_names, time_at, with_server,
+}
 
 with scenarios
 
@@ -20,20 +22,17 @@ fn set_up_lists() -> List<Text> {
   ]
 }
 
-// The parameter that the request is refused for, as one that its list doesn't take.
-fn unknown_in(target: Str) -> Text {
-  reply = admin().get(target)
-  expect reply.status() == 400 and reply.text_at("error") == "unknown_name"
-  reply.text_at("field")
-}
-
 test "a misspelled filter is refused, and isn't answered with the whole list" {
   with_server(() => {
-    for path in set_up_lists() { expect unknown_in("{path}?limt=5") == "limt" }
-    expect unknown_in("/events?min_mag=7") == "min_mag"
-    expect unknown_in("/events?min_magnitude=7&start_time=2024-01-01T00:00:00Z") == "start_time"
-    expect unknown_in("/events?minmag=7&maxradius=5") == "maxradius"
-    expect unknown_in("/regions?network=us") == "network"
+    for path in set_up_lists() {
+      expect outcome(admin().get("{path}?limt=5")) == "400 unknown_name limt"
+    }
+
+    expect outcome(admin().get("/events?min_mag=7")) == "400 unknown_name min_mag"
+    expect outcome(admin().get("/events?min_magnitude=7&start_time=2024-01-01T00:00:00Z"))
+      == "400 unknown_name start_time"
+    expect outcome(admin().get("/events?minmag=7&maxradius=5")) == "400 unknown_name maxradius"
+    expect outcome(admin().get("/regions?network=us")) == "400 unknown_name network"
     expect admin().get("/events?min_magnitude=&cursor=").int_at("items.size") == 2
   })
 }
@@ -64,7 +63,7 @@ test "a parameter with an empty value counts as left out" {
     for path in set_up_lists() {
       whole = admin().get(path).body
       for (name, _) in parameters_of(path) { expect admin().get("{path}?{name}=").body == whole }
-      expect unknown_in("{path}?limt=") == "limt"
+      expect outcome(admin().get("{path}?limt=")) == "400 unknown_name limt"
     }
   })
 }

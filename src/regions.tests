@@ -1,6 +1,6 @@
 import tasks
 import server/scenarios { Reply }
-import ./scenes { Area, Quake, admin, grant, preferred_in, report, signed_in, with_server }
+import ./scenes { Area, Quake, admin, grant, outcome, preferred_in, report, signed_in, with_server }
 
 with scenarios
 
@@ -156,19 +156,13 @@ fn draw_through(name: Str, pairs: [(Int, Int)]) -> Reply {
   admin().put("/regions/ci/{name}", "\{\"corners\":[{corners.join(",")}]}")
 }
 
-fn refusal_of(pairs: [(Int, Int)]) -> Text {
-  reply = draw_through("socal", pairs)
-  expect reply.status() == 400
-  reply.text_at("error")
-}
-
 // Maps that stop at the date line write a corner on it twice, as 180 and then as -180.
 test "a region that jumps across the date line is refused, and not taken for the rest of the world" {
   with_server(() => {
     _ = signed_in("ci", "network")
     south: List<(Int, Int)> = [(-25, 170), (-25, 180), (-25, -180), (-25, -170)]
     north: List<(Int, Int)> = [(-10, -170), (-10, -180), (-10, 180), (-10, 170)]
-    expect refusal_of(south + north) == "long_edge"
+    expect outcome(draw_through("socal", south + north)) == "400 long_edge"
   })
 }
 
@@ -179,8 +173,9 @@ test "a box with swapped corners, or written twice, is refused and leaves the re
     drawn = draw_through("socal", box + box[..1])
     expect drawn.status() == 201 and drawn.int_at("corners.size") == 5
 
-    expect refusal_of([(32, -121), (32, -114), (37, -121), (37, -114)]) == "crosses_itself"
-    expect refusal_of(box + box) == "crosses_itself"
+    expect outcome(draw_through("socal", [(32, -121), (32, -114), (37, -121), (37, -114)]))
+      == "400 crosses_itself"
+    expect outcome(draw_through("socal", box + box)) == "400 crosses_itself"
     expect ci.get("/regions/ci/socal").body == drawn.body
     expect ci.get("/regions/history").int_at("items.size") == 1
   })
@@ -189,9 +184,10 @@ test "a box with swapped corners, or written twice, is refused and leaves the re
 test "an outline may come close to its own edge, but not touch it" {
   with_server(() => {
     _ = signed_in("ci", "network")
-    expect refusal_of([(0, 0), (0, 10), (10, 10), (0, 5), (10, 0)]) == "crosses_itself"
+    expect outcome(draw_through("socal", [(0, 0), (0, 10), (10, 10), (0, 5), (10, 0)]))
+      == "400 crosses_itself"
     expect draw_through("notched", [(0, 0), (0, 10), (10, 10), (1, 5), (10, 0)]).status() == 201
-    expect refusal_of([(0, 0), (1, 1), (2, 2)]) == "no_area"
+    expect outcome(draw_through("socal", [(0, 0), (1, 1), (2, 2)])) == "400 no_area"
   })
 }
 
@@ -199,7 +195,7 @@ test "a ring around Antarctica is refused unless it's closed along the pole" {
   with_server(() => {
     ci = signed_in("ci", "network")
     ring: List<(Int, Int)> = [(-60, -180), (-65, -90), (-62, 0), (-65, 90), (-60, 180)]
-    expect refusal_of(ring) == "long_edge"
+    expect outcome(draw_through("socal", ring)) == "400 long_edge"
     expect draw_through("cap", ring + [(-90, 180), (-90, -180)]).status() == 201
     event = report(ci, "a", Quake { latitude: -80.0, longitude: 0.0 }).text_at("event")
     expect ci.get("/events/{event}").text_at("authority.region") == "cap"

@@ -1,16 +1,9 @@
 import server/scenarios { Reply, TestClient, anonymous }
 import ./scenes {
-  Area, Quake, admin, correct, event_at, issue_token, report, signed_in, with_server,
+  Area, Quake, admin, correct, event_at, issue_token, outcome, report, signed_in, with_server,
 }
 
 with scenarios
-
-// A refusal's status and code, and its field if it has to name a parameter.
-fn refusal(reply: Reply) -> Text {
-  if reply.status() < 400 { return "{reply.status()}" }
-  code = reply.text_at("error")
-  "{reply.status()} {code}" + if code == "unknown_name" { " {reply.text_at("field")}" } else { "" }
-}
 
 test "a guard or a citation in the wrong place is refused, and nothing is saved" {
   with_server(() => {
@@ -19,18 +12,18 @@ test "a guard or a citation in the wrong place is refused, and nothing is saved"
     _ = report(ci, "a", small)
     latest = correct(ci, "ci.a", Quake { magnitude: 7.0 }).body
 
-    expect refusal(correct(ci, "ci.a?based_on=1", small)) == "400 unknown_name based_on"
-    expect refusal(ci.post("/solutions/ci.a/withdraw?based_on=2", `{"reason":"noise"}`))
+    expect outcome(correct(ci, "ci.a?based_on=1", small)) == "400 unknown_name based_on"
+    expect outcome(ci.post("/solutions/ci.a/withdraw?based_on=2", `{"reason":"noise"}`))
       == "400 unknown_name based_on"
-    expect refusal(ci.get("/solutions/ci.a?revision=1")) == "400 unknown_name revision"
-    expect refusal(ci.get("/solutions/ci.none?limit=")) == "400 unknown_name limit"
+    expect outcome(ci.get("/solutions/ci.a?revision=1")) == "400 unknown_name revision"
+    expect outcome(ci.get("/solutions/ci.none?limit=")) == "400 unknown_name limit"
     box = Area { priority: none }.body()
-    expect refusal(admin().put("/regions/ci/socal?priority=500", box))
+    expect outcome(admin().put("/regions/ci/socal?priority=500", box))
       == "400 unknown_name priority"
 
-    expect refusal(correct(ci.with_header("If-Match", `"1"`), "ci.a", small))
+    expect outcome(correct(ci.with_header("If-Match", `"1"`), "ci.a", small))
       == "400 unsupported_header"
-    expect refusal(admin().with_header("If-None-Match", "*").put("/regions/ci/socal", box))
+    expect outcome(admin().with_header("If-None-Match", "*").put("/regions/ci/socal", box))
       == "400 unsupported_header"
 
     expect ci.get("/solutions/ci.a").body == latest
@@ -47,7 +40,7 @@ test "an empty query, a conditional read and a health check's query are let thro
     expect anonymous().get("/healthz?probe=1").status() == 200
 
     expect correct(anonymous(), "ci.a?based_on=1", Quake {}).status() == 401
-    expect refusal(correct(signed_in("ann", "analyst"), "ci.a?based_on=1", Quake {}))
+    expect outcome(correct(signed_in("ann", "analyst"), "ci.a?based_on=1", Quake {}))
       == "403 wrong_role"
   })
 }
@@ -117,12 +110,12 @@ test "every route refuses a parameter that it doesn't take" (stray: Stray, value
     for fair in every_route() {
       before = everything()
       for sent in fair.with_other_faults() + [fair] {
-        expect refusal(sent.send(query)) == "400 unknown_name {name}"
+        expect outcome(sent.send(query)) == "400 unknown_name {name}"
       }
 
       expect Fair { ..fair, caller: anonymous() }.send(query).status() == 401
       if fair.method != "GET" or fair.path == "/tokens" {
-        expect refusal(Fair { ..fair, caller: reader }.send(query)) == "403 wrong_role"
+        expect outcome(Fair { ..fair, caller: reader }.send(query)) == "403 wrong_role"
       }
 
       expect everything() == before and fair.send("?").status() < 300
@@ -145,14 +138,14 @@ test "every write refuses a conditional header, even as a retry, and no read doe
 
       before = everything()
       for sent in guarded.with_other_faults() + [guarded] {
-        expect refusal(sent.send()) == "400 unsupported_header"
+        expect outcome(sent.send()) == "400 unsupported_header"
       }
 
       expect Fair { ..fair, caller: anonymous() }.with_header(header, values).send().status() == 401
-      expect refusal(Fair { ..fair, caller: reader }.with_header(header, values).send())
+      expect outcome(Fair { ..fair, caller: reader }.with_header(header, values).send())
         == "403 wrong_role"
       expect everything() == before and keyed.send().status() < 300
-      expect refusal(guarded.send()) == "400 unsupported_header"
+      expect outcome(guarded.send()) == "400 unsupported_header"
     }
   })
 }

@@ -27,6 +27,14 @@ pub fn signed_in(name: Str, role: Str) -> TestClient {
   as_user(name).with_login(issue_token(name, role), token_at: "token")
 }
 
+// A reply's status, and for a refusal its code and any field that it names, as in
+// "400 unknown_name limt".
+pub fn outcome(reply: Reply) -> Text {
+  if reply.status() < 400 { return "{reply.status()}" }
+  field = json.parse(reply.body).at("field").opt_text().map(name => " {name}") else ""
+  "{reply.status()} {reply.text_at("error")}{field}"
+}
+
 // `second` counts from the start of 2027.
 pub data Quake {
   second: Int = 0,

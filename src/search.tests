@@ -2,7 +2,7 @@ import tasks
 import server/scenarios { Reply, TestClient }
 import ./estimate { Estimate }
 import ./scenes {
-  Area, Quake, admin, correct, event_at, grant, merge_into, report, signed_in, split_into,
+  Area, Quake, admin, correct, event_at, grant, merge_into, outcome, report, signed_in, split_into,
   standard_names, time_at, with_server, withdraw,
 }
 import ./state { Event }
@@ -142,17 +142,10 @@ fn with_three_quakes(scene: fn(TestClient)) {
   })
 }
 
-// The parameter that the search is refused for.
-fn bad_field_in(query: Str) -> Text {
-  reply = admin().get("/events?{query}")
-  expect reply.status() == 400 and reply.text_at("error") == "bad_request"
-  reply.text_at("field")
-}
-
 test "a network that can't be a name is refused, and not answered with an empty list" {
   with_three_quakes(ci => {
     for network in ["CI", "ci,us", "c*", "ci%20", "c".repeat(65)] {
-      expect bad_field_in("network={network}") == "network"
+      expect outcome(ci.get("/events?network={network}")) == "400 bad_request network"
       expect ci.get("/events?network={network}")
         .contains("1 to 64 lower-case letters, digits, - or _")
     }
@@ -167,7 +160,11 @@ test "a search takes just the networks that could be issued a token" (before: Te
     for name in ["{before}ci", "ci{after}", "{before}c{after}"] {
       could_exist = scenes.issue_token(name, "network").status() == 201
       query = "network={name.percent_encode()}"
-      expect if could_exist { hits(query) == "" } else { bad_field_in(query) == "network" }
+      if could_exist {
+        expect hits(query) == ""
+      } else {
+        expect outcome(admin().get("/events?{query}")) == "400 bad_request network"
+      }
     }
   })
 }
@@ -179,7 +176,8 @@ test "a search's time may be a date or have no zone, but a solution's may not" {
     expect hits("end=2024-01-03T06:30:00.5") == "us.b ci.a"
     expect hits("end=2024-01-03T06:30:01") == "us.c us.b ci.a"
     expect hits("end=9999-12-31T23:59:59-08:00") == "us.c us.b ci.a"
-    expect bad_field_in("start=2024-02-30") == "start" and bad_field_in("end=2024-01") == "end"
+    expect outcome(ci.get("/events?start=2024-02-30")) == "400 bad_request start"
+    expect outcome(ci.get("/events?end=2024-01")) == "400 bad_request end"
 
     for time in ["2024-01-05", "2024-01-05T00:00:00"] {
       reply = report_at(ci, "d", time, Quake {})
@@ -242,12 +240,14 @@ test "orderby sorts by time, either way, and its pages follow on" {
 }
 
 test "a bad value is refused under the name that was sent" {
-  with_three_quakes(_ => {
+  with_three_quakes(ci => {
     queries = [
       "minmag=13", "maxlat=north", "starttime=2024-02-30", "endtime=2024-01", "orderby=magnitude",
       "orderby=oldest", "orderby=time_asc", "order=time-asc", "order=time",
     ]
-    for query in queries { expect bad_field_in(query) == query.cut('=').0 }
+    for query in queries {
+      expect outcome(ci.get("/events?{query}")) == "400 bad_request {query.cut('=').0}"
+    }
   })
 }
 
@@ -261,10 +261,10 @@ test "standard names find withdrawn events only when those are asked for" {
 }
 
 test "a filter can't have values under two names, since one would be ignored" {
-  with_three_quakes(_ => {
-    expect bad_field_in("minmag=5&min_magnitude=6") == "minmag"
-    expect bad_field_in("end=2024-01-02&endtime=2024-01-03") == "endtime"
-    expect bad_field_in("order=oldest&orderby=time") == "orderby"
+  with_three_quakes(ci => {
+    expect outcome(ci.get("/events?minmag=5&min_magnitude=6")) == "400 bad_request minmag"
+    expect outcome(ci.get("/events?end=2024-01-02&endtime=2024-01-03")) == "400 bad_request endtime"
+    expect outcome(ci.get("/events?order=oldest&orderby=time")) == "400 bad_request orderby"
     expect hits("minmag=5&min_magnitude=") == "us.b ci.a"
   })
 }

@@ -1,6 +1,6 @@
 import tasks
 import server/scenarios { anonymous, day, power_loss, start, wait }
-import ./scenes { Quake, admin, correct, report, signed_in, with_server }
+import ./scenes { Quake, admin, correct, outcome, report, signed_in, with_server }
 
 with scenarios
 
@@ -171,8 +171,6 @@ test "withdrawing and reinstating each add a revision and an entry, with the rea
   })
 }
 
-fn refusal(reply: scenarios.Reply) -> Text { "{reply.status()} {reply.text_at("error")}" }
-
 test "a withdrawal or a reinstatement that's refused changes nothing" {
   with_server(() => {
     (ci, us) = (signed_in("ci", "network"), signed_in("us", "network"))
@@ -181,9 +179,9 @@ test "a withdrawal or a reinstatement that's refused changes nothing" {
     checked = `{"reason":"checked"}`
     for verb in ["withdraw", "reinstate"] {
       path = "/solutions/ci.a/{verb}"
-      expect refusal(us.post(path, checked)) == "403 not_your_solution"
+      expect outcome(us.post(path, checked)) == "403 not_your_solution"
       for other in others {
-        expect refusal(other.post(path, checked)) == "403 wrong_role"
+        expect outcome(other.post(path, checked)) == "403 wrong_role"
       }
 
       for body in [`{}`, `{"reason":""}`, checked.replace("checked", "é".repeat(1_000) + "x")] {
@@ -195,22 +193,22 @@ test "a withdrawal or a reinstatement that's refused changes nothing" {
     }
 
     stale = `{"based_on":1,"reason":"checked"}`
-    expect refusal(scenes.reinstate(ci, "ci.a")) == "409 not_withdrawn"
-    expect refusal(ci.post("/solutions/ci.a/reinstate", stale.replace("1", "2")))
+    expect outcome(scenes.reinstate(ci, "ci.a")) == "409 not_withdrawn"
+    expect outcome(ci.post("/solutions/ci.a/reinstate", stale.replace("1", "2")))
       == "409 stale_revision"
 
     expect scenes.withdraw(ci, "ci.a").status() == 200
-    expect refusal(scenes.withdraw(ci, "ci.a")) == "409 solution_withdrawn"
-    expect refusal(correct(ci, "ci.a", Quake {})) == "409 solution_withdrawn"
-    expect refusal(correct(us, "ci.a", Quake {})) == "403 not_your_solution"
-    expect refusal(report(ci, "a", Quake {})) == "409 code_taken"
+    expect outcome(scenes.withdraw(ci, "ci.a")) == "409 solution_withdrawn"
+    expect outcome(correct(ci, "ci.a", Quake {})) == "409 solution_withdrawn"
+    expect outcome(correct(us, "ci.a", Quake {})) == "403 not_your_solution"
+    expect outcome(report(ci, "a", Quake {})) == "409 code_taken"
     delayed = [
       ci.post("/solutions/ci.a/withdraw", stale),
       ci.post("/solutions/ci.a/reinstate", stale),
       ci.put("/solutions/ci.a", "\{\"based_on\":1,{Quake {}.members()}}"),
     ]
 
-    for reply in delayed { expect refusal(reply) == "409 stale_revision" }
+    for reply in delayed { expect outcome(reply) == "409 stale_revision" }
     expect ci.get("/solutions/ci.a").json_at("withdrawn") == "true"
     expect ci.get("/solutions/ci.a/revisions").int_at("items.size") == 2
     expect ci.get("/events/{event}/history").int_at("items.size") == 2
@@ -232,7 +230,7 @@ test "an update that races a withdrawal doesn't bring the false alarm back" {
     expect replies[0].json_at("withdrawn") == "true"
     expect ci.get("/solutions/ci.a").body == replies[0].body
     if replies[0].int_at("revision") == 2 {
-      expect refusal(replies[1]) == "409 solution_withdrawn"
+      expect outcome(replies[1]) == "409 solution_withdrawn"
     } else {
       expect replies[1].int_at("revision") == 2 and replies[0].json_at("magnitude") == "6"
     }
