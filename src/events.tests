@@ -1,8 +1,8 @@
 import tasks
 import server/scenarios { TestClient }
 import ./scenes {
-  Area, Quake, admin, correct, event_at, event_of, split_into, grant, leads_to, merge_into,
-  preferred_in, report, signed_in, with_server,
+  Area, Quake, admin, correct, event_at, event_of, grant, leads_to, merge_into, preferred_in,
+  report, signed_in, split_into, time_at, with_server,
 }
 
 with scenarios
@@ -12,11 +12,11 @@ test "the authority is preferred whether it reports first or last" {
     (ci, us) = (signed_in("ci", "network"), signed_in("us", "network"))
     _ = grant("ci", "south", Area {})
     first = report(ci, "a", Quake {}).text_at("event")
-    expect report(us, "a", Quake { second: 2, stations: 90 }).text_at("event") == first
+    expect event_at(us, "a", 2, stations: 90) == first
 
-    second = report(us, "b", Quake { second: 600, stations: 90 }).text_at("event")
+    second = event_at(us, "b", 600, stations: 90)
     expect us.get("/events/{second}").json_at("authority") == "null"
-    expect report(ci, "b", Quake { second: 602 }).text_at("event") == second
+    expect event_at(ci, "b", 602) == second
 
     expect preferred_in(first) == "ci.a" and preferred_in(second) == "ci.b"
     shown = us.get("/events/{second}")
@@ -58,26 +58,20 @@ test "networks that report at the same moment get one event" {
   })
 }
 
-const ridgecrest = Quake { latitude: 35.77, longitude: -117.6, depth_km: 8.0, magnitude: 3.0 }
-
-fn event_in_ridgecrest(network: TestClient, code: Str, second: Int, stations: Int = 0) -> Text {
-  report(network, code, Quake { ..ridgecrest, second, stations }).text_at("event")
-}
-
 test "a foreshock doesn't hide the main shock that its network reports next" {
   with_server(() => {
     (ci, us) = (signed_in("ci", "network"), signed_in("us", "network"))
-    fore = event_in_ridgecrest(ci, "fore", 0, stations: 40)
-    main_shock = Quake { ..ridgecrest, second: 10, magnitude: 7.1, stations: 20 }
+    fore = event_at(ci, "fore", 0, stations: 40)
+    main_shock = Quake { time: time_at(10), magnitude: 7.1, stations: 20 }
     main = report(ci, "main", main_shock).text_at("event")
 
     found = us.get("/events?min_magnitude=7")
     expect found.int_at("items.size") == 1 and found.text_at("items.0.preferred.id") == "ci.main"
     expect main != fore
 
-    expect event_in_ridgecrest(us, "a", 9) == main
-    expect event_in_ridgecrest(us, "b", 8) == fore
-    expect not [fore, main].has(event_in_ridgecrest(us, "c", 9))
+    expect event_at(us, "a", 9) == main
+    expect event_at(us, "b", 8) == fore
+    expect not [fore, main].has(event_at(us, "c", 9))
   })
 }
 
@@ -85,9 +79,9 @@ test "a solution passes over an event that has its network's, even if that isn't
   with_server(() => {
     (ci, us) = (signed_in("ci", "network"), signed_in("us", "network"))
     ann = signed_in("ann", "analyst")
-    first = event_in_ridgecrest(us, "a", 0, stations: 50)
-    expect event_in_ridgecrest(ci, "a", 1) == first and preferred_in(first) == "us.a"
-    second = event_in_ridgecrest(ci, "b", 2)
+    first = event_at(us, "a", 0, stations: 50)
+    expect event_at(ci, "a", 1) == first and preferred_in(first) == "us.a"
+    second = event_at(ci, "b", 2)
     expect second != first
 
     merged = merge_into(ann, first, [second])
@@ -95,7 +89,7 @@ test "a solution passes over an event that has its network's, even if that isn't
 
     // What counts is the solutions that an event has now.
     expect split_into(ann, first, [["us.a"], ["ci.a", "ci.b"]]).status() == 200
-    expect event_in_ridgecrest(ci, "c", 2) == event_of("us.a")
+    expect event_at(ci, "c", 2) == event_of("us.a")
   })
 }
 
@@ -157,9 +151,9 @@ test "a split chooses again in each part, and the identifier leads to them all" 
     (ci, us) = (signed_in("ci", "network"), signed_in("us", "network"))
     _ = grant("ci", "south", Area {})
     joined = event_at(ci, "a", 0)
-    _ = report(us, "a", Quake { second: 1, stations: 90 })
+    _ = event_at(us, "a", 1, stations: 90)
     nc = signed_in("nc", "network")
-    _ = report(nc, "b", Quake { second: 12 })
+    _ = event_at(nc, "b", 12)
 
     reply = split_into(signed_in("ann", "analyst"), joined, [["us.a", "ci.a"], ["nc.b"]])
     expect reply.text_at("status") == "split"

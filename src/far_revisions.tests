@@ -1,70 +1,60 @@
 // Scenes about how far a revision may take a solution from the rest of its event.
 import tasks
-import server/scenarios { Reply, TestClient }
+import server/scenarios { TestClient }
 import ./scenes {
-  Area, Quake, admin, grant, outcome, preferred_in, reinstate, signed_in, time_at, with_server,
-  withdraw,
+  Area, Quake, admin, correct, grant, outcome, preferred_in, reinstate, report, signed_in,
+  with_server, withdraw,
 }
 
 with scenarios
 
-const midnight = "2024-01-01T00:00:00Z"
 const japan = Quake { latitude: 38.0, longitude: 142.0, magnitude: 7.8 }
-const california = Quake { latitude: 35.77, longitude: -117.6, magnitude: 1.0 }
-
-fn members_at(quake: Quake, time: Str) -> Text { quake.members().replace(time_at(0), time) }
-
-fn submit(network: TestClient, code: Str, quake: Quake) -> Reply {
-  network.post("/solutions", "\{\"code\":\"{code}\",{members_at(quake, midnight)}}")
-}
-
-fn revise(network: TestClient, id: Str, quake: Quake, time: Str = midnight) -> Text {
-  outcome(network.put("/solutions/{id}", "\{{members_at(quake, time)}}"))
-}
+const california = Quake { magnitude: 1.0 }
 
 // The scene is given ci, which has a region in California, us, and the event of ci.a and us.a.
 fn with_quake_off_japan(scene: fn(TestClient, TestClient, Text)) {
   with_server(() => {
     (ci, us) = (signed_in("ci", "network"), signed_in("us", "network"))
     _ = grant("ci", "socal", Area { south: 32.0, north: 37.0, west: -121.0, east: -114.0 })
-    event = submit(us, "a", Quake { ..japan, magnitude: 8.0, stations: 400 }).text_at("event")
-    expect submit(ci, "a", japan).text_at("event") == event
+    event = report(us, "a", Quake { ..japan, magnitude: 8.0, stations: 400 }).text_at("event")
+    expect report(ci, "a", japan).text_at("event") == event
     scene(ci, us, event)
   })
 }
 
 test "a revision can't hide another network's quake by moving far from it" {
   with_quake_off_japan((ci, us, event) => {
-    moved = members_at(california, midnight)
-    refused = ci.put("/solutions/ci.a", "\{{moved}}")
+    refused = correct(ci, "ci.a", california)
     expect refused.status() == 409 and refused.text_at("error") == "too_far"
     expect refused.text_at("message").contains("withdraw it and submit a new code")
 
-    stale = ci.put("/solutions/ci.a", "\{\"based_on\":5,{moved}}")
+    stale = ci.put("/solutions/ci.a", "\{\"based_on\":5,{california.members()}}")
     expect stale.status() == 409 and stale.text_at("error") == "stale_revision"
-    expect revise(us, "ci.a", california) == "403 not_your_solution"
+    expect outcome(correct(us, "ci.a", california)) == "403 not_your_solution"
     expect ci.get("/solutions/ci.a").int_at("revision") == 1
     expect ci.get("/events/{event}/history").int_at("items.size") == 2
     expect ci.get("/events?minmag=8").text_at("items.0.id") == event
 
     expect withdraw(ci, "ci.a").status() == 200
-    expect revise(ci, "ci.a", california) == "409 solution_withdrawn"
-    expect submit(ci, "b", california).text_at("event") != event
+    expect outcome(correct(ci, "ci.a", california)) == "409 solution_withdrawn"
+    expect report(ci, "b", california).text_at("event") != event
     expect ci.get("/events?minmag=8").text_at("items.0.id") == event
   })
 }
 
 test "a revision may go up to 1,000 km and 10 minutes from another standing solution" {
   with_quake_off_japan((ci, us, event) => {
-    expect revise(ci, "ci.a", Quake { ..japan, latitude: 46.9 }) == "200"
-    expect revise(ci, "ci.a", Quake { ..japan, latitude: 47.1 }) == "409 too_far"
-    expect revise(ci, "ci.a", japan, "2024-01-01T00:10:00Z") == "200"
-    expect revise(ci, "ci.a", japan, "2024-01-01T00:10:00.000001Z") == "409 too_far"
+    expect outcome(correct(ci, "ci.a", Quake { ..japan, latitude: 46.9 })) == "200"
+    expect outcome(correct(ci, "ci.a", Quake { ..japan, latitude: 47.1 })) == "409 too_far"
+    expect outcome(correct(ci, "ci.a", Quake { ..japan, time: "2024-01-01T00:10:00Z" })) == "200"
+    expect outcome(correct(ci, "ci.a", Quake { ..japan, time: "2024-01-01T00:10:00.000001Z" }))
+      == "409 too_far"
 
     expect preferred_in(event) == "us.a"
-    expect revise(us, "us.a", japan, "2023-12-31T23:59:59Z") == "409 too_far"
+    expect outcome(correct(us, "us.a", Quake { ..japan, time: "2023-12-31T23:59:59Z" }))
+      == "409 too_far"
     for time in ["0000-01-01T00:00:00Z", "9999-12-31T23:59:59Z"] {
-      expect revise(us, "us.a", japan, time) == "409 too_far"
+      expect outcome(correct(us, "us.a", Quake { ..japan, time })) == "409 too_far"
     }
   })
 }
@@ -72,12 +62,12 @@ test "a revision may go up to 1,000 km and 10 minutes from another standing solu
 test "a solution that's near no standing one may go anywhere, until it comes near one" {
   with_quake_off_japan((ci, us, _) => {
     expect withdraw(us, "us.a").status() == 200
-    expect revise(ci, "ci.a", california) == "200"
+    expect outcome(correct(ci, "ci.a", california)) == "200"
     expect reinstate(us, "us.a").status() == 200
-    expect revise(ci, "ci.a", Quake { ..california, magnitude: 1.2 }) == "200"
+    expect outcome(correct(ci, "ci.a", Quake { ..california, magnitude: 1.2 })) == "200"
 
-    expect revise(ci, "ci.a", japan) == "200"
-    expect revise(ci, "ci.a", california) == "409 too_far"
+    expect outcome(correct(ci, "ci.a", japan)) == "200"
+    expect outcome(correct(ci, "ci.a", california)) == "409 too_far"
   })
 }
 
@@ -85,9 +75,9 @@ test "of two revisions that together would part an event's solutions, only one i
   with_quake_off_japan((ci, us, event) => {
     answers = simulate(only: [], () => {
       tasks.map_index(2, i => if i == 0 {
-        revise(ci, "ci.a", Quake { ..japan, latitude: 44.0 })
+        outcome(correct(ci, "ci.a", Quake { ..japan, latitude: 44.0 }))
       } else {
-        revise(us, "us.a", Quake { ..japan, latitude: 32.0 })
+        outcome(correct(us, "us.a", Quake { ..japan, latitude: 32.0 }))
       })
     })
 

@@ -83,8 +83,7 @@ test "an entry says what was changed, when and why" {
 
 test "a split's history names every part, in the analyst's order" {
   with_server(() => {
-    ridgecrest = Quake { latitude: 35.77, longitude: -117.6, depth_km: 8.0, magnitude: 3.0 }
-    for name in ["ci", "nc", "us"] { _ = report(signed_in(name, "network"), "a", ridgecrest) }
+    for name in ["ci", "nc", "us"] { _ = report(signed_in(name, "network"), "a", Quake {}) }
     whole = event_of("ci.a")
     ids: List<Text> = ["us.a", "ci.a", "nc.a"]
     expect split_into(signed_in("ann", "analyst"), whole, ids.map(id => [copy id])).status() == 200

@@ -4,7 +4,7 @@ import server/request_search
 import server/scenarios { Reply, TestClient, kill, start, wait }
 import ./scenes {
   Area, Quake, admin, correct, event_at, event_of, grant, leads_to, merge_into, preferred_in,
-  reinstate, report, signed_in, split_into, with_server, withdraw,
+  reinstate, report, signed_in, split_into, time_at, with_server, withdraw,
 }
 
 with scenarios
@@ -76,7 +76,7 @@ test "whatever fails, what was acknowledged is kept, and a retry does nothing tw
     (ci, us) = (signed_in("ci", "network"), signed_in("us", "network"))
     ann = signed_in("ann", "analyst")
     a = event_at(ci, "a", 0)
-    b = report(us, "b", Quake { second: 100, stations: 9 }).text_at("event")
+    b = event_at(us, "b", 100, stations: 9)
 
     first_tries = simulate(() => make_changes(us, ann, a, b))
     retries = make_changes(us, ann, a, b)
@@ -98,7 +98,7 @@ fn make_changes(us: TestClient, ann: TestClient, a: Text, b: Text) -> List<Reply
     merge_into(keyed(ann, "merge"), a, [b]),
     keyed(admin(), "first").put("/regions/ci/first", Area {}.body()),
     keyed(admin(), "second").put("/regions/ci/second", Area {}.body()),
-    correct(keyed(us, "revise"), "us.b", Quake { second: 100, stations: 10 }),
+    correct(keyed(us, "revise"), "us.b", Quake { time: time_at(100), stations: 10 }),
   ]
 }
 
@@ -134,7 +134,7 @@ fn set_up_callers(name: Str) -> Customer {
   _ = grant("{name}-net", "home", Area {})
   second = (access_test.names.find(name) else panic("it's one of those")) * 1_000
   (a, b) = (event_at(network, "a", second), event_at(network, "b", second + 100))
-  _ = correct(network, "{name}-net.a", Quake { second, stations: 1 })
+  _ = correct(network, "{name}-net.a", Quake { time: time_at(second), stations: 1 })
   revision = `{"based_on":1,"time":"2020-01-01T00:00:00Z","latitude":1,"longitude":2,"depth_km":3,"magnitude":4}`
   _ = network.put("/solutions/{name}-net.b", revision)
 

@@ -4,7 +4,7 @@ import json
 import time
 import server/scenarios { TestClient, checkpoint, kill, start }
 import ./scenes {
-  Area, Quake, admin, correct, grant, leads_to, merge_into, reinstate, report, signed_in,
+  Area, Quake, admin, correct, grant, leads_to, merge_into, reinstate, report, signed_in, time_at,
   with_server, withdraw,
 }
 
@@ -54,7 +54,7 @@ type SmallPage = Int where 1 <= it <= 4
 fn latitude_of(place: Int) -> F64 { 35.0 + F64(place) / 2.0 }
 
 fn Guess.quake(self) -> Quake {
-  Quake { second: @tens_of_seconds * 10, latitude: latitude_of(@place), stations: @stations }
+  Quake { time: time_at(@tens_of_seconds * 10), latitude: latitude_of(@place), stations: @stations }
 }
 
 data Known { id: Text, network: Network, guess: Guess, revision: Int, stands: Bool = true }

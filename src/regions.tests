@@ -1,6 +1,8 @@
 import tasks
 import server/scenarios { Reply }
-import ./scenes { Area, Quake, admin, grant, outcome, preferred_in, report, signed_in, with_server }
+import ./scenes {
+  Area, Quake, admin, event_at, grant, outcome, preferred_in, report, signed_in, with_server,
+}
 
 with scenarios
 
@@ -34,9 +36,8 @@ test "moving a border keeps the region's priority, and so its past events" {
     (ci, nc) = (signed_in("ci", "network"), signed_in("nc", "network"))
     _ = grant("ci", "socal", Area { ..socal, priority: 500 })
     _ = grant("nc", "norcal", Area { ..socal, priority: 1 })
-    california = Quake { latitude: 35.77, longitude: -117.6 }
-    event = report(ci, "a", california).text_at("event")
-    expect report(nc, "a", california).text_at("event") == event
+    event = event_at(ci, "a", 0)
+    expect event_at(nc, "a", 0) == event
 
     reply = admin().put("/regions/ci/socal", body)
     expect reply.status() == 200 and reply.int_at("priority") == 500

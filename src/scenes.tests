@@ -35,23 +35,26 @@ pub fn outcome(reply: Reply) -> Text {
   "{reply.status()} {reply.text_at("error")}{field}"
 }
 
-// `second` counts from the start of 2027.
-pub data Quake {
-  second: Int = 0,
-  latitude: F64 = 35.0,
-  longitude: F64 = -118.0,
-  depth_km: F64 = 10.0,
-  magnitude: F64 = 5.0,
-  stations: Int = 0,
-}
+// `second` counts from the start of 2024.
+pub fn time_at(second: Int) -> Text { time.format(Moment.from_seconds(1_704_067_200 + second)) }
 
-pub fn time_at(second: Int) -> Text { time.format(Moment.from_seconds(1_798_761_600 + second)) }
+// An estimate as it's sent, so its `time` needn't be valid. By default it's a small quake at
+// Ridgecrest, California. A `stations` of none is left out.
+pub data Quake {
+  time: Text = "2024-01-01T00:00:00Z",
+  latitude: F64 = 35.77,
+  longitude: F64 = -117.6,
+  depth_km: F64 = 8.0,
+  magnitude: F64 = 3.0,
+  stations: Int? = none,
+}
 
 // The members of a JSON object, without its braces.
 pub fn Quake.members(self) -> Text {
+  stations = @stations.map(count => ",\"stations\":{count}") else ""
   """
-    "time":"{time_at(@second)}","latitude":{@latitude},"longitude":{@longitude},
-    "depth_km":{@depth_km},"magnitude":{@magnitude},"stations":{@stations}
+    "time":"{@time}","latitude":{@latitude},"longitude":{@longitude},
+    "depth_km":{@depth_km},"magnitude":{@magnitude}{stations}
     """
 }
 
@@ -94,9 +97,9 @@ pub fn grant(network: Str, name: Str, area: Area) -> Reply {
 
 pub fn preferred_in(event: Str) -> Text { admin().get("/events/{event}").text_at("preferred.id") }
 
-// Reports a quake, and returns its event.
-pub fn event_at(network: TestClient, code: Str, second: Int) -> Text {
-  report(network, code, Quake { second }).text_at("event")
+// Submits the default Quake at that second, and returns its event.
+pub fn event_at(network: TestClient, code: Str, second: Int, stations: Int? = none) -> Text {
+  report(network, code, Quake { time: time_at(second), stations }).text_at("event")
 }
 
 pub fn merge_into(analyst: TestClient, survivor: Str, duplicates: List<Text>) -> Reply {

@@ -33,7 +33,7 @@ test "only a network submits, and each has its own codes" {
     expect report(ci, "a", Quake {}).status() == 201
     expect report(ci, "a", Quake { magnitude: 2.0 }).text_at("error") == "code_taken"
     expect report(signed_in("us", "network"), "a", Quake {}).text_at("id") == "us.a"
-    expect ci.get("/solutions/ci.a").json_at("magnitude") == "5"
+    expect ci.get("/solutions/ci.a").json_at("magnitude") == "3"
   })
 }
 

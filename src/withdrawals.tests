@@ -2,8 +2,8 @@
 import tasks
 import server/scenarios { TestClient, kill, start }
 import ./scenes {
-  Area, Quake, admin, event_of, grant, leads_to, merge_into, preferred_in, reinstate, report,
-  signed_in, split_into, with_server, withdraw,
+  Area, Quake, admin, event_at, event_of, grant, leads_to, merge_into, preferred_in, reinstate,
+  report, signed_in, split_into, with_server, withdraw,
 }
 
 with scenarios
@@ -17,18 +17,6 @@ fn in_socal(scene: fn(TestClient, TestClient)) {
     expect grant("ci", "socal", socal).status() == 201
     scene(ci, us)
   })
-}
-
-// Reports a quake in socal, and returns its event.
-fn send(
-  network: TestClient,
-  code: Str,
-  second: Int,
-  stations: Int = 0,
-  magnitude: F64 = 3.0,
-) -> Text {
-  quake = Quake { second, latitude: 35.77, longitude: -117.6, depth_km: 8.0, magnitude, stations }
-  report(network, code, quake).text_at("event")
 }
 
 fn status_of(event: Str) -> Text { admin().get("/events/{event}").text_at("status") }
@@ -51,7 +39,7 @@ fn story(event: Str) -> List<Text> {
 
 test "a false alarm's event is withdrawn, and comes back under the same identifier" {
   in_socal((ci, _) => {
-    event = send(ci, "a", 0, magnitude: 6.8)
+    event = report(ci, "a", Quake { magnitude: 6.8 }).text_at("event")
     cited = ci.get("/solutions/ci.a/revisions/1").body
     withdrawn = ci.post("/solutions/ci.a/withdraw", `{"reason":"test signal","based_on":1}`)
     expect withdrawn.status() == 200 and withdrawn.int_at("revision") == 2
@@ -86,9 +74,9 @@ test "a false alarm's event is withdrawn, and comes back under the same identifi
 
 test "once the authority withdraws, the next solution is preferred, found and joined" {
   in_socal((ci, us) => {
-    event = send(ci, "a", 0)
-    expect send(us, "a", 10, stations: 50) == event
-    expect send(signed_in("nc", "network"), "a", 5, stations: 20) == event
+    event = event_at(ci, "a", 0)
+    expect event_at(us, "a", 10, stations: 50) == event
+    expect event_at(signed_in("nc", "network"), "a", 5, stations: 20) == event
     expect preferred_in(event) == "ci.a"
 
     _ = withdraw(ci, "ci.a")
@@ -96,17 +84,17 @@ test "once the authority withdraws, the next solution is preferred, found and jo
     expect shown.text_at("status") == "current" and shown.int_at("solutions.size") == 3
     expect shown.text_at("preferred.id") == "us.a" and shown.json_at("authority") == "null"
     expect found("network=ci") == [] and found("status=withdrawn") == []
-    expect send(signed_in("nn", "network"), "a", 25) == event
+    expect event_at(signed_in("nn", "network"), "a", 25) == event
   })
 }
 
 test "a replacement joins the event, and the original can't come back until they're split" {
   in_socal((ci, us) => {
     ann = signed_in("ann", "analyst")
-    event = send(ci, "a", 0)
-    expect send(us, "a", 1) == event
+    event = event_at(ci, "a", 0)
+    expect event_at(us, "a", 1) == event
     _ = withdraw(ci, "ci.a")
-    expect send(ci, "b", 2) == event and preferred_in(event) == "ci.b"
+    expect event_at(ci, "b", 2) == event and preferred_in(event) == "ci.b"
 
     refused = reinstate(ci, "ci.a")
     expect refused.status() == 409 and refused.text_at("error") == "network_already_in_event"
@@ -124,7 +112,7 @@ test "a replacement joins the event, and the original can't come back until they
 
 test "a solution that a merge brought also keeps its network's other from being reinstated" {
   in_socal((ci, _) => {
-    _ = merge_into(signed_in("ann", "analyst"), send(ci, "a", 0), [send(ci, "b", 100)])
+    _ = merge_into(signed_in("ann", "analyst"), event_at(ci, "a", 0), [event_at(ci, "b", 100)])
     expect reinstate(ci, "ci.a").text_at("error") == "not_withdrawn"
     expect withdraw(ci, "ci.a").status() == 200
     expect reinstate(ci, "ci.a").text_at("error") == "network_already_in_event"
@@ -134,12 +122,12 @@ test "a solution that a merge brought also keeps its network's other from being 
 
 test "of a reinstatement and a replacement at the same moment, only one stands in the event" {
   in_socal((ci, us) => {
-    event = send(ci, "a", 0)
-    _ = send(us, "a", 1)
+    event = event_at(ci, "a", 0)
+    _ = event_at(us, "a", 1)
     _ = withdraw(ci, "ci.a")
     got_in = simulate(only: [], () => {
       tasks.map_index(2, i => {
-        if i == 0 { reinstate(ci, "ci.a").status() == 200 } else { send(ci, "b", 2) == event }
+        if i == 0 { reinstate(ci, "ci.a").status() == 200 } else { event_at(ci, "b", 2) == event }
       })
     })
 
@@ -150,9 +138,9 @@ test "of a reinstatement and a replacement at the same moment, only one stands i
 
 test "a merge revives a withdrawn event, and a retired identifier leads to it either way" {
   in_socal((ci, us) => {
-    first = send(ci, "a", 0)
+    first = event_at(ci, "a", 0)
     _ = withdraw(ci, "ci.a")
-    second = send(us, "a", 0, stations: 50)
+    second = event_at(us, "a", 0, stations: 50)
     expect second != first
     expect merge_into(signed_in("ann", "analyst"), first, [second]).text_at("status") == "current"
     expect preferred_in(first) == "us.a"
@@ -168,8 +156,8 @@ test "a merge revives a withdrawn event, and a retired identifier leads to it ei
 
 test "a change of region is told before a withdrawal, and adds nothing to a withdrawn event" {
   in_socal((ci, us) => {
-    event = send(us, "a", 0, stations: 50)
-    expect send(ci, "a", 1) == event
+    event = event_at(us, "a", 0, stations: 50)
+    expect event_at(ci, "a", 1) == event
     expect admin().delete("/regions/ci/socal").status() == 204
     expect withdraw(us, "us.a").status() == 200 and withdraw(ci, "ci.a").status() == 200
     expect grant("ci", "socal", socal).status() == 201
