@@ -1,8 +1,8 @@
 import tasks
 import server/scenarios { TestClient }
 import ./scenes {
-  Area, Quake, admin, correct, event_at, event_of, grant, leads_to, merge_into, preferred_in,
-  report, signed_in, split_into, time_at, with_server,
+  Area, Quake, admin, draw, event_at, event_of, leads_to, merge_into, preferred_in, revise,
+  signed_in, split_into, submit, time_at, with_server,
 }
 
 with scenarios
@@ -10,8 +10,8 @@ with scenarios
 test "the authority is preferred whether it reports first or last" {
   with_server(() => {
     (ci, us) = (signed_in("ci", "network"), signed_in("us", "network"))
-    _ = grant("ci", "south", Area {})
-    first = report(ci, "a", Quake {}).text_at("event")
+    _ = draw("ci", "south", Area {})
+    first = submit(ci, "a", Quake {}).text_at("event")
     expect event_at(us, "a", 2, stations: 90) == first
 
     second = event_at(us, "b", 600, stations: 90)
@@ -28,17 +28,17 @@ test "the authority is preferred whether it reports first or last" {
 test "the choice follows each revision and each change of region" {
   with_server(() => {
     (ci, us) = (signed_in("ci", "network"), signed_in("us", "network"))
-    event = report(ci, "a", Quake {}).text_at("event")
-    _ = report(us, "a", Quake { stations: 90 })
+    event = submit(ci, "a", Quake {}).text_at("event")
+    _ = submit(us, "a", Quake { stations: 90 })
     expect preferred_in(event) == "us.a"
 
-    _ = grant("ci", "south", Area {})
+    _ = draw("ci", "south", Area {})
     expect preferred_in(event) == "ci.a"
 
     // It stays in its event, though it's now too far away to have joined it.
-    expect correct(ci, "ci.a", Quake { latitude: 43.0 }).text_at("event") == event
+    expect revise(ci, "ci.a", Quake { latitude: 43.0 }).text_at("event") == event
     expect preferred_in(event) == "us.a"
-    _ = correct(ci, "ci.a", Quake { latitude: 40.0 })
+    _ = revise(ci, "ci.a", Quake { latitude: 40.0 })
     expect preferred_in(event) == "ci.a"
 
     _ = admin().delete("/regions/ci/south")
@@ -49,9 +49,9 @@ test "the choice follows each revision and each change of region" {
 test "networks that report at the same moment get one event" {
   with_server(() => {
     networks = ["us", "ci", "nc"].map(name => signed_in(name, "network"))
-    _ = grant("nc", "north", Area {})
+    _ = draw("nc", "north", Area {})
     events = simulate(only: [], () => {
-      tasks.map(networks, network => report(network, "a", Quake {}).text_at("event"))
+      tasks.map(networks, network => submit(network, "a", Quake {}).text_at("event"))
     })
 
     expect events.all(event => event == events[0]) and preferred_in(events[0]) == "nc.a"
@@ -63,7 +63,7 @@ test "a foreshock doesn't hide the main shock that its network reports next" {
     (ci, us) = (signed_in("ci", "network"), signed_in("us", "network"))
     fore = event_at(ci, "fore", 0, stations: 40)
     main_shock = Quake { time: time_at(10), magnitude: 7.1, stations: 20 }
-    main = report(ci, "main", main_shock).text_at("event")
+    main = submit(ci, "main", main_shock).text_at("event")
 
     found = us.get("/events?min_magnitude=7")
     expect found.int_at("items.size") == 1 and found.text_at("items.0.preferred.id") == "ci.main"
@@ -97,7 +97,7 @@ test "a merge chooses again, and the duplicates' identifiers lead to the survivo
   with_server(() => {
     (ci, us) = (signed_in("ci", "network"), signed_in("us", "network"))
     ann = signed_in("ann", "analyst")
-    _ = grant("ci", "south", Area {})
+    _ = draw("ci", "south", Area {})
     (a, b, c) = (event_at(us, "a", 0), event_at(ci, "b", 100), event_at(us, "c", 200))
 
     merged = merge_into(ann, a, [b])
@@ -149,7 +149,7 @@ test "two analysts can't merge two events into each other" {
 test "a split chooses again in each part, and the identifier leads to them all" {
   with_server(() => {
     (ci, us) = (signed_in("ci", "network"), signed_in("us", "network"))
-    _ = grant("ci", "south", Area {})
+    _ = draw("ci", "south", Area {})
     joined = event_at(ci, "a", 0)
     _ = event_at(us, "a", 1, stations: 90)
     nc = signed_in("nc", "network")
@@ -162,8 +162,8 @@ test "a split chooses again in each part, and the identifier leads to them all" 
     expect preferred_in(first) == "ci.a" and preferred_in(second) == "nc.b"
 
     // Neither a revision nor a newcomer undoes the analyst's work.
-    expect correct(nc, "nc.b", Quake {}).text_at("event") == second
-    _ = report(signed_in("uw", "network"), "c", Quake {})
+    expect revise(nc, "nc.b", Quake {}).text_at("event") == second
+    _ = submit(signed_in("uw", "network"), "c", Quake {})
     expect leads_to(joined) == [first, second]
   })
 }

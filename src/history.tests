@@ -3,7 +3,7 @@ import server/scenarios { kill, start }
 import ./outline { Corner, Outline }
 import ./state { Region }
 import ./scenes {
-  Area, Quake, admin, correct, event_at, event_of, grant, merge_into, report, signed_in, split_into,
+  Area, Quake, admin, draw, event_at, event_of, merge_into, revise, signed_in, split_into, submit,
   with_server,
 }
 
@@ -34,8 +34,8 @@ test "an identifier's history follows its solutions through merges and splits" {
     a = event_at(ci, "a", 0)
     b = event_at(us, "b", 100)
     _ = event_at(us, "unrelated", 200)
-    _ = report(us, "a", Quake { stations: 5 })
-    _ = correct(ci, "ci.a", Quake { stations: 6 })
+    _ = submit(us, "a", Quake { stations: 5 })
+    _ = revise(ci, "ci.a", Quake { stations: 6 })
     _ = merge_into(signed_in("ann", "analyst"), a, [b])
     _ = split_into(signed_in("bo", "analyst"), a, [["ci.a", "us.a"], ["us.b"]])
 
@@ -83,7 +83,7 @@ test "an entry says what was changed, when and why" {
 
 test "a split's history names every part, in the analyst's order" {
   with_server(() => {
-    for name in ["ci", "nc", "us"] { _ = report(signed_in(name, "network"), "a", Quake {}) }
+    for name in ["ci", "nc", "us"] { _ = submit(signed_in(name, "network"), "a", Quake {}) }
     whole = event_of("ci.a")
     ids: List<Text> = ["us.a", "ci.a", "nc.a"]
     expect split_into(signed_in("ann", "analyst"), whole, ids.map(id => [copy id])).status() == 200
@@ -108,8 +108,8 @@ test "a region that changes the choice is in the history, and reads the same onc
     (ci, us) = (signed_in("ci", "network"), signed_in("us", "network"))
     ann = signed_in("ann", "analyst")
     event = event_at(ci, "a", 0)
-    _ = report(us, "a", Quake { stations: 5 })
-    _ = grant("ci", "south", Area {})
+    _ = submit(us, "a", Quake { stations: 5 })
+    _ = draw("ci", "south", Area {})
     other = event_at(us, "other", 100)
 
     expect story(event, limit: 1)[2..] == ["admin:root region_changed, preferring ci.a/1"]
@@ -120,8 +120,8 @@ test "a region that changes the choice is in the history, and reads the same onc
     kill()
     start([])
     reply = match next_change {
-      "join" => report(signed_in("nc", "network"), "b", Quake { stations: 9 })
-      "revise" => correct(ci, "ci.a", Quake { latitude: 43.0 })
+      "join" => submit(signed_in("nc", "network"), "b", Quake { stations: 9 })
+      "revise" => revise(ci, "ci.a", Quake { latitude: 43.0 })
       "absorb" => merge_into(ann, event, [other])
       "be absorbed" => merge_into(ann, other, [event])
       "split" => split_into(ann, event, [["ci.a"], ["us.a"]])
@@ -136,7 +136,7 @@ test "a region that changes the choice is in the history, and reads the same onc
 test "each administrator answers for their own region, whoever's change saves the entry" {
   with_server(() => {
     event = event_at(signed_in("ci", "network"), "a", 0)
-    _ = report(signed_in("us", "network"), "a", Quake { stations: 5 })
+    _ = submit(signed_in("us", "network"), "a", Quake { stations: 5 })
     _ = admin("deputy").put("/regions/ci/south", Area {}.body())
     _ = admin().delete("/regions/ci/south")
     expect story(event)[2..] == [
@@ -149,7 +149,7 @@ test "each administrator answers for their own region, whoever's change saves th
 test "a region that changes no choice isn't in an event's history" {
   with_server(() => {
     event = event_at(signed_in("ci", "network"), "a", 0)
-    for name in ["first", "second"] { _ = grant("ci", name, Area {}) }
+    for name in ["first", "second"] { _ = draw("ci", name, Area {}) }
     expect story(event).size == 1
   })
 }
@@ -157,10 +157,10 @@ test "a region that changes no choice isn't in an event's history" {
 test "regions that are drawn at the same moment each answer for their own effect" {
   with_server(() => {
     names = ["ci", "nc"]
-    event = report(signed_in("us", "network"), "a", Quake { stations: 5 }).text_at("event")
-    for name in names { _ = report(signed_in(name, "network"), "a", Quake {}) }
+    event = submit(signed_in("us", "network"), "a", Quake { stations: 5 }).text_at("event")
+    for name in names { _ = submit(signed_in(name, "network"), "a", Quake {}) }
     statuses = simulate(only: [], () => {
-      tasks.map_index(2, i => grant(names[i], "home", Area { priority: i }).status())
+      tasks.map_index(2, i => draw(names[i], "home", Area { priority: i }).status())
     })
 
     expect statuses == [201, 201]

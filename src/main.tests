@@ -3,8 +3,8 @@ import server/access_test { Customer }
 import server/request_search
 import server/scenarios { Reply, TestClient, kill, start, wait }
 import ./scenes {
-  Area, Quake, admin, correct, event_at, event_of, grant, leads_to, merge_into, preferred_in,
-  reinstate, report, signed_in, split_into, time_at, with_server, withdraw,
+  Area, Quake, admin, draw, event_at, event_of, leads_to, merge_into, preferred_in, reinstate,
+  revise, signed_in, split_into, submit, time_at, with_server, withdraw,
 }
 
 with scenarios
@@ -40,9 +40,9 @@ test "a huge identifier or cursor gets an ordinary answer" {
     ]
     for path in paths { expect us.get(path.replace("*", huge)).status() == refusal }
 
-    expect correct(us, huge, Quake {}).status() == refusal
+    expect revise(us, huge, Quake {}).status() == refusal
     expect withdraw(us, huge).status() == refusal and reinstate(us, huge).status() == refusal
-    expect grant(huge, "a", Area {}).status() == refusal
+    expect draw(huge, "a", Area {}).status() == refusal
     expect admin().delete("/regions/{huge}/a").status() == refusal
     expect admin().delete("/tokens/{huge}").status() == refusal
     expect merge_into(ann, event, [huge]).status() == 404
@@ -56,10 +56,10 @@ fn keyed(client: TestClient, key: Str) -> TestClient { client.with_header("idemp
 test "a key lasts 24 hours, and after that only based_on stops a retry" {
   with_server(() => {
     ci = signed_in("ci", "network")
-    _ = report(ci, "a", Quake {})
+    _ = submit(ci, "a", Quake {})
     (client, body) = (keyed(ci, "revise"), "\{\"based_on\":1,{Quake {}.members()}}")
     first = client.put("/solutions/ci.a", body)
-    _ = correct(ci, "ci.a", Quake { magnitude: 7.0 })
+    _ = revise(ci, "ci.a", Quake { magnitude: 7.0 })
 
     wait(24h - 1m)
     expect first.status() == 200 and client.put("/solutions/ci.a", body).body == first.body
@@ -98,7 +98,7 @@ fn make_changes(us: TestClient, ann: TestClient, a: Text, b: Text) -> List<Reply
     merge_into(keyed(ann, "merge"), a, [b]),
     keyed(admin(), "first").put("/regions/ci/first", Area {}.body()),
     keyed(admin(), "second").put("/regions/ci/second", Area {}.body()),
-    correct(keyed(us, "revise"), "us.b", Quake { time: time_at(100), stations: 10 }),
+    revise(keyed(us, "revise"), "us.b", Quake { time: time_at(100), stations: 10 }),
   ]
 }
 
@@ -131,10 +131,10 @@ fn set_up_callers(name: Str) -> Customer {
   analyst = signed_in("{name}-analyst", "analyst")
   reader = signed_in("{name}-reader", "reader")
 
-  _ = grant("{name}-net", "home", Area {})
+  _ = draw("{name}-net", "home", Area {})
   second = (access_test.names.find(name) else panic("it's one of those")) * 1_000
   (a, b) = (event_at(network, "a", second), event_at(network, "b", second + 100))
-  _ = correct(network, "{name}-net.a", Quake { time: time_at(second), stations: 1 })
+  _ = revise(network, "{name}-net.a", Quake { time: time_at(second), stations: 1 })
   revision = `{"based_on":1,"time":"2020-01-01T00:00:00Z","latitude":1,"longitude":2,"depth_km":3,"magnitude":4}`
   _ = network.put("/solutions/{name}-net.b", revision)
 

@@ -4,7 +4,7 @@ import json
 import time
 import server/scenarios { TestClient, checkpoint, kill, start }
 import ./scenes {
-  Area, Quake, admin, correct, grant, leads_to, merge_into, reinstate, report, signed_in, time_at,
+  Area, Quake, admin, draw, leads_to, merge_into, reinstate, revise, signed_in, submit, time_at,
   with_server, withdraw,
 }
 
@@ -205,7 +205,7 @@ fn Model.revise(edit self, pick: u8, guess: Guess, networks: [TestClient]) {
   if @solutions.is_empty() { return }
   at = pick % @solutions.size
   (was, event) = (@solutions[at], @event_of(at))
-  reply = correct(networks[Int(was.network)], was.id, guess.quake())
+  reply = revise(networks[Int(was.network)], was.id, guess.quake())
 
   others = @current[event].filter(other => other != at and @solutions[other].stands)
   strays = others.any(other => @solutions[other].guess.is_near(was.guess))
@@ -228,7 +228,7 @@ fn Model.take_step(edit self, step: Step, networks: [TestClient], analyst: TestC
   match step {
     :submit(network, close) => {
       guess = close.guess()
-      reply = report(networks[Int(network)], "s{@solutions.size}", guess.quake())
+      reply = submit(networks[Int(network)], "s{@solutions.size}", guess.quake())
       event = reply.text_at("event")
       nearby = @nearby(network, guess)
       if nearby is some(near) { expect event == near } else { expect not @published.has(event) }
@@ -293,7 +293,7 @@ fn Model.take_step(edit self, step: Step, networks: [TestClient], analyst: TestC
       area = Area { south, north: latitude_of(band.to_place) + 0.1, priority: sent }
       had = @bands.first_where(it => (it.network, it.name) == (band.network, band.name))?.priority
       priority = if sends_priority { band.priority } else { had else 0 }
-      expect grant(band.network.name, "{band.name}", area).int_at("priority") == priority
+      expect draw(band.network.name, "{band.name}", area).int_at("priority") == priority
       @redraw(band.network, band.name, Band { ..band, priority })
     }
     :erase(network, name) => {

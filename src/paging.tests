@@ -1,7 +1,7 @@
 import json
 import server/scenarios
 import ./scenes {
-  Area, admin, event_at, grant, outcome, signed_in, standard_names, time_at, with_server,
+  Area, admin, draw, event_at, outcome, signed_in, standard_names, time_at, with_server,
 }
 
 with scenarios
@@ -11,7 +11,7 @@ fn set_up_lists() -> List<Text> {
   ci = signed_in("ci", "network")
   event = event_at(ci, "a", 0)
   _ = event_at(ci, "b", 100)
-  _ = grant("ci", "south", Area {})
+  _ = draw("ci", "south", Area {})
   [
     "/events",
     "/events/{event}/history",

@@ -1,7 +1,7 @@
 import tasks
 import server/scenarios { Reply }
 import ./scenes {
-  Area, Quake, admin, event_at, grant, outcome, preferred_in, report, signed_in, with_server,
+  Area, Quake, admin, event_at, outcome, preferred_in, signed_in, submit, with_server,
 }
 
 with scenarios
@@ -9,8 +9,8 @@ with scenarios
 test "an administrator draws, redraws and erases a region, and anyone can see who did" {
   with_server(() => {
     ci = signed_in("ci", "network")
-    expect grant("ci", "south", Area {}).status() == 201
-    expect grant("ci", "south", Area { south: 32.5, priority: 7 }).status() == 200
+    expect scenes.draw("ci", "south", Area {}).status() == 201
+    expect scenes.draw("ci", "south", Area { south: 32.5, priority: 7 }).status() == 200
 
     shown = ci.get("/regions/ci/south")
     expect shown.int_at("priority") == 7 and shown.json_at("corners.0.latitude") == "32.5"
@@ -34,8 +34,8 @@ test "moving a border keeps the region's priority, and so its past events" {
   body = each(moved, moved.replace(`"corners"`, `"priority":null,"corners"`))
   with_server(() => {
     (ci, nc) = (signed_in("ci", "network"), signed_in("nc", "network"))
-    _ = grant("ci", "socal", Area { ..socal, priority: 500 })
-    _ = grant("nc", "norcal", Area { ..socal, priority: 1 })
+    _ = scenes.draw("ci", "socal", Area { ..socal, priority: 500 })
+    _ = scenes.draw("nc", "norcal", Area { ..socal, priority: 1 })
     event = event_at(ci, "a", 0)
     expect event_at(nc, "a", 0) == event
 
@@ -47,10 +47,10 @@ test "moving a border keeps the region's priority, and so its past events" {
     expect preferred_in(event) == "ci.a"
     expect ci.get("/events/{event}/history").int_at("items.size") == 2
 
-    _ = grant("ci", "socal", Area { ..socal, priority: 0 })
+    _ = scenes.draw("ci", "socal", Area { ..socal, priority: 0 })
     expect preferred_in(event) == "nc.a"
 
-    _ = grant("ci", "socal", Area { ..socal, priority: 500 })
+    _ = scenes.draw("ci", "socal", Area { ..socal, priority: 500 })
     _ = admin().delete("/regions/ci/socal")
     drawn = admin().put("/regions/ci/socal", body)
     expect drawn.status() == 201 and drawn.int_at("priority") == 0
@@ -60,12 +60,12 @@ test "moving a border keeps the region's priority, and so its past events" {
 test "a border that's moved just as the priority is changed doesn't bring the old one back" {
   with_server(() => {
     ci = signed_in("ci", "network")
-    _ = grant("ci", "socal", Area { ..socal, priority: 500 })
+    _ = scenes.draw("ci", "socal", Area { ..socal, priority: 500 })
     replies = simulate(only: [], () => {
       tasks.map_index(2, i => if i == 0 {
         admin("deputy").put("/regions/ci/socal", Area { ..socal, priority: 7 }.body())
       } else {
-        grant("ci", "socal", Area { ..socal, north: 37.5 })
+        scenes.draw("ci", "socal", Area { ..socal, north: 37.5 })
       })
     })
 
@@ -80,7 +80,7 @@ test "a border that's moved just as the priority is changed doesn't bring the ol
 test "nobody else changes a region" {
   with_server(() => {
     others = ["network", "analyst", "reader"].map(role => signed_in(role, role))
-    _ = grant("network", "home", Area {})
+    _ = scenes.draw("network", "home", Area {})
     for other in others {
       expect other.put("/regions/network/home", Area {}.body()).status() == 403
       expect other.delete("/regions/network/home").status() == 403
@@ -92,11 +92,12 @@ test "a region needs a known network and a sound outline" {
   with_server(() => {
     _ = signed_in("ci", "network")
     _ = signed_in("ann", "analyst")
-    expect grant("cj", "south", Area {}).status() == 404
-    expect grant("ann", "south", Area {}).status() == 404
-    expect grant("ci", "fiji", Area { west: 170.0, east: -170.0 }).text_at("error") == "long_edge"
-    expect grant("ci", "line", Area { south: 40.0 }).text_at("error") == "no_area"
-    expect grant("ci", "south", Area { north: 91.0 }).status() == 400
+    expect scenes.draw("cj", "south", Area {}).status() == 404
+    expect scenes.draw("ann", "south", Area {}).status() == 404
+    expect scenes.draw("ci", "fiji", Area { west: 170.0, east: -170.0 }).text_at("error")
+      == "long_edge"
+    expect scenes.draw("ci", "line", Area { south: 40.0 }).text_at("error") == "no_area"
+    expect scenes.draw("ci", "south", Area { north: 91.0 }).status() == 400
     expect admin().get("/regions/history").int_at("items.size") == 0
   })
 }
@@ -104,19 +105,21 @@ test "a region needs a known network and a sound outline" {
 test "a network at its limit of regions can still have one redrawn" {
   with_server(() => {
     _ = signed_in("ci", "network")
-    for i in 0..100 { expect grant("ci", "r{i}", Area {}).status() == 201 }
-    expect grant("ci", "more", Area {}).text_at("error") == "too_many_regions"
-    expect grant("ci", "r0", Area {}).status() == 200
+    for i in 0..100 { expect scenes.draw("ci", "r{i}", Area {}).status() == 201 }
+    expect scenes.draw("ci", "more", Area {}).text_at("error") == "too_many_regions"
+    expect scenes.draw("ci", "r0", Area {}).status() == 200
 
     _ = signed_in("us", "network")
-    expect grant("us", "first", Area {}).status() == 201
+    expect scenes.draw("us", "first", Area {}).status() == 201
   })
 }
 
 test "regions are listed in pages, with priorities from 0 to 1,000" {
   with_server(() => {
     ci = signed_in("ci", "network")
-    for priority in [-1, 0, 1_000, 1_001] { _ = grant("ci", "r{priority}", Area { priority }) }
+    for priority in [-1, 0, 1_000, 1_001] {
+      _ = scenes.draw("ci", "r{priority}", Area { priority })
+    }
 
     first = ci.get("/regions?limit=1")
     second = ci.get("/regions?limit=1&cursor={first.text_at("next")}")
@@ -198,7 +201,7 @@ test "a ring around Antarctica is refused unless it's closed along the pole" {
     ring: List<(Int, Int)> = [(-60, -180), (-65, -90), (-62, 0), (-65, 90), (-60, 180)]
     expect outcome(draw_through("socal", ring)) == "400 long_edge"
     expect draw_through("cap", ring + [(-90, 180), (-90, -180)]).status() == 201
-    event = report(ci, "a", Quake { latitude: -80.0, longitude: 0.0 }).text_at("event")
+    event = submit(ci, "a", Quake { latitude: -80.0, longitude: 0.0 }).text_at("event")
     expect ci.get("/events/{event}").text_at("authority.region") == "cap"
 
     expect draw_through("band", [(0, -180), (0, 180), (10, 180), (10, -180)]).status() == 201

@@ -1,6 +1,6 @@
 import server/scenarios { Reply, TestClient, anonymous }
 import ./scenes {
-  Area, Quake, admin, correct, event_at, issue_token, outcome, report, signed_in, with_server,
+  Area, Quake, admin, event_at, issue_token, outcome, revise, signed_in, submit, with_server,
 }
 
 with scenarios
@@ -9,10 +9,10 @@ test "a guard or a citation in the wrong place is refused, and nothing is saved"
   with_server(() => {
     ci = signed_in("ci", "network")
     small = Quake { magnitude: 4.0 }
-    _ = report(ci, "a", small)
-    latest = correct(ci, "ci.a", Quake { magnitude: 7.0 }).body
+    _ = submit(ci, "a", small)
+    latest = revise(ci, "ci.a", Quake { magnitude: 7.0 }).body
 
-    expect outcome(correct(ci, "ci.a?based_on=1", small)) == "400 unknown_name based_on"
+    expect outcome(revise(ci, "ci.a?based_on=1", small)) == "400 unknown_name based_on"
     expect outcome(ci.post("/solutions/ci.a/withdraw?based_on=2", `{"reason":"noise"}`))
       == "400 unknown_name based_on"
     expect outcome(ci.get("/solutions/ci.a?revision=1")) == "400 unknown_name revision"
@@ -21,7 +21,7 @@ test "a guard or a citation in the wrong place is refused, and nothing is saved"
     expect outcome(admin().put("/regions/ci/socal?priority=500", box))
       == "400 unknown_name priority"
 
-    expect outcome(correct(ci.with_header("If-Match", `"1"`), "ci.a", small))
+    expect outcome(revise(ci.with_header("If-Match", `"1"`), "ci.a", small))
       == "400 unsupported_header"
     expect outcome(admin().with_header("If-None-Match", "*").put("/regions/ci/socal", box))
       == "400 unsupported_header"
@@ -34,13 +34,13 @@ test "a guard or a citation in the wrong place is refused, and nothing is saved"
 test "an empty query, a conditional read and a health check's query are let through" {
   with_server(() => {
     ci = signed_in("ci", "network")
-    _ = report(ci, "a", Quake {})
+    _ = submit(ci, "a", Quake {})
     expect ci.get("/solutions/ci.a?").status() == 200
     expect ci.with_header("If-None-Match", `"1"`).get("/solutions/ci.a").status() == 200
     expect anonymous().get("/healthz?probe=1").status() == 200
 
-    expect correct(anonymous(), "ci.a?based_on=1", Quake {}).status() == 401
-    expect outcome(correct(signed_in("ann", "analyst"), "ci.a?based_on=1", Quake {}))
+    expect revise(anonymous(), "ci.a?based_on=1", Quake {}).status() == 401
+    expect outcome(revise(signed_in("ann", "analyst"), "ci.a?based_on=1", Quake {}))
       == "403 wrong_role"
   })
 }

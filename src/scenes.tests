@@ -58,11 +58,11 @@ pub fn Quake.members(self) -> Text {
     """
 }
 
-pub fn report(network: TestClient, code: Str, quake: Quake) -> Reply {
+pub fn submit(network: TestClient, code: Str, quake: Quake) -> Reply {
   network.post("/solutions", "\{\"code\":\"{code}\",{quake.members()}}")
 }
 
-pub fn correct(network: TestClient, id: Str, quake: Quake) -> Reply {
+pub fn revise(network: TestClient, id: Str, quake: Quake) -> Reply {
   network.put("/solutions/{id}", "\{{quake.members()}}")
 }
 
@@ -91,7 +91,7 @@ pub fn Area.body(self) -> Text {
   "\{{priority}\"corners\":[{corners.join(",")}]}"
 }
 
-pub fn grant(network: Str, name: Str, area: Area) -> Reply {
+pub fn draw(network: Str, name: Str, area: Area) -> Reply {
   admin().put("/regions/{network}/{name}", area.body())
 }
 
@@ -99,7 +99,7 @@ pub fn preferred_in(event: Str) -> Text { admin().get("/events/{event}").text_at
 
 // Submits the default Quake at that second, and returns its event.
 pub fn event_at(network: TestClient, code: Str, second: Int, stations: Int? = none) -> Text {
-  report(network, code, Quake { time: time_at(second), stations }).text_at("event")
+  submit(network, code, Quake { time: time_at(second), stations }).text_at("event")
 }
 
 pub fn merge_into(analyst: TestClient, survivor: Str, duplicates: List<Text>) -> Reply {

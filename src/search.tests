@@ -2,8 +2,8 @@ import tasks
 import server/scenarios { Reply, TestClient }
 import ./estimate { Estimate }
 import ./scenes {
-  Area, Quake, admin, correct, event_at, grant, merge_into, outcome, report, signed_in, split_into,
-  standard_names, time_at, with_server, withdraw,
+  Area, Quake, admin, draw, event_at, merge_into, outcome, revise, signed_in, split_into,
+  standard_names, submit, time_at, with_server, withdraw,
 }
 import ./state { Event }
 
@@ -29,9 +29,9 @@ test "each filter narrows the catalog, and pages leave nothing out" {
     usual = Quake { latitude: 35.0, longitude: -118.0, depth_km: 10.0, magnitude: 5.0 }
     deep = Quake { ..usual, latitude: -18.0, longitude: -180.0, depth_km: 600.0 }
     large = Quake { ..usual, latitude: 38.0, longitude: 142.0, magnitude: 9.1 }
-    _ = report(us, "deep", Quake { ..deep, time: time_at(200) })
-    _ = report(ci, "small", Quake { ..usual, magnitude: 2.0 })
-    _ = report(us, "large", Quake { ..large, time: time_at(100) })
+    _ = submit(us, "deep", Quake { ..deep, time: time_at(200) })
+    _ = submit(ci, "small", Quake { ..usual, magnitude: 2.0 })
+    _ = submit(us, "large", Quake { ..large, time: time_at(100) })
 
     expect hits("limit=1") == "us.deep us.large ci.small"
     expect hits("limit=2&order=oldest") == "ci.small us.large us.deep"
@@ -56,13 +56,13 @@ test "an event is found once, by its preferred solution alone, and only while it
   with_server(() => {
     (ci, us) = (signed_in("ci", "network"), signed_in("us", "network"))
     ann = signed_in("ann", "analyst")
-    event = report(ci, "a", Quake { magnitude: 4.0 }).text_at("event")
-    _ = report(us, "a", Quake { time: time_at(5), magnitude: 6.0, stations: 9 })
+    event = submit(ci, "a", Quake { magnitude: 4.0 }).text_at("event")
+    _ = submit(us, "a", Quake { time: time_at(5), magnitude: 6.0, stations: 9 })
     expect hits("") == "us.a" and hits("max_magnitude=5") == ""
 
-    _ = grant("ci", "south", Area {})
+    _ = draw("ci", "south", Area {})
     expect hits("max_magnitude=5") == "ci.a" and hits("min_magnitude=5") == ""
-    _ = correct(ci, "ci.a", Quake { time: time_at(-50) })
+    _ = revise(ci, "ci.a", Quake { time: time_at(-50) })
     expect hits("end={time_at(0)}") == "ci.a" and hits("start={time_at(0)}") == ""
 
     _ = merge_into(ann, event, [event_at(us, "b", 100)])
@@ -75,9 +75,9 @@ test "an event is found once, by its preferred solution alone, and only while it
 test "an event is found with the same solution and authority that it shows" {
   with_server(() => {
     ci = signed_in("ci", "network")
-    _ = grant("ci", "south", Area { priority: 7 })
+    _ = draw("ci", "south", Area { priority: 7 })
     inside = event_at(ci, "inside", 100)
-    outside = report(ci, "outside", Quake { latitude: 50.0 }).text_at("event")
+    outside = submit(ci, "outside", Quake { latitude: 50.0 }).text_at("event")
 
     found = ci.get("/events")
     expect found.json_at("items.0.authority") == `{"region":"south","priority":7}`
@@ -94,9 +94,9 @@ test "an event is found with the same solution and authority that it shows" {
 test "withdrawn events are filtered, ordered and paged by their best solutions" {
   with_server(() => {
     (ci, us) = (signed_in("ci", "network"), signed_in("us", "network"))
-    _ = report(ci, "a", Quake { magnitude: 4.0 })
-    _ = report(us, "a", Quake { time: time_at(10), magnitude: 6.0, stations: 9 })
-    _ = report(us, "far", Quake { time: time_at(5), latitude: 0.0, magnitude: 5.0 })
+    _ = submit(ci, "a", Quake { magnitude: 4.0 })
+    _ = submit(us, "a", Quake { time: time_at(10), magnitude: 6.0, stations: 9 })
+    _ = submit(us, "far", Quake { time: time_at(5), latitude: 0.0, magnitude: 5.0 })
     _ = event_at(us, "real", 100)
     for (network, id) in [(ci, "ci.a"), (us, "us.a"), (us, "us.far")] { _ = withdraw(network, id) }
 
@@ -105,7 +105,7 @@ test "withdrawn events are filtered, ordered and paged by their best solutions" 
     expect hits("status=withdrawn&order=oldest") == "us.far us.a"
     expect hits("status=withdrawn&max_magnitude=4") == ""
 
-    _ = grant("ci", "south", Area {})
+    _ = draw("ci", "south", Area {})
     expect hits("status=withdrawn&limit=1") == "us.far ci.a"
     expect hits("status=withdrawn&max_magnitude=4") == "ci.a"
     expect hits("status=withdrawn&start={time_at(1)}") == "us.far"
@@ -127,9 +127,9 @@ fn with_three_quakes(scene: fn(TestClient)) {
     a = Quake { latitude: 35.0, longitude: -118.0, depth_km: 8.0, magnitude: 7.1 }
     b = Quake { latitude: -18.0, longitude: 179.0, depth_km: 550.0, magnitude: 5.0 }
     c = Quake { latitude: -20.0, longitude: -175.0, depth_km: 30.0, magnitude: 3.0 }
-    expect report(ci, "a", Quake { ..a, time: "2024-01-01T12:00:00Z" }).status() == 201
-    expect report(us, "b", Quake { ..b, time: "2024-01-02T00:00:00Z" }).status() == 201
-    expect report(us, "c", Quake { ..c, time: "2024-01-03T06:30:00.5Z" }).status() == 201
+    expect submit(ci, "a", Quake { ..a, time: "2024-01-01T12:00:00Z" }).status() == 201
+    expect submit(us, "b", Quake { ..b, time: "2024-01-02T00:00:00Z" }).status() == 201
+    expect submit(us, "c", Quake { ..c, time: "2024-01-03T06:30:00.5Z" }).status() == 201
     scene(ci)
   })
 }
@@ -172,7 +172,7 @@ test "a search's time may be a date or have no zone, but a solution's may not" {
     expect outcome(ci.get("/events?end=2024-01")) == "400 bad_request end"
 
     for time in ["2024-01-05", "2024-01-05T00:00:00"] {
-      reply = report(ci, "d", Quake { time })
+      reply = submit(ci, "d", Quake { time })
       expect reply.status() == 400 and reply.text_at("field") == "time"
     }
   })
@@ -213,7 +213,7 @@ test "starttime and endtime include a quake at exactly that time, and none beyon
 
 test "endtime reaches the last time that a solution may have" {
   with_three_quakes(ci => {
-    expect report(ci, "last", Quake { time: "9999-12-31T23:59:59.999999Z" }).status() == 201
+    expect submit(ci, "last", Quake { time: "9999-12-31T23:59:59.999999Z" }).status() == 201
     expect hits("endtime=9999-12-31T23:59:59.999999") == "ci.last us.c us.b ci.a"
   })
 }

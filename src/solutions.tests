@@ -1,6 +1,6 @@
 import tasks
 import server/scenarios { anonymous, day, power_loss, start, wait }
-import ./scenes { Quake, admin, correct, outcome, report, signed_in, with_server }
+import ./scenes { Quake, admin, outcome, signed_in, with_server }
 
 with scenarios
 
@@ -26,13 +26,13 @@ test "a solution reads back as it was sent, to anyone who is signed in" {
 test "only a network submits, and each has its own codes" {
   with_server(() => {
     for other in [admin(), signed_in("ann", "analyst"), signed_in("rae", "reader")] {
-      expect report(other, "a", Quake {}).status() == 403
+      expect scenes.submit(other, "a", Quake {}).status() == 403
     }
 
     ci = signed_in("ci", "network")
-    expect report(ci, "a", Quake {}).status() == 201
-    expect report(ci, "a", Quake { magnitude: 2.0 }).text_at("error") == "code_taken"
-    expect report(signed_in("us", "network"), "a", Quake {}).text_at("id") == "us.a"
+    expect scenes.submit(ci, "a", Quake {}).status() == 201
+    expect scenes.submit(ci, "a", Quake { magnitude: 2.0 }).text_at("error") == "code_taken"
+    expect scenes.submit(signed_in("us", "network"), "a", Quake {}).text_at("id") == "us.a"
     expect ci.get("/solutions/ci.a").json_at("magnitude") == "3"
   })
 }
@@ -63,11 +63,11 @@ test "a bad solution is refused, and the reply names its field" {
 test "a cited revision reads the same after later ones and a power failure" {
   with_server(() => {
     ci = signed_in("ci", "network")
-    _ = report(ci, "a", Quake { magnitude: 6.9 })
+    _ = scenes.submit(ci, "a", Quake { magnitude: 6.9 })
     cited = ci.get("/solutions/ci.a/revisions/1").body
 
     wait(day)
-    expect correct(ci, "ci.a", Quake { magnitude: 7.1 }).int_at("revision") == 2
+    expect scenes.revise(ci, "ci.a", Quake { magnitude: 7.1 }).int_at("revision") == 2
     power_loss()
     start([])
 
@@ -83,9 +83,9 @@ test "a cited revision reads the same after later ones and a power failure" {
 test "each revision says what was sent, and when it arrived" {
   with_server(() => {
     ci = signed_in("ci", "network")
-    _ = report(ci, "a", Quake { magnitude: 6.9 })
+    _ = scenes.submit(ci, "a", Quake { magnitude: 6.9 })
     wait(day)
-    _ = correct(ci, "ci.a", Quake { magnitude: 7.1 })
+    _ = scenes.revise(ci, "ci.a", Quake { magnitude: 7.1 })
 
     (first, second) = (ci.get("/solutions/ci.a/revisions/1"), ci.get("/solutions/ci.a/revisions/2"))
     expect first.json_at("magnitude") == "6.9" and first.is_time_near("received_at", -day)
@@ -117,13 +117,13 @@ test "every part of an estimate is kept, at either end of its range" {
 test "only its own network revises a solution" {
   with_server(() => {
     ci = signed_in("ci", "network")
-    _ = report(ci, "a", Quake {})
+    _ = scenes.submit(ci, "a", Quake {})
     for other in [signed_in("us", "network"), signed_in("ann", "analyst"), admin()] {
-      expect correct(other, "ci.a", Quake { magnitude: 1.0 }).status() == 403
+      expect scenes.revise(other, "ci.a", Quake { magnitude: 1.0 }).status() == 403
     }
 
     expect ci.get("/solutions/ci.a").int_at("revision") == 1
-    expect correct(ci, "ci.b", Quake {}).status() == 404
+    expect scenes.revise(ci, "ci.b", Quake {}).status() == 404
   })
 }
 
@@ -144,10 +144,10 @@ test "of two revisions that are based on the same one, only one is saved" {
 test "withdrawing and reinstating each add a revision and an entry, with the reason" {
   with_server(() => {
     ci = signed_in("ci", "network")
-    event = report(ci, "a", Quake { magnitude: 6.8, stations: 7 }).text_at("event")
+    event = scenes.submit(ci, "a", Quake { magnitude: 6.8, stations: 7 }).text_at("event")
     reasons: List<Text> = ["é".repeat(1_000), "x"]
     replies = [scenes.withdraw(ci, "ci.a", reasons[0]), scenes.reinstate(ci, "ci.a", reasons[1])]
-    expect correct(ci, "ci.a", Quake {}).json_at("withdrawn") == "false"
+    expect scenes.revise(ci, "ci.a", Quake {}).json_at("withdrawn") == "false"
 
     (revisions, history) = (ci.get("/solutions/ci.a/revisions"), ci.get("/events/{event}/history"))
     expect revisions.int_at("items.size") == 4 and history.int_at("items.size") == 4
@@ -175,7 +175,7 @@ test "a withdrawal or a reinstatement that's refused changes nothing" {
   with_server(() => {
     (ci, us) = (signed_in("ci", "network"), signed_in("us", "network"))
     others = [signed_in("ann", "analyst"), signed_in("rae", "reader"), admin()]
-    event = report(ci, "a", Quake {}).text_at("event")
+    event = scenes.submit(ci, "a", Quake {}).text_at("event")
     checked = `{"reason":"checked"}`
     for verb in ["withdraw", "reinstate"] {
       path = "/solutions/ci.a/{verb}"
@@ -199,9 +199,9 @@ test "a withdrawal or a reinstatement that's refused changes nothing" {
 
     expect scenes.withdraw(ci, "ci.a").status() == 200
     expect outcome(scenes.withdraw(ci, "ci.a")) == "409 solution_withdrawn"
-    expect outcome(correct(ci, "ci.a", Quake {})) == "409 solution_withdrawn"
-    expect outcome(correct(us, "ci.a", Quake {})) == "403 not_your_solution"
-    expect outcome(report(ci, "a", Quake {})) == "409 code_taken"
+    expect outcome(scenes.revise(ci, "ci.a", Quake {})) == "409 solution_withdrawn"
+    expect outcome(scenes.revise(us, "ci.a", Quake {})) == "403 not_your_solution"
+    expect outcome(scenes.submit(ci, "a", Quake {})) == "409 code_taken"
     delayed = [
       ci.post("/solutions/ci.a/withdraw", stale),
       ci.post("/solutions/ci.a/reinstate", stale),
@@ -218,12 +218,12 @@ test "a withdrawal or a reinstatement that's refused changes nothing" {
 test "an update that races a withdrawal doesn't bring the false alarm back" {
   with_server(() => {
     ci = signed_in("ci", "network")
-    _ = report(ci, "a", Quake {})
+    _ = scenes.submit(ci, "a", Quake {})
     replies = simulate(only: [], () => {
       tasks.map_index(2, i => if i == 0 {
         scenes.withdraw(ci, "ci.a")
       } else {
-        correct(ci, "ci.a", Quake { magnitude: 6.0 })
+        scenes.revise(ci, "ci.a", Quake { magnitude: 6.0 })
       })
     })
 

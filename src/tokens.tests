@@ -4,7 +4,7 @@ import tasks
 import server/scenarios { anonymous, checkpoint, count_writes_containing, kill, start, wait }
 import server/two_worlds
 import ./scenes {
-  Area, Quake, admin, event_at, issue_token, merge_into, report, signed_in, split_into, with_server,
+  Area, Quake, admin, event_at, issue_token, merge_into, signed_in, split_into, submit, with_server,
 }
 
 with scenarios
@@ -72,7 +72,7 @@ test "a token that's revoked while its request is arriving saves nothing" {
     slow = anonymous().with_login(used, token_at: "token").with_slow_body(upload_time)
     revoked = if is_revoked { used.text_at("id") } else { spare.text_at("id") }
     (reply, _) = tasks.all(
-      () => report(slow, "a", Quake {}),
+      () => submit(slow, "a", Quake {}),
       () => {
         wait(upload_time / 2)
         expect admin().delete("/tokens/{revoked}").status() == 204
@@ -126,10 +126,10 @@ test "a token is shown once, and neither it nor its hash is in another reply or 
     later = [
       retrying.post("/tokens", body),
       issue_token("us", "analyst"),
-      report(us, "a", Quake {}),
+      submit(us, "a", Quake {}),
       us.get("/tokens"),
       admin().delete("/tokens/{issued.text_at("id")}"),
-      report(us, "b", Quake {}),
+      submit(us, "b", Quake {}),
       admin().get("/tokens"),
     ]
 

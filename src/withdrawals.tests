@@ -2,8 +2,8 @@
 import tasks
 import server/scenarios { TestClient, kill, start }
 import ./scenes {
-  Area, Quake, admin, event_at, event_of, grant, leads_to, merge_into, preferred_in, reinstate,
-  report, signed_in, split_into, with_server, withdraw,
+  Area, Quake, admin, draw, event_at, event_of, leads_to, merge_into, preferred_in, reinstate,
+  signed_in, split_into, submit, with_server, withdraw,
 }
 
 with scenarios
@@ -14,7 +14,7 @@ const socal = Area { south: 32.0, north: 37.0, west: -121.0, east: -114.0 }
 fn in_socal(scene: fn(TestClient, TestClient)) {
   with_server(() => {
     (ci, us) = (signed_in("ci", "network"), signed_in("us", "network"))
-    expect grant("ci", "socal", socal).status() == 201
+    expect draw("ci", "socal", socal).status() == 201
     scene(ci, us)
   })
 }
@@ -39,7 +39,7 @@ fn story(event: Str) -> List<Text> {
 
 test "a false alarm's event is withdrawn, and comes back under the same identifier" {
   in_socal((ci, _) => {
-    event = report(ci, "a", Quake { magnitude: 6.8 }).text_at("event")
+    event = submit(ci, "a", Quake { magnitude: 6.8 }).text_at("event")
     cited = ci.get("/solutions/ci.a/revisions/1").body
     withdrawn = ci.post("/solutions/ci.a/withdraw", `{"reason":"test signal","based_on":1}`)
     expect withdrawn.status() == 200 and withdrawn.int_at("revision") == 2
@@ -160,7 +160,7 @@ test "a change of region is told before a withdrawal, and adds nothing to a with
     expect event_at(ci, "a", 1) == event
     expect admin().delete("/regions/ci/socal").status() == 204
     expect withdraw(us, "us.a").status() == 200 and withdraw(ci, "ci.a").status() == 200
-    expect grant("ci", "socal", socal).status() == 201
+    expect draw("ci", "socal", socal).status() == 201
     expect story(event).size == 5
     expect reinstate(us, "us.a").status() == 200 and reinstate(ci, "ci.a").status() == 200
     expect story(event) == [
