@@ -3,30 +3,11 @@ import server/scenarios { kill, start }
 import ./outline { Corner, Outline }
 import ./state { Region }
 import ./scenes {
-  Area, Quake, admin, draw, event_at, event_of, merge_into, revise, signed_in, split_into, submit,
-  with_server,
+  Area, Quake, admin, draw, event_at, event_of, merge_into, revise, signed_in, split_into, story,
+  submit, with_server,
 }
 
 with scenarios
-
-// Reads every page, and gives each entry as its author, its action and what was then preferred.
-fn story(event: Str, limit: Int = 100) -> List<Text> {
-  var lines = List<Text>(), cursor = ""
-  loop {
-    page = json.decode<Page<EntryView>>(
-      admin().get("/events/{event}/history?limit={limit}&cursor={cursor}").body
-    )
-
-    expect 1 <= page.items.size <= limit
-    for item in page.items {
-      action = json.parse(json.encode(item)).at("action").text()
-      preferred = item.preferred.map(it => "{it.solution}/{it.revision}") else "nothing"
-      lines.push("{item.by} {action}, preferring {preferred}")
-    }
-
-    cursor = page.next else return lines
-  }
-}
 
 test "an identifier's history follows its solutions through merges and splits" {
   with_server(() => {

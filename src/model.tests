@@ -4,8 +4,8 @@ import json
 import time
 import server/scenarios { TestClient, checkpoint, kill, start }
 import ./scenes {
-  Area, Quake, admin, draw, leads_to, merge_into, reinstate, revise, signed_in, submit, time_at,
-  with_server, withdraw,
+  Area, Quake, admin, draw, every_item, leads_to, merge_into, reinstate, revise, signed_in, submit,
+  time_at, with_server, withdraw,
 }
 
 // With so few values, steps often meet. All quakes are on one meridian, half a degree apart.
@@ -320,16 +320,6 @@ fn members_of(object: Str, except: [Str] = []) -> List<Text> {
   members.sorted()
 }
 
-// Reads every page of a list.
-fn every_item(path: Str, limit: Int, filters: Str = "") -> List<Text> {
-  var items = List<Text>(), cursor = ""
-  loop {
-    page = json.parse(admin().get("{path}?limit={limit}&cursor={cursor}{filters}").body)
-    for item in page.at("items").items() { items.push("{item.json()}") }
-    cursor = page.at("next").opt_text() else return items
-  }
-}
-
 fn Model.compare_history(edit self, id: Text, page_size: Int) {
   due = @log.filter(entry => @published[entry.event].any(at => @published[id].has(at)))
   items = every_item("/events/{id}/history", page_size)
@@ -384,7 +374,7 @@ fn Model.compare_withdrawn_search(self, page_size: Int) {
     if @preferred(members) is none { some((copy event, @best(members))) } else { none }
   }))
 
-  items = every_item("/events", page_size, filters: "&status=withdrawn")
+  items = every_item("/events", page_size, query: "status=withdrawn")
   expect items.size == due.size
   for i, (event, best) in due {
     solution = admin().get("/solutions/{best.id}").body

@@ -4,6 +4,7 @@ import time
 import server/saved_state
 import server/scenarios { Reply, TestClient, as_user }
 import ./catalog
+import ./entry { Cited }
 import ./estimate { Estimate }
 import ./main
 import ./state { State }
@@ -115,6 +116,42 @@ pub fn split_into(analyst: TestClient, event: Str, parts: List<List<Text>>) -> R
 }
 
 pub fn event_of(solution: Str) -> Text { admin().get("/solutions/{solution}").text_at("event") }
+
+// Reads every page of a list, and gives each item's JSON. No page may be over the limit, and only
+// an empty list may have an empty page.
+pub fn every_item(path: Str, limit: Int? = none, query: Str = "") -> List<Text> {
+  sent_limit = limit.map(size => "&limit={size}") else ""
+  var items = List<Text>(), cursor = ""
+  loop {
+    page = admin().get("{path}?cursor={cursor}{sent_limit}&{query}")
+    (size, is_last) = (page.int_at("items.size"), page.json_at("next") == "null")
+    expect size <= (limit else 100) and (size > 0 or (items.is_empty() and is_last))
+    parsed = json.parse(page.body)
+    for item in parsed.at("items").items() { items.push("{item.json()}") }
+    if is_last { return items }
+    cursor = page.text_at("next")
+  }
+}
+
+// The solutions that a search finds its events by, as in "us.b ci.a".
+pub fn hits(query: Str, limit: Int? = none) -> Text {
+  ids = every_item("/events", limit, query).map(item => {
+    found = json.parse(item)
+    found.at("best_withdrawn").at("id").opt_text() else found.at("preferred").at("id").text()
+  })
+
+  ids.join(" ")
+}
+
+// Each entry in an event's history, as its author, its action and what was then preferred.
+pub fn story(event: Str, limit: Int? = none) -> List<Text> {
+  every_item("/events/{event}/history", limit).map(item => {
+    entry = json.parse(item)
+    cited = entry.at("preferred").decode<Cited?>()
+    preferred = cited.map(it => "{it.solution}/{it.revision}") else "nothing"
+    "{entry.at("by").text()} {entry.at("action").text()}, preferring {preferred}"
+  })
+}
 
 // Each of a search's standard names, with this catalog's own name for that filter.
 pub const standard_names: List<(Text, Text)> = [

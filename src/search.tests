@@ -2,26 +2,12 @@ import tasks
 import server/scenarios { Reply, TestClient }
 import ./estimate { Estimate }
 import ./scenes {
-  Area, Quake, admin, draw, event_at, merge_into, outcome, revise, signed_in, split_into,
+  Area, Quake, admin, draw, event_at, hits, merge_into, outcome, revise, signed_in, split_into,
   standard_names, submit, time_at, with_server, withdraw,
 }
 import ./state { Event }
 
 with scenarios
-
-// Reads every page, and returns the solutions that the events were found by.
-fn hits(query: Str) -> Text {
-  var ids = List<Text>(), cursor = ""
-  loop {
-    page = json.decode<Page<Found>>(admin().get("/events?{query}&cursor={cursor}").body)
-    for item in page.items {
-      shown = item.best_withdrawn else item.preferred
-      ids.push(shown?.id else panic("an item has one or the other"))
-    }
-
-    cursor = page.next else return ids.join(" ")
-  }
-}
 
 test "each filter narrows the catalog, and pages leave nothing out" {
   with_server(() => {
@@ -33,10 +19,10 @@ test "each filter narrows the catalog, and pages leave nothing out" {
     _ = submit(ci, "small", Quake { ..usual, magnitude: 2.0 })
     _ = submit(us, "large", Quake { ..large, time: time_at(100) })
 
-    expect hits("limit=1") == "us.deep us.large ci.small"
-    expect hits("limit=2&order=oldest") == "ci.small us.large us.deep"
+    expect hits("", limit: 1) == "us.deep us.large ci.small"
+    expect hits("order=oldest", limit: 2) == "ci.small us.large us.deep"
     expect hits("start={time_at(100)}") == "us.deep us.large"
-    expect hits("start={time_at(0)}&end={time_at(200)}&limit=1") == "us.large ci.small"
+    expect hits("start={time_at(0)}&end={time_at(200)}", limit: 1) == "us.large ci.small"
     expect hits("start={time_at(200)}&end={time_at(0)}") == ""
     expect hits("min_magnitude=5") == "us.deep us.large"
     expect hits("max_magnitude=5") == "us.deep ci.small"
@@ -101,12 +87,12 @@ test "withdrawn events are filtered, ordered and paged by their best solutions" 
     for (network, id) in [(ci, "ci.a"), (us, "us.a"), (us, "us.far")] { _ = withdraw(network, id) }
 
     expect hits("") == "us.real" and hits("status=current") == "us.real"
-    expect hits("status=withdrawn&limit=1") == "us.a us.far"
+    expect hits("status=withdrawn", limit: 1) == "us.a us.far"
     expect hits("status=withdrawn&order=oldest") == "us.far us.a"
     expect hits("status=withdrawn&max_magnitude=4") == ""
 
     _ = draw("ci", "south", Area {})
-    expect hits("status=withdrawn&limit=1") == "us.far ci.a"
+    expect hits("status=withdrawn", limit: 1) == "us.far ci.a"
     expect hits("status=withdrawn&max_magnitude=4") == "ci.a"
     expect hits("status=withdrawn&start={time_at(1)}") == "us.far"
   })
@@ -293,21 +279,21 @@ fn values_for(own: Str) -> List<(Text, Text)> {
 }
 
 test "any mix of names finds the same events in the same order" (filters: Filters) {
-  var seen = Set<Text>(), mixed = "limit=1", plain = "limit=1"
+  var seen = Set<Text>(), mixed = "", plain = ""
   for filter in filters {
     (name, own) = standard_names[filter.name % standard_names.size]
     if seen.has(own) { continue }
     seen.add(own)
     values = values_for(own)
     (value, own_value) = values[filter.value % values.size]
-    mixed += if filter.is_standard { "&{name}={value}" } else { "&{own}={own_value}" }
-    plain += "&{own}={own_value}"
+    mixed += if filter.is_standard { "{name}={value}&" } else { "{own}={own_value}&" }
+    plain += "{own}={own_value}&"
   }
 
   with_three_quakes(ci => {
-    expect hits(mixed) == hits(plain)
+    expect hits(mixed, limit: 1) == hits(plain, limit: 1)
     _ = withdraw(ci, "ci.a")
-    expect hits("{mixed}&status=withdrawn") == hits("{plain}&status=withdrawn")
+    expect hits("{mixed}status=withdrawn", limit: 1) == hits("{plain}status=withdrawn", limit: 1)
   })
 }
 

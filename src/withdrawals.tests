@@ -1,9 +1,10 @@
 // What withdrawing and reinstating do to events. solutions.tests has their revisions and refusals.
+import json
 import tasks
 import server/scenarios { TestClient, kill, start }
 import ./scenes {
-  Area, Quake, admin, draw, event_at, event_of, leads_to, merge_into, preferred_in, reinstate,
-  signed_in, split_into, submit, with_server, withdraw,
+  Area, Quake, admin, draw, event_at, event_of, every_item, leads_to, merge_into, preferred_in,
+  reinstate, signed_in, split_into, story, submit, with_server, withdraw,
 }
 
 with scenarios
@@ -23,18 +24,7 @@ fn status_of(event: Str) -> Text { admin().get("/events/{event}").text_at("statu
 
 // The events that a search finds.
 fn found(query: Str) -> List<Text> {
-  page = admin().get("/events?{query}")
-  List.filled_by(page.int_at("items.size"), i => page.text_at("items.{i}.id"))
-}
-
-// Each entry's action, and what was then preferred.
-fn story(event: Str) -> List<Text> {
-  history = admin().get("/events/{event}/history")
-  List.filled_by(history.int_at("items.size"), i => {
-    (action, cited) = (history.text_at("items.{i}.action"), "items.{i}.preferred")
-    if history.json_at(cited) == "null" { return "{action} null" }
-    "{action} {history.text_at("{cited}.solution")}/{history.int_at("{cited}.revision")}"
-  })
+  every_item("/events", query: query).map(item => json.parse(item).at("id").text())
 }
 
 test "a false alarm's event is withdrawn, and comes back under the same identifier" {
@@ -68,7 +58,11 @@ test "a false alarm's event is withdrawn, and comes back under the same identifi
       expect revision.json_at("withdrawn") == flag
     }
 
-    expect story(event) == ["created ci.a/1", "withdrawn null", "reinstated ci.a/3"]
+    expect story(event) == [
+      "ci created, preferring ci.a/1",
+      "ci withdrawn, preferring nothing",
+      "ci reinstated, preferring ci.a/3",
+    ]
   })
 }
 
@@ -104,7 +98,8 @@ test "a replacement joins the event, and the original can't come back until they
 
     expect split_into(ann, event, [["ci.a"], ["us.a", "ci.b"]]).status() == 200
     (alone, rest) = (event_of("ci.a"), event_of("us.a"))
-    expect status_of(alone) == "withdrawn" and story(alone).last() == "split_from null"
+    expect status_of(alone) == "withdrawn"
+    expect story(alone).last() == "ann split_from, preferring nothing"
     expect status_of(rest) == "current" and leads_to(event) == [alone, rest]
     expect reinstate(ci, "ci.a").status() == 200 and found("") == [rest, alone]
   })
@@ -164,13 +159,13 @@ test "a change of region is told before a withdrawal, and adds nothing to a with
     expect story(event).size == 5
     expect reinstate(us, "us.a").status() == 200 and reinstate(ci, "ci.a").status() == 200
     expect story(event) == [
-      "created us.a/1",
-      "joined ci.a/1",
-      "region_changed us.a/1",
-      "withdrawn ci.a/1",
-      "withdrawn null",
-      "reinstated us.a/3",
-      "reinstated ci.a/3",
+      "us created, preferring us.a/1",
+      "ci joined, preferring ci.a/1",
+      "admin:root region_changed, preferring us.a/1",
+      "us withdrawn, preferring ci.a/1",
+      "ci withdrawn, preferring nothing",
+      "us reinstated, preferring us.a/3",
+      "ci reinstated, preferring ci.a/3",
     ]
 
     told = ci.get("/events/{event}/history").body
