@@ -2,7 +2,7 @@
 import tasks
 import server/scenarios { TestClient }
 import ./scenes {
-  Area, Quake, admin, draw, outcome, preferred_in, reinstate, revise, signed_in, submit,
+  Quake, admin, draw, outcome, preferred_in, reinstate, revise, signed_in, socal, submit,
   with_server, withdraw,
 }
 
@@ -15,7 +15,7 @@ const california = Quake { magnitude: 1.0 }
 fn with_quake_off_japan(scene: fn(TestClient, TestClient, Text)) {
   with_server(() => {
     (ci, us) = (signed_in("ci", "network"), signed_in("us", "network"))
-    _ = draw("ci", "socal", Area { south: 32.0, north: 37.0, west: -121.0, east: -114.0 })
+    _ = draw("ci", "socal", socal)
     event = submit(us, "a", Quake { ..japan, magnitude: 8.0, stations: 400 }).text_at("event")
     expect submit(ci, "a", japan).text_at("event") == event
     scene(ci, us, event)

@@ -1,10 +1,8 @@
 import tasks
 import server/scenarios { kill, start }
-import ./outline { Corner, Outline }
-import ./state { Region }
 import ./scenes {
-  Area, Quake, admin, draw, event_at, event_of, merge_into, revise, signed_in, split_into, story,
-  submit, with_server,
+  Area, Quake, admin, disputed_quakes, draw, event_at, event_of, merge_into, revise, signed_in,
+  split_into, story, submit, triangle, with_server,
 }
 
 with scenarios
@@ -153,10 +151,8 @@ test "regions that are drawn at the same moment each answer for their own effect
 }
 
 test "settling in batches reaches every event once" {
-  var state = scenes.disputed_quakes(5), tx = saved_state.fake_tx("root", Moment.epoch() + 1h)
-  corners =
-    [(0.0, 0.0), (1.0, 0.0), (0.0, 1.0)].map(((y, x)) => Corner { latitude: y, longitude: x })
-  region = Region { priority: 0, outline: Outline.through(corners) }
+  var state = disputed_quakes(5), tx = saved_state.fake_tx("root", Moment.epoch() + 1h)
+  region = triangle()
   state.regions.put(("ci", "north"), region)
   state.redrawings.insert(tx.new_id(), Redrawing {
     by: "root",

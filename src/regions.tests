@@ -1,7 +1,8 @@
 import tasks
 import server/scenarios { Reply }
 import ./scenes {
-  Area, Quake, admin, event_at, outcome, preferred_in, signed_in, submit, with_server,
+  Area, Quake, admin, disputed_quakes, event_at, outcome, preferred_in, signed_in, socal, submit,
+  triangle, with_server,
 }
 
 with scenarios
@@ -26,8 +27,6 @@ test "an administrator draws, redraws and erases a region, and anyone can see wh
     expect history.json_at("items.2.is_erased") == "true"
   })
 }
-
-const socal = Area { south: 32.0, north: 37.0, west: -121.0, east: -114.0, priority: none }
 
 test "moving a border keeps the region's priority, and so its past events" {
   moved = Area { ..socal, north: 37.5 }.body()
@@ -133,10 +132,8 @@ test "regions are listed in pages, with priorities from 0 to 1,000" {
 test "a redrawing that's overtaken saves what the other owes, or is refused if that's too much" {
   set_time_limit(120s)
   quakes = each(500, 501)
-  var state = scenes.disputed_quakes(quakes), tx = saved_state.fake_tx("root", Moment.epoch() + 1h)
-  corners =
-    [(0.0, 0.0), (1.0, 0.0), (0.0, 1.0)].map(((y, x)) => Corner { latitude: y, longitude: x })
-  region = Region { priority: 0, outline: Outline.through(corners) }
+  var state = disputed_quakes(quakes), tx = saved_state.fake_tx("root", Moment.epoch() + 1h)
+  region = triangle()
   redraw(edit state, edit tx, "ci", "first", region)
 
   if quakes > 500 {

@@ -7,7 +7,8 @@ import ./catalog
 import ./entry { Cited }
 import ./estimate { Estimate }
 import ./main
-import ./state { State }
+import ./outline { Corner, Outline }
+import ./state { Region, State }
 
 fn admin_token(name: Str) -> Text { "the-token-of-administrator-{name}" }
 
@@ -83,6 +84,9 @@ pub data Area {
   east: F64 = -110.0,
   priority: Int? = 0,
 }
+
+// Southern California, which has a default Quake too.
+pub const socal = Area { south: 32.0, north: 37.0, west: -121.0, east: -114.0, priority: none }
 
 pub fn Area.body(self) -> Text {
   corners = [(@south, @west), (@south, @east), (@north, @east), (@north, @west)].map(
@@ -173,6 +177,13 @@ pub const standard_names: List<(Text, Text)> = [
   ("maxmag", "max_magnitude"),
   ("orderby", "order"),
 ]
+
+// A region that has a corner at (0, 0), and nothing south of there.
+pub fn triangle() -> Region {
+  corners =
+    [(0.0, 0.0), (1.0, 0.0), (0.0, 1.0)].map(((y, x)) => Corner { latitude: y, longitude: x })
+  Region { priority: 0, outline: Outline.through(corners) }
+}
 
 // A catalog in which ci places each quake at (0, 0), and then us, with more stations, just south of
 // there. Its history ends within a minute of the epoch.

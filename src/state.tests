@@ -2,7 +2,7 @@
 // would notice if a rule were weakened or removed.
 import ./catalog
 import ./entry { RegionChanged }
-import ./outline { Corner }
+import ./scenes { triangle }
 
 const quake = Estimate {
   time: Moment.epoch(),
@@ -172,12 +172,6 @@ test "a withdrawal is followed only by a reinstatement, and both repeat the esti
   }
 
   expect rule_broken_between(before, after, "ci", :network).contains("a withdrawal") == not is_fair
-}
-
-fn triangle() -> Region {
-  corners =
-    [(0.0, 0.0), (1.0, 0.0), (0.0, 1.0)].map(((y, x)) => Corner { latitude: y, longitude: x })
-  Region { priority: 0, outline: Outline.through(corners) }
 }
 
 test "only an administrator changes regions" {

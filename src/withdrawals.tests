@@ -3,13 +3,11 @@ import json
 import tasks
 import server/scenarios { TestClient, kill, start }
 import ./scenes {
-  Area, Quake, admin, draw, event_at, event_of, every_item, leads_to, merge_into, preferred_in,
-  reinstate, signed_in, split_into, story, submit, with_server, withdraw,
+  Quake, admin, draw, event_at, event_of, every_item, leads_to, merge_into, preferred_in, reinstate,
+  signed_in, socal, split_into, story, submit, with_server, withdraw,
 }
 
 with scenarios
-
-const socal = Area { south: 32.0, north: 37.0, west: -121.0, east: -114.0 }
 
 // The scene is given the networks ci, which has authority in socal, and us.
 fn in_socal(scene: fn(TestClient, TestClient)) {
