@@ -3,44 +3,19 @@
 several batches to settle. Then kills it, and checks that it comes back with the same answers.
 Last, several administrators redraw that catalog's regions at once.
 
-PROGRAM is the server's path, and PORT a free port. QUAKES sets the size of the catalog.
+QUAKES sets the size of the catalog.
 """
-import http.client
 import json
 import math
 import os
-import subprocess
-import threading
 import time
 from concurrent.futures import ThreadPoolExecutor
-from contextlib import contextmanager
+from contextlib import ExitStack, contextmanager
 from datetime import datetime, timezone
 
-ADMIN = "a-token-for-this-script-only"
+from harness import ADMIN, call, issue, request, serving
+
 QUAKES = int(os.environ.get("QUAKES", 2000))
-local = threading.local()
-
-
-def start():
-    env = dict(os.environ, ADMIN_TOKENS=f"root:{ADMIN}")
-    with open("server.log", "a") as log:
-        server = subprocess.Popen([env["PROGRAM"]], env=env, stdout=subprocess.PIPE, stderr=log)
-    assert server.stdout.readline(), "the server didn't start"
-    local.connection = None
-    return server
-
-
-def call(token, method, path, body=None, status=200, retry_on=None):
-    if not getattr(local, "connection", None):
-        local.connection = http.client.HTTPConnection("127.0.0.1", os.environ["PORT"], timeout=600)
-    headers = {"authorization": f"Bearer {token}", "content-type": "application/json"}
-    local.connection.request(method, path, None if body is None else json.dumps(body), headers)
-    response = local.connection.getresponse()
-    text = response.read()
-    if response.status == 409 and json.loads(text)["error"] == retry_on:
-        return call(token, method, path, body, status, retry_on)
-    assert response.status == status, (method, path, response.status, text[:300])
-    return json.loads(text) if text else None
 
 
 def every_page(path):
@@ -59,11 +34,7 @@ def timed(what):
     print(f"{time.monotonic() - began:7.2f} s  {what}", flush=True)
 
 
-def issue(name, role):
-    return call(ADMIN, "POST", "/tokens", {"name": name, "role": role}, 201)["token"]
-
-
-def report(token, code, second, latitude=0.0, stations=0):
+def submit(token, code, second, latitude=0.0, stations=0):
     at = datetime.fromtimestamp(1_500_000_000 + second, timezone.utc).isoformat()
     body = {"code": code, "time": at, "latitude": latitude, "longitude": 0.0, "depth_km": 10,
             "magnitude": 3, "stations": stations}
@@ -80,12 +51,12 @@ def full_event():
     """Returns the event that's started by a solution with no room in a full one."""
     networks = [issue(f"{i:064}", "network") for i in range(1001)]
     with timed("1,000 networks' solutions in one event"):
-        events = {report(network, "c" * 64, -1000)["event"] for network in networks[:1000]}
+        events = {submit(network, "c" * 64, -1000)["event"] for network in networks[:1000]}
     assert len(events) == 1
     # A withdrawn solution keeps its place, so this makes no room.
     call(networks[0], "POST", f"/solutions/{0:064}.{'c' * 64}/withdraw", {"reason": "noise"})
     with timed("one more, which starts another event"):
-        overflow = report(networks[1000], "c" * 64, -1000)["event"]
+        overflow = submit(networks[1000], "c" * 64, -1000)["event"]
     assert overflow not in events
     return overflow
 
@@ -95,7 +66,7 @@ def largest_event(overflow):
     name = "n" * 64
     network, analyst = issue(name, "network"), issue("ann", "analyst")
     with timed("1,000 solutions from one network, merged into one event"):
-        replies = [report(network, f"{i:064}", -2000) for i in range(1000)]
+        replies = [submit(network, f"{i:064}", -2000) for i in range(1000)]
         event, *duplicates = [reply["event"] for reply in replies]
         call(analyst, "POST", f"/events/{event}/merge", {"duplicates": duplicates})
 
@@ -170,13 +141,13 @@ def busy_catalog():
         moved = call(ADMIN, "PUT", "/regions/ci/far19", {"corners": circle(-70)["corners"]})
     assert moved["priority"] == 19
 
-    def report_twice(i):
-        event = report(us, f"q{i}", i * 60, latitude=40, stations=9)["event"]
-        assert report(ci, f"q{i}", i * 60 + 1, latitude=40)["event"] == event
+    def submit_twice(i):
+        event = submit(us, f"q{i}", i * 60, latitude=40, stations=9)["event"]
+        assert submit(ci, f"q{i}", i * 60 + 1, latitude=40)["event"] == event
         return event
 
     with timed(f"{QUAKES:,} quakes, each reported twice"), ThreadPoolExecutor(8) as pool:
-        events = list(pool.map(report_twice, range(QUAKES)))
+        events = list(pool.map(submit_twice, range(QUAKES)))
     with timed("a region that changes every choice"):
         call(ADMIN, "PUT", "/regions/ci/home", circle(40), 201)
     with timed("a search that finds them all"):
@@ -199,7 +170,11 @@ def rival_administrators(events):
     """Each region takes every choice from the other network, if it's drawn after the lower ones."""
     def draw(priority):
         path = f"/regions/{['us', 'ci'][priority % 2]}/rival{priority}"
-        call(ADMIN, "PUT", path, circle(40, priority), 201, retry_on="regions_busy")
+        while True:
+            status, reply = request(ADMIN, "PUT", path, circle(40, priority))
+            if status == 201:
+                return
+            assert (status, json.loads(reply)["error"]) == (409, "regions_busy"), (path, reply)
 
     with timed("6 regions at once, which overtake each other"), ThreadPoolExecutor(6) as pool:
         list(pool.map(draw, range(6)))
@@ -215,14 +190,13 @@ def rival_administrators(events):
         assert [(entry["change"], entry["network"], entry["region"]) for entry in history] == expected
 
 
-server = start()
-try:
+with serving():
     retired, current = largest_event(full_event())
     events = busy_catalog()
-    server.kill()
-    server.wait()
+
+with ExitStack() as stack:
     with timed("a restart"):
-        server = start()
+        server = stack.enter_context(serving())
     assert call(ADMIN, "GET", f"/events/{retired}")["current_events"] == [current]
     sample = events[:: max(QUAKES // 500, 1)]
     for event in sample:
@@ -231,5 +205,3 @@ try:
     rival_administrators(sample)
     server.terminate()
     assert server.wait(30) == 0, "the server didn't stop cleanly"
-finally:
-    server.kill()

@@ -8,36 +8,12 @@ with both ci.fore and ci.main. Today's rules wouldn't let anyone save those.
 before_withdrawals.zip is that of the server at commit b6bdc4f. It has ci.a, revised once and alone
 in its event, and us.b, whose history has every other kind of entry and is still owed its last.
 replies.json has the revisions and histories as that server gave them, by path.
-
-PROGRAM is the server's path, and PORT a free port.
 """
-import http.client
 import json
-import os
-import subprocess
 import zipfile
-from contextlib import contextmanager
 from pathlib import Path
 
-ADMIN = "a-token-for-this-script-only"
-
-
-def call_for_bytes(token, method, path, body=None, status=200):
-    connection = http.client.HTTPConnection("127.0.0.1", os.environ["PORT"], timeout=60)
-    headers = {"authorization": f"Bearer {token}", "content-type": "application/json"}
-    connection.request(method, path, body and json.dumps(body), headers)
-    response = connection.getresponse()
-    text = response.read()
-    assert response.status == status, (method, path, response.status, text)
-    return text
-
-
-def call(token, method, path, body=None, status=200):
-    return json.loads(call_for_bytes(token, method, path, body, status) or "null")
-
-
-def issue(name, role):
-    return call(ADMIN, "POST", "/tokens", {"name": name, "role": role}, 201)["token"]
+from harness import ADMIN, call, call_for_bytes, issue, serving
 
 
 def estimate(latitude=35.77, longitude=-117.6):
@@ -45,7 +21,7 @@ def estimate(latitude=35.77, longitude=-117.6):
             "depth_km": 8, "magnitude": 3}
 
 
-def report(token, code, *place):
+def submit(token, code, *place):
     """Returns the event that the solution lands in."""
     return event_of(call(token, "POST", "/solutions", dict(estimate(*place), code=code), 201)["id"])
 
@@ -64,20 +40,7 @@ def unpack(name):
     return Path(name)
 
 
-@contextmanager
-def serving(folder):
-    env = dict(os.environ, ADMIN_TOKENS=f"root:{ADMIN}", DATA=str(folder))
-    with open("server.log", "a") as log:
-        server = subprocess.Popen([env["PROGRAM"]], env=env, stdout=subprocess.PIPE, stderr=log)
-    try:
-        assert server.stdout.readline(), "the server didn't start"
-        yield
-    finally:
-        server.kill()
-        server.wait()
-
-
-with serving(unpack("old_data")):
+with serving(DATA=unpack("old_data")):
     event = event_of("ci.main")
     assert members(event) == ["ci.fore", "ci.main"]
     assert event["preferred"]["id"] == "ci.fore" and event["authority"]["region"] == "socal"
@@ -85,13 +48,13 @@ with serving(unpack("old_data")):
     # The event can still be revised and joined, though not by a third of ci's solutions.
     ci, us = issue("ci", "network"), issue("us", "network")
     call(ci, "PUT", "/solutions/ci.main", estimate())
-    assert members(report(us, "a")) == ["ci.fore", "ci.main", "us.a"]
-    assert members(report(ci, "third")) == ["ci.third"]
+    assert members(submit(us, "a")) == ["ci.fore", "ci.main", "us.a"]
+    assert members(submit(ci, "third")) == ["ci.third"]
 
     # The regions cover what they did, and no more.
-    assert report(ci, "west", 34.5, -120.5)["authority"] is None
-    assert report(ci, "coast", -61, 0)["authority"]["region"] == "ring"
-    assert report(ci, "inland", -80, 0)["authority"] is None
+    assert submit(ci, "west", 34.5, -120.5)["authority"] is None
+    assert submit(ci, "coast", -61, 0)["authority"]["region"] == "ring"
+    assert submit(ci, "inland", -80, 0)["authority"] is None
 
     # The crossed outline can't be saved again, and doesn't get in the way of other changes.
     corners = call(ADMIN, "GET", "/regions/ci/socal")["corners"]
@@ -103,7 +66,7 @@ with serving(unpack("old_data")):
 
 folder = unpack("before_withdrawals")
 replies = json.loads((folder / "replies.json").read_text())
-with serving(folder):
+with serving(DATA=folder):
     for path, reply in replies.items():
         assert call_for_bytes(ADMIN, "GET", path) == reply.encode(), path
     for solution in ["ci.a", "ci.b", "ci.c", "us.b"]:
@@ -114,7 +77,7 @@ with serving(folder):
     call(us, "POST", "/solutions/us.b/withdraw", {"reason": "checked"})
 
 # After a restart, each list has gained the withdrawal, and all that came before reads as it did.
-with serving(folder):
+with serving(DATA=folder):
     assert event_of("ci.a")["status"] == "withdrawn"
     for path, reply in replies.items():
         now = call_for_bytes(ADMIN, "GET", path).decode()
