@@ -1,10 +1,11 @@
-// What withdrawing and reinstating do to events. solutions.tests has their revisions and refusals.
+// Withdrawing and reinstating: the revisions that they add, their refusals, and what they do to
+// events.
 import json
 import tasks
 import server/scenarios { TestClient, kill, start }
 import ./scenes {
-  Quake, admin, draw, event_at, event_of, every_item, leads_to, merge_into, preferred_in, reinstate,
-  signed_in, socal, split_into, story, submit, with_server, withdraw,
+  Quake, admin, draw, event_at, event_of, every_item, leads_to, merge_into, outcome, preferred_in,
+  reinstate, revise, signed_in, socal, split_into, story, submit, with_server, withdraw,
 }
 
 with scenarios
@@ -23,6 +24,102 @@ fn status_of(event: Str) -> Text { admin().get("/events/{event}").text_at("statu
 // The events that a search finds.
 fn found(query: Str) -> List<Text> {
   every_item("/events", query: query).map(item => json.parse(item).at("id").text())
+}
+
+test "withdrawing and reinstating each add a revision and an entry, with the reason" {
+  with_server(() => {
+    ci = signed_in("ci", "network")
+    event = submit(ci, "a", Quake { magnitude: 6.8, stations: 7 }).text_at("event")
+    reasons: List<Text> = ["é".repeat(1_000), "x"]
+    replies = [withdraw(ci, "ci.a", reasons[0]), reinstate(ci, "ci.a", reasons[1])]
+    expect revise(ci, "ci.a", Quake {}).json_at("withdrawn") == "false"
+
+    (revisions, history) = (ci.get("/solutions/ci.a/revisions"), ci.get("/events/{event}/history"))
+    expect revisions.int_at("items.size") == 4 and history.int_at("items.size") == 4
+    for i, (action, withdrawn) in [("withdrawn", "true"), ("reinstated", "false")] {
+      (reply, item) = (replies[i], "items.{i + 1}")
+      expect reply.status() == 200 and reply.text_at("event") == event
+      expect reply.int_at("revision") == i + 2 and reply.json_at("withdrawn") == withdrawn
+      expect revisions.json_at("{item}.withdrawn") == withdrawn
+      expect revisions.json_at("{item}.magnitude") == "6.8"
+      expect revisions.int_at("{item}.stations") == 7
+      expect history.text_at("{item}.action") == action and history.text_at("{item}.by") == "ci"
+      for list in [revisions, history] {
+        expect list.text_at("{item}.solution") == "ci.a" and list.int_at("{item}.revision") == i + 2
+        expect list.text_at("{item}.reason") == reasons[i]
+      }
+    }
+
+    for other in [revisions.json_at("items.0"), revisions.json_at("items.3")] {
+      expect not other.contains("withdrawn") and not other.contains("reason")
+    }
+  })
+}
+
+test "a withdrawal or a reinstatement that's refused changes nothing" {
+  with_server(() => {
+    (ci, us) = (signed_in("ci", "network"), signed_in("us", "network"))
+    others = [signed_in("ann", "analyst"), signed_in("rae", "reader"), admin()]
+    event = submit(ci, "a", Quake {}).text_at("event")
+    checked = `{"reason":"checked"}`
+    for verb in ["withdraw", "reinstate"] {
+      path = "/solutions/ci.a/{verb}"
+      expect outcome(us.post(path, checked)) == "403 not_your_solution"
+      for other in others {
+        expect outcome(other.post(path, checked)) == "403 wrong_role"
+      }
+
+      for body in [`{}`, `{"reason":""}`, checked.replace("checked", "é".repeat(1_000) + "x")] {
+        refused = ci.post(path, body)
+        expect refused.status() == 400 and refused.text_at("field") == "reason"
+      }
+
+      expect ci.post("/solutions/ci.none/{verb}", checked).status() == 404
+    }
+
+    stale = `{"based_on":1,"reason":"checked"}`
+    expect outcome(reinstate(ci, "ci.a")) == "409 not_withdrawn"
+    expect outcome(ci.post("/solutions/ci.a/reinstate", stale.replace("1", "2")))
+      == "409 stale_revision"
+
+    expect withdraw(ci, "ci.a").status() == 200
+    expect outcome(withdraw(ci, "ci.a")) == "409 solution_withdrawn"
+    expect outcome(revise(ci, "ci.a", Quake {})) == "409 solution_withdrawn"
+    expect outcome(revise(us, "ci.a", Quake {})) == "403 not_your_solution"
+    expect outcome(submit(ci, "a", Quake {})) == "409 code_taken"
+    delayed = [
+      ci.post("/solutions/ci.a/withdraw", stale),
+      ci.post("/solutions/ci.a/reinstate", stale),
+      ci.put("/solutions/ci.a", "\{\"based_on\":1,{Quake {}.members()}}"),
+    ]
+
+    for reply in delayed { expect outcome(reply) == "409 stale_revision" }
+    expect ci.get("/solutions/ci.a").json_at("withdrawn") == "true"
+    expect ci.get("/solutions/ci.a/revisions").int_at("items.size") == 2
+    expect ci.get("/events/{event}/history").int_at("items.size") == 2
+  })
+}
+
+test "an update that races a withdrawal doesn't bring the false alarm back" {
+  with_server(() => {
+    ci = signed_in("ci", "network")
+    _ = submit(ci, "a", Quake {})
+    replies = simulate(only: [], () => {
+      tasks.map_index(2, i => if i == 0 {
+        withdraw(ci, "ci.a")
+      } else {
+        revise(ci, "ci.a", Quake { magnitude: 6.0 })
+      })
+    })
+
+    expect replies[0].json_at("withdrawn") == "true"
+    expect ci.get("/solutions/ci.a").body == replies[0].body
+    if replies[0].int_at("revision") == 2 {
+      expect outcome(replies[1]) == "409 solution_withdrawn"
+    } else {
+      expect replies[1].int_at("revision") == 2 and replies[0].json_at("magnitude") == "6"
+    }
+  })
 }
 
 test "a false alarm's event is withdrawn, and comes back under the same identifier" {
