@@ -1,4 +1,6 @@
+import json
 import server/scenarios { Reply, TestClient, anonymous }
+import ./lists { own_name, parameters_of, set_up_lists }
 import ./scenes {
   Area, Quake, admin, event_at, issue_token, outcome, revise, signed_in, submit, with_server,
 }
@@ -97,6 +99,74 @@ fn everything() -> List<Text> {
   ["/tokens", "/regions/history", "/events", "/events?status=withdrawn"].map(
     path => admin().get(path).body
   )
+}
+
+test "a misspelled filter is refused, and isn't answered with the whole list" {
+  with_server(() => {
+    for path in set_up_lists() {
+      expect outcome(admin().get("{path}?limt=5")) == "400 unknown_name limt"
+      expect outcome(admin().get("{path}?limt=")) == "400 unknown_name limt"
+    }
+
+    expect outcome(admin().get("/events?min_mag=7")) == "400 unknown_name min_mag"
+    expect outcome(admin().get("/events?min_magnitude=7&start_time=2024-01-01T00:00:00Z"))
+      == "400 unknown_name start_time"
+    expect outcome(admin().get("/events?minmag=7&maxradius=5")) == "400 unknown_name maxradius"
+    expect outcome(admin().get("/regions?network=us")) == "400 unknown_name network"
+    expect admin().get("/events?min_magnitude=&cursor=").int_at("items.size") == 2
+  })
+}
+
+// A u8 picks one of a search's parameters, or a place in its name.
+type Spelling = right(u8) | capitals(u8) | dropped_letter(u8, u8) | suffixed(u8, Text) | any(Text)
+
+fn search_parameter(pick: u8) -> Text {
+  all = parameters_of("/events")
+  all[pick % all.size].0
+}
+
+fn Spelling.name(self) -> Text {
+  match self {
+    :right(pick) => search_parameter(pick)
+    :capitals(pick) => search_parameter(pick).upper_ascii()
+    :dropped_letter(pick, place) => {
+      name = search_parameter(pick)
+      name[..place % name.size] + name[place % name.size + 1..]
+    }
+    :suffixed(pick, suffix) => search_parameter(pick) + suffix
+    :any(name) => name
+  }
+}
+
+type Spellings = List<Spelling> where 1 <= it.size <= 4
+
+test "each list answers only if it takes every parameter that was sent" (
+  sent: Spellings,
+  other: Text,
+) {
+  with_server(() => {
+    names = Set.of(sent.map(spelling => spelling.name())).keys()
+    for path in set_up_lists() {
+      taken = Map.of_pairs(parameters_of(path))
+      query =
+        names.map(name => "{name.percent_encode()}={(taken.get(name) else other).percent_encode()}")
+      reply = admin().get("{path}?{query.join("&")}")
+      if names.all(name => taken.has(name)) {
+        if Set.of(names.map(name => own_name(name))).size == names.size {
+          expect reply.status() == 200
+        } else {
+          expect reply.status() == 400 and reply.text_at("error") == "bad_request"
+        }
+
+        continue
+      }
+
+      // As for a body, an empty name has no `field`.
+      expect reply.status() == 400 and reply.text_at("error") == "unknown_name"
+      field = json.parse(reply.body).at("field").opt_text() else ""
+      expect names.has(field) and not taken.has(field)
+    }
+  })
 }
 
 // A body's fields, since they're the likeliest to be misplaced, or any other name.

@@ -157,27 +157,6 @@ pub fn story(event: Str, limit: Int? = none) -> List<Text> {
   })
 }
 
-// Each of a search's standard names, with this catalog's own name for that filter.
-pub const standard_names: List<(Text, Text)> = [
-  ("starttime", "start"),
-  ("endtime", "end"),
-  ("minlatitude", "min_latitude"),
-  ("minlat", "min_latitude"),
-  ("maxlatitude", "max_latitude"),
-  ("maxlat", "max_latitude"),
-  ("minlongitude", "min_longitude"),
-  ("minlon", "min_longitude"),
-  ("maxlongitude", "max_longitude"),
-  ("maxlon", "max_longitude"),
-  ("mindepth", "min_depth_km"),
-  ("maxdepth", "max_depth_km"),
-  ("minmagnitude", "min_magnitude"),
-  ("minmag", "min_magnitude"),
-  ("maxmagnitude", "max_magnitude"),
-  ("maxmag", "max_magnitude"),
-  ("orderby", "order"),
-]
-
 // A region that has a corner at (0, 0), and nothing south of there.
 pub fn triangle() -> Region {
   corners =

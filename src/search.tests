@@ -1,9 +1,10 @@
 import tasks
 import server/scenarios { Reply, TestClient }
 import ./estimate { Estimate }
+import ./lists { own_name, parameters_of, standard_names }
 import ./scenes {
   Area, Quake, admin, draw, event_at, hits, merge_into, outcome, revise, signed_in, split_into,
-  standard_names, submit, time_at, with_server, withdraw,
+  submit, time_at, with_server, withdraw,
 }
 import ./state { Event }
 
@@ -244,6 +245,25 @@ test "a filter can't have values under two names, since one would be ignored" {
     expect outcome(ci.get("/events?end=2024-01-02&endtime=2024-01-03")) == "400 bad_request endtime"
     expect outcome(ci.get("/events?order=oldest&orderby=time")) == "400 bad_request orderby"
     expect hits("minmag=5&min_magnitude=") == "us.b ci.a"
+  })
+}
+
+test "two of a search's parameters clash just if they name one filter, and both have values" {
+  with_server(() => {
+    all = parameters_of("/events")
+    for i, (first, a) in all {
+      for (second, b) in all[i + 1..] {
+        reply = admin().get("/events?{second}={b}&{first}={a}")
+        if own_name(first) != own_name(second) {
+          expect reply.status() == 200
+          continue
+        }
+
+        expect reply.status() == 400 and reply.text_at("field") == second
+        expect admin().get("/events?{first}=&{second}={b}").status() == 200
+        expect admin().get("/events?{first}={a}&{second}=").status() == 200
+      }
+    }
   })
 }
 
