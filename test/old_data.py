@@ -1,9 +1,9 @@
 #!/usr/bin/env python3
 """Opens data that earlier servers saved, and checks that it means what it did.
 
-old_data.zip is the DATA folder of the server at commit f096396. It has two regions of ci's: `socal`,
-a box with two corners swapped, and `ring`, a bare ring around Antarctica. It also has one event,
-with both ci.fore and ci.main. Today's rules wouldn't let anyone save those.
+before_outline_and_grouping_checks.zip is the DATA folder of the server at commit f096396. It has two
+regions of ci's: `socal`, a box with two corners swapped, and `ring`, a bare ring around Antarctica.
+It also has one event, with both ci.fore and ci.main. Today's rules wouldn't let anyone save those.
 
 before_withdrawals.zip is that of the server at commit b6bdc4f. It has ci.a, revised once and alone
 in its event, and us.b, whose history has every other kind of entry and is still owed its last.
@@ -40,7 +40,7 @@ def unpack(name):
     return Path(name)
 
 
-with serving(DATA=unpack("old_data")):
+with serving(DATA=unpack("before_outline_and_grouping_checks")):
     event = event_of("ci.main")
     assert members(event) == ["ci.fore", "ci.main"]
     assert event["preferred"]["id"] == "ci.fore" and event["authority"]["region"] == "socal"
