@@ -25,3 +25,14 @@ test "a parameter that's sent twice is refused, so that neither value is ignored
     }
   })
 }
+
+test "a cursor that the server didn't give gets the first page, except in an event's history" {
+  limit = each("", "1")
+  with_server(() => {
+    for path in set_up_lists().filter(path => not path.starts_with("/events/")) {
+      first = admin().get("{path}?limit={limit}")
+      expect first.int_at("items.size") > 0
+      expect admin().get("{path}?limit={limit}&cursor=zzz").body == first.body
+    }
+  })
+}

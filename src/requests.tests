@@ -28,6 +28,9 @@ test "a guard or a citation in the wrong place is refused, and nothing is saved"
     expect outcome(admin().with_header("If-None-Match", "*").put("/regions/ci/socal", box))
       == "400 unsupported_header"
 
+    expect outcome(revise(ci.with_header("If-Match", `"1"`), "ci.a?based_on=1", small))
+      == "400 unknown_name based_on"
+
     expect ci.get("/solutions/ci.a").body == latest
     expect ci.get("/regions").int_at("items.size") == 0
   })

@@ -39,6 +39,18 @@ test "each filter narrows the catalog, and pages leave nothing out" {
   })
 }
 
+test "events with the same time come in falling order of id, unless the oldest come first" {
+  limit: Int? = each(none, some(1))
+  with_server(() => {
+    ci = signed_in("ci", "network")
+    for code in ["b", "c", "a"] { _ = submit(ci, code, Quake {}) }
+    expect hits("", limit) == "ci.c ci.b ci.a"
+    for query in ["order=oldest", "orderby=time-asc"] {
+      expect hits(query, limit) == "ci.a ci.b ci.c"
+    }
+  })
+}
+
 test "an event is found once, by its preferred solution alone, and only while it's current" {
   with_server(() => {
     (ci, us) = (signed_in("ci", "network"), signed_in("us", "network"))

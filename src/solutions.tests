@@ -1,6 +1,6 @@
 import tasks
 import server/scenarios { anonymous, day, power_loss, start, wait }
-import ./scenes { Quake, admin, signed_in, with_server }
+import ./scenes { Quake, admin, event_at, hits, preferred_in, signed_in, story, with_server }
 
 with scenarios
 
@@ -34,6 +34,17 @@ test "only a network submits, and each has its own codes" {
     expect scenes.submit(ci, "a", Quake { magnitude: 2.0 }).text_at("error") == "code_taken"
     expect scenes.submit(signed_in("us", "network"), "a", Quake {}).text_at("id") == "us.a"
     expect ci.get("/solutions/ci.a").json_at("magnitude") == "3"
+  })
+}
+
+test "a code keeps its capitals, and a leap second is the first second of the next day" {
+  with_server(() => {
+    ci = signed_in("ci", "network")
+    created = scenes.submit(ci, "Ab", Quake { time: "2016-12-31T23:59:60.5Z" })
+    expect created.status() == 201 and created.text_at("id") == "ci.Ab"
+    expect created.text_at("time") == "2017-01-01T00:00:00.500Z"
+    expect hits("start=2017-01-01") == "ci.Ab" and hits("endtime=2017-01-01") == ""
+    expect ci.get("/solutions/ci.ab").status() == 404
   })
 }
 
@@ -111,6 +122,18 @@ test "every part of an estimate is kept, at either end of its range" {
         expect shown.body.contains(member + ",") or shown.body.contains(member + "}")
       }
     }
+  })
+}
+
+test "a revision that leaves out its stations has none, which can change the choice" {
+  with_server(() => {
+    (ci, us) = (signed_in("ci", "network"), signed_in("us", "network"))
+    event = event_at(ci, "a", 0, stations: 50)
+    _ = event_at(us, "a", 0, stations: 10)
+
+    expect scenes.revise(ci, "ci.a", Quake { stations: none }).int_at("stations") == 0
+    expect preferred_in(event) == "us.a" and story(event).last() == "ci revised, preferring us.a/1"
+    expect ci.get("/solutions/ci.a/revisions/1").int_at("stations") == 50
   })
 }
 

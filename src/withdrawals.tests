@@ -2,10 +2,11 @@
 // events.
 import json
 import tasks
-import server/scenarios { TestClient, kill, start }
+import server/scenarios { TestClient, anonymous, kill, start }
 import ./scenes {
-  Quake, admin, draw, event_at, event_of, every_item, leads_to, merge_into, outcome, preferred_in,
-  reinstate, revise, signed_in, socal, split_into, story, submit, with_server, withdraw,
+  Quake, admin, draw, event_at, event_of, every_item, hits, issue_token, leads_to, merge_into,
+  outcome, preferred_in, reinstate, revise, signed_in, socal, split_into, story, submit,
+  with_server, withdraw,
 }
 
 with scenarios
@@ -177,6 +178,32 @@ test "once the authority withdraws, the next solution is preferred, found and jo
   })
 }
 
+test "a revoked token's false report stays preferred, until a new token withdraws it" {
+  with_server(() => {
+    (us, issued) = (signed_in("us", "network"), issue_token("nc", "network"))
+    leaked = anonymous().with_login(issued, token_at: "token")
+    event = submit(us, "a", Quake { magnitude: 8.0, stations: 400 }).text_at("event")
+    _ = submit(leaked, "a", Quake { magnitude: 1.0, stations: 900 })
+    expect admin().delete("/tokens/{issued.text_at("id")}").status() == 204
+    expect preferred_in(event) == "nc.a" and hits("minmag=8") == ""
+    expect withdraw(leaked, "nc.a").status() == 401
+
+    expect withdraw(signed_in("nc", "network"), "nc.a").status() == 200
+    expect found("minmag=8") == [event] and hits("minmag=8") == "us.a"
+  })
+}
+
+test "a reinstated solution stays in its event, though another has begun beside it" {
+  with_server(() => {
+    (ci, us) = (signed_in("ci", "network"), signed_in("us", "network"))
+    first = event_at(ci, "a", 0)
+    _ = withdraw(ci, "ci.a")
+    second = event_at(us, "a", 0)
+    expect second != first and reinstate(ci, "ci.a").text_at("event") == first
+    expect found("") == [second, first] and hits("") == "us.a ci.a"
+  })
+}
+
 test "a replacement joins the event, and the original can't come back until they're split" {
   in_socal((ci, us) => {
     ann = signed_in("ann", "analyst")
@@ -241,6 +268,23 @@ test "a merge revives a withdrawn event, and a retired identifier leads to it ei
     expect found("status=withdrawn") == [first] and found("status=withdrawn&network=us") == []
     expect us.get("/events?status=withdrawn").text_at("items.0.best_withdrawn.id") == "ci.a"
     expect us.get("/events?status=merged").status() == 400 and found("status=") == []
+  })
+}
+
+test "a withdrawn event that's merged away is retired, unless the reason is too long" {
+  with_server(() => {
+    (ci, us) = (signed_in("ci", "network"), signed_in("us", "network"))
+    ann = signed_in("ann", "analyst")
+    (duplicate, survivor) = (event_at(ci, "a", 0), event_at(us, "a", 100))
+    _ = withdraw(ci, "ci.a")
+
+    path = "/events/{survivor}/merge"
+    body = "\{\"duplicates\":[\"{duplicate}\"],\"reason\":\"{"é".repeat(1_000)}\"}"
+    expect outcome(ann.post(path, body.replace(`é"`, `éx"`))) == "400 bad_request reason"
+    expect found("status=withdrawn") == [duplicate]
+
+    expect ann.post(path, body).status() == 200 and found("status=withdrawn") == []
+    expect status_of(duplicate) == "merged" and leads_to(duplicate) == [survivor]
   })
 }
 
