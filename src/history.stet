@@ -1,26 +1,13 @@
-// Who changed what: writing an event's history, and the route that reads it.
+// Who changed what: writing an event's history. history_route.stet reads it.
 //
 // Redrawing a region can change the preferred solution of more events than one change to the store
 // could write. So the entries for that are *owed* at first. An owed entry is worked out when it's
 // read, and saved before its event or any region next changes, and a reader can't tell the two
 // apart.
-import error
-import format { Flat }
-import json { Json }
-import server/http { Request }
 import server/saved_state { Tx }
-import server/verbs { Verbs }
-import ./access { Reader }
 import ./entry { Action, Cited, Entry, RegionChanged }
-import ./identifiers
-import ./paging { Page, Wanted }
 import ./preference { Authority }
-import ./state { database, Redrawing, State }
-
-pub fn add_routes(edit router: http.Router<Text>) {
-  // The work grows with the chain of merges and splits, which has no limit.
-  router.with(http.Options { slow: :cut }, group => group.read("GET /events/:id/history", show))
-}
+import ./state { Redrawing, State }
 
 // Whether this cites the latest revision of the event's preferred solution, or nothing if the event
 // is retired or withdrawn.
@@ -74,7 +61,7 @@ pub fn record(edit state: State, edit tx: Tx, event: Str, action: Action) {
 }
 
 // The entry that the latest redrawing owes this event, if any, with that redrawing's change id.
-fn owed_entry(state: State, event: Str) -> (Text, Entry)? {
+pub fn owed_entry(state: State, event: Str) -> (Text, Entry)? {
   claim if result is some((change, entry)) {
     state.is_entry_for_redrawing(change, entry) and cites_choice(state, event, entry.preferred)
   }
@@ -125,56 +112,5 @@ pub fn saves_all_owed(before: State, after: State) -> Bool {
   before.events.all().from(from).all(row => {
     (change, entry) = owed_entry(before, row.key()) else return true
     after.history.get((row.key(), change)) == entry
-  })
-}
-
-data EntryView {
-  change: Text,
-  event: Text,
-  at: Moment,
-  by: Text,
-  action: Flat<Action>,
-  preferred: Cited?,
-}
-
-EntryView is Json { writes_null = true }
-
-fn view(change: Str, event: Str, entry: Entry) -> EntryView {
-  Entry { by, at, action, preferred } = entry
-  EntryView { change, event, at, by, action: Flat(action), preferred }
-}
-
-// One page of several events' entries, oldest first. A cursor is "CHANGE.EVENT".
-fn merged_page(state: State, events: [Text], wanted: Wanted) -> Page<EntryView> {
-  limit = paging.page_size(wanted.limit)
-  (last_change, last_event) = wanted.cursor.cut('.')
-  last_sent: (Text, Text) = (last_change, last_event else "")
-
-  var places = List<(Text, Text)>(), owed = Map<(Text, Text), Entry>()
-  for event in events {
-    // The first of these may have been sent already, and one past the page shows that there's more.
-    rows = state.history.all().under(event).from((event, last_change)).limit(limit + 2)
-    for (_, change) in rows.keys() { places.push((change, event)) }
-    if owed_entry(state, event) is some((change, entry)) {
-      places.push((change, event))
-      owed[(change, event)] = entry
-    }
-  }
-
-  places.retain(place => place > last_sent)
-  places.sort()
-  items = places.first_items(limit).map(((change, event)) => {
-    entry = state.history.get((event, change)) else owed.get((change, event))
-    view(change, event, entry else panic("each place is saved or owed"))
-  })
-
-  next = if places.size > limit { items.last() } else { none }
-  Page(items, next.map(item => "{item.change}.{item.event}"))
-}
-
-fn show(caller: Reader<Wanted>, request: Request, id: Str) -> Page<EntryView> {
-  wanted = caller.query
-  database.read(request, state => {
-    merged_page(state, identifiers.lineage(state, error.found(state.events.get(id))), wanted)
   })
 }

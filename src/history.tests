@@ -1,3 +1,4 @@
+import json
 import tasks
 import server/scenarios { kill, start }
 import ./scenes {

@@ -9,7 +9,7 @@ import server/http
 import server/saved_state
 import ./access
 import ./events
-import ./history
+import ./history_route
 import ./paging
 import ./regions
 import ./requests
@@ -39,7 +39,7 @@ fn add_routes(edit router: http.Router<Text>) {
   solutions.add_routes(edit router)
   regions.add_routes(edit router)
   events.add_routes(edit router)
-  history.add_routes(edit router)
+  history_route.add_routes(edit router)
   search.add_routes(edit router)
   router.health("/healthz", () => true)
 }
