@@ -1,5 +1,5 @@
-// An earthquake catalog. NOTES.md lists what must always hold, state.stet has the data and the
-// rules on every change to it, and access.stet says who may call what.
+// An earthquake catalog. NOTES.md lists what must always hold, state.stet has the data, rules.stet
+// has the rules on every change to it, and access.stet says who may call what.
 
 import cores
 import settings

@@ -1,8 +1,10 @@
-// These tests break each rule in `State.rules` on purpose. The routes never do, so nothing else
-// would notice if a rule were weakened or removed.
+// These tests break each rule on purpose. The routes never do, so nothing else would notice if a
+// rule were weakened or removed.
 import ./catalog
-import ./entry { RegionChanged }
+import ./entry { Entry, RegionChanged }
+import ./estimate { Estimate }
 import ./scenes { triangle }
+import ./state { Event, Notice, Revision, Solution }
 
 const quake = Estimate {
   time: Moment.epoch(),
