@@ -4,8 +4,8 @@ import json { Json }
 import server/http { Request, Response }
 import server/verbs { Verbs }
 import ./access { Analyst, Reader }
-import ./catalog
 import ./entry { Reason }
+import ./event_changes
 import ./identifiers
 import ./preference { Authority }
 import ./solutions { SolutionView }
@@ -99,7 +99,7 @@ data Merge is Json { duplicates: Duplicates, reason: Reason = "" }
 
 fn merge(caller: Analyst, request: Request, id: Str, asked: Merge) -> Response {
   database.write(request, caller.by, (state, tx) => {
-    catalog.merge(edit state, edit tx, id, asked.duplicates, asked.reason)
+    event_changes.merge(edit state, edit tx, id, asked.duplicates, asked.reason)
     http.json_of(200, view(state, id))
   })
 }
@@ -109,7 +109,7 @@ data Split is Json { parts: Parts, reason: Reason = "" }
 
 fn split(caller: Analyst, request: Request, id: Str, asked: Split) -> Response {
   database.write(request, caller.by, (state, tx) => {
-    catalog.split(edit state, edit tx, id, asked.parts, asked.reason)
+    event_changes.split(edit state, edit tx, id, asked.parts, asked.reason)
     http.json_of(200, view(state, id))
   })
 }

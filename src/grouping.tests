@@ -1,6 +1,6 @@
 import server/saved_state
-import ./catalog
 import ./estimate { Latitude, Longitude }
+import ./solution_changes
 
 fn at(second: F64, latitude: Latitude, longitude: Longitude) -> Estimate {
   time = Moment.epoch() + Duration.from_ms((second * 1_000.0).to_int() else panic("it's small"))
@@ -13,7 +13,7 @@ fn grouped(estimates: [Estimate]) -> List<Int> {
   var state = State {}, events = List<Text>()
   for i, estimate in estimates {
     var tx = saved_state.fake_tx(i.zero_pad(4), Moment.epoch() + 1s * i)
-    id = catalog.submit(edit state, edit tx, "a", estimate)
+    id = solution_changes.submit(edit state, edit tx, "a", estimate)
     events.push(state.solution(id).event)
   }
 
@@ -70,7 +70,7 @@ test "each quake of a swarm gets an event, with one solution from each network" 
   for i, network in ["ci", "us", "nc"] {
     var tx = saved_state.fake_tx(network, Moment.epoch() + 1m * i)
     for quake in 0..100 {
-      _ = catalog.submit(edit state, edit tx, "{quake}", at(F64(quake * 5 + i), 0.0, 0.0))
+      _ = solution_changes.submit(edit state, edit tx, "{quake}", at(F64(quake * 5 + i), 0.0, 0.0))
     }
   }
 

@@ -1,9 +1,9 @@
 // These tests break each rule on purpose. The routes never do, so nothing else would notice if a
 // rule were weakened or removed.
-import ./catalog
 import ./entry { Entry, RegionChanged }
 import ./estimate { Estimate }
 import ./scenes { triangle }
+import ./solution_changes
 import ./state { Event, Notice, Revision, Solution }
 
 const quake = Estimate {
@@ -38,8 +38,8 @@ fn sample() -> State {
   state.tokens.insert("live", ci_token)
   state.tokens.insert("revoked", Token { ..ci_token, hash: "2", revoked_at: Moment.epoch() - 1h })
   state.redrawings.insert("1", erasure)
-  _ = catalog.submit(edit state, edit tx, "a", quake)
-  catalog.revise(edit state, edit tx, "ci.a", larger_quake, none)
+  _ = solution_changes.submit(edit state, edit tx, "a", quake)
+  solution_changes.revise(edit state, edit tx, "ci.a", larger_quake, none)
   state.events.insert("retired", Event { solutions: ["ci.a"], status: :merged })
   state
 }
@@ -227,7 +227,7 @@ test "regions change one at a time, and only once every owed entry is saved" {
   // "ci.a" is preferred for its authority, which the last redrawing gave it.
   var before = State {}, tx = saved_state.fake_tx("us", Moment.epoch())
   inside = Estimate { ..quake, latitude: 0.1, longitude: 0.1 }
-  _ = catalog.submit(edit before, edit tx, "a", Estimate { ..inside, stations: 9 })
+  _ = solution_changes.submit(edit before, edit tx, "a", Estimate { ..inside, stations: 9 })
   before.solutions.put("ci.a", Solution {
     ..before.solution("us.a"),
     network: "ci",

@@ -3,11 +3,11 @@ import json
 import time
 import server/saved_state
 import server/scenarios { Reply, TestClient, as_user }
-import ./catalog
 import ./entry { Cited }
 import ./estimate { Estimate }
 import ./main
 import ./outline { Corner, Outline }
+import ./solution_changes
 import ./state { Region, State }
 
 fn admin_token(name: Str) -> Text { "the-token-of-administrator-{name}" }
@@ -174,8 +174,8 @@ pub fn disputed_quakes(count: Int) -> State {
     time = Moment.epoch() + 1h * i
     inside = Estimate { time, latitude: 0.0, longitude: 0.0, depth_km: 0.0, magnitude: 1.0 }
     outside = Estimate { ..inside, latitude: -0.1, stations: 1 }
-    _ = catalog.submit(edit state, edit ci, "inside{i}", inside)
-    _ = catalog.submit(edit state, edit us, "outside{i}", outside)
+    _ = solution_changes.submit(edit state, edit ci, "inside{i}", inside)
+    _ = solution_changes.submit(edit state, edit us, "outside{i}", outside)
   }
 
   state

@@ -5,10 +5,10 @@ import json { Json }
 import server/http { Created, Reply, Request, Response }
 import server/verbs { Verbs }
 import ./access { Network, Reader }
-import ./catalog
 import ./entry { RequiredReason }
 import ./estimate { Estimate }
 import ./paging { Page, Wanted }
+import ./solution_changes
 import ./state { database, Notice, Revision, Solution, State }
 
 pub fn add_routes(edit router: http.Router<Text>) {
@@ -58,7 +58,7 @@ data NewSolution is Json { code: Code, estimate: Flat<Estimate> }
 
 fn submit(caller: Network, request: Request, new: NewSolution) -> Response {
   database.write(request, caller.by, (state, tx) => {
-    id = catalog.submit(edit state, edit tx, new.code, new.estimate.value)
+    id = solution_changes.submit(edit state, edit tx, new.code, new.estimate.value)
     Created(view(state, id)).respond()
   })
 }
@@ -74,7 +74,7 @@ data NewRevision is Json { based_on: Int?, estimate: Flat<Estimate> }
 
 fn revise(caller: Network, request: Request, id: Str, new: NewRevision) -> Response {
   database.write(request, caller.by, (state, tx) => {
-    catalog.revise(edit state, edit tx, id, new.estimate.value, new.based_on)
+    solution_changes.revise(edit state, edit tx, id, new.estimate.value, new.based_on)
     http.json_of(200, view(state, id))
   })
 }
@@ -97,7 +97,7 @@ fn give_notice(
   based_on: Int?,
 ) -> Response {
   database.write(request, caller.by, (state, tx) => {
-    catalog.give_notice(edit state, edit tx, id, notice, based_on)
+    solution_changes.give_notice(edit state, edit tx, id, notice, based_on)
     http.json_of(200, view(state, id))
   })
 }
