@@ -8,13 +8,12 @@ import ./state { max_event_size, Event, Members, Solution, State, Status }
 
 // A retired identifier isn't followed here. The analyst judged an event that's gone, so they have
 // to look again.
-pub fn event_to_change(edit state: State, id: Str) -> Event {
+pub fn unretired_event(state: State, id: Str) -> Event {
   event = state.events.get(id) else fail error.not_found("no event has that identifier")
   if event.status is not :current {
     fail error.conflict("an event has already been merged or split", code: "event_retired")
   }
 
-  history.settle(edit state, id)
   event
 }
 
@@ -59,7 +58,8 @@ pub fn merge(edit state: State, edit tx: Tx, survivor: Str, duplicates: [Text], 
     fail error.bad_request("an event is named twice", code: "repeated_event")
   }
 
-  var members = event_to_change(edit state, survivor).solutions
+  var members = unretired_event(state, survivor).solutions
+  history.settle(edit state, survivor)
   for at, id in duplicates {
     invariant state.is_current(survivor)
     invariant history.has_only_grown(old state, state)
@@ -76,7 +76,8 @@ pub fn merge(edit state: State, edit tx: Tx, survivor: Str, duplicates: [Text], 
     invariant if (old state).is_valid() { is_valid_but_for(state, survivor, members) }
     invariant if (old state).is_valid() { has_moved(old state, state, duplicates[..at], survivor) }
 
-    duplicate = event_to_change(edit state, id)
+    duplicate = unretired_event(state, id)
+    history.settle(edit state, id)
     members = Members.of(members + duplicate.solutions)
       else fail error.conflict("the event would have too many solutions", code: "event_too_large")
     move_solutions(edit state, duplicate.solutions, survivor)
@@ -169,7 +170,8 @@ pub fn split(edit state: State, edit tx: Tx, id: Str, parts: [Members], reason: 
     }
   }
 
-  event = event_to_change(edit state, id)
+  event = unretired_event(state, id)
+  history.settle(edit state, id)
   if parts.sum(part => part.size) != event.solutions.size { fail parts_mismatch() }
 
   part_ids = parts.map(_ => tx.new_id())

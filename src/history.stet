@@ -80,8 +80,8 @@ pub fn owed_entry(state: State, event: Str) -> (Text, Entry)? {
   (copy latest, Entry { by, at, action, preferred })
 }
 
-// Call this before changing an event or its solutions, while what it's owed can still be worked
-// out.
+// Saves the entry that the event is owed, if any. Call this before changing an event or its
+// solutions, while that can still be worked out.
 pub fn settle(edit state: State, event: Str) {
   (change, entry) = owed_entry(state, event) else return
   state.history.insert((event, change), entry)

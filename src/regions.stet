@@ -64,6 +64,7 @@ fn redraw(edit state: State, edit tx: Tx, network: Str, name: Str, region: Regio
     fail error.conflict("another region has just changed, so try again", code: "regions_busy")
   }
 
+  // Any event may be owed an entry for this change, and the empty text comes before every id.
   state.unsettled_from = ""
   match region {
     some(drawn) => state.regions.put((network, name), drawn)

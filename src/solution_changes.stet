@@ -4,7 +4,7 @@ import error
 import server/saved_state { Tx }
 import ./entry { Action, Cited, Explained }
 import ./estimate { Estimate }
-import ./event_changes { event_to_change }
+import ./event_changes { unretired_event }
 import ./grouping { is_near_another }
 import ./history
 import ./state { Event, Notice, Revision, Solution, State }
@@ -80,7 +80,8 @@ pub fn submit(edit state: State, edit tx: Tx, code: Str, estimate: Estimate) -> 
     state.events.insert(event, Event { solutions: [id] })
     history.record(edit state, edit tx, event, :created(cited))
   } else {
-    joined = event_to_change(edit state, event)
+    joined = unretired_event(state, event)
+    history.settle(edit state, event)
     state.events.put(event, Event { solutions: joined.solutions + [id] })
     history.record(edit state, edit tx, event, :joined(cited))
   }
@@ -124,7 +125,7 @@ pub fn revise(edit state: State, edit tx: Tx, id: Str, estimate: Estimate, based
       }))
   }
 
-  solution = solution_to_change(edit state, tx.user_id, id, based_on)
+  solution = own_solution(state, tx.user_id, id, based_on)
   if solution.is_withdrawn { fail solution_withdrawn() }
   if is_near_another(state, id, solution.estimate) and not is_near_another(state, id, estimate) {
     fail error.conflict(
@@ -133,10 +134,7 @@ pub fn revise(edit state: State, edit tx: Tx, id: Str, estimate: Estimate, based
     )
   }
 
-  revision = solution.revision + 1
-  state.revisions.insert((id, revision), Revision { estimate, received_at: tx.now })
-  state.solutions.put(id, Solution { ..solution, revision, estimate })
-  history.record(edit state, edit tx, solution.event, :revised(Cited { solution: id, revision }))
+  add_revision(edit state, edit tx, id, solution, estimate, none)
 }
 
 // Withdraws or reinstates a solution, by a revision that repeats its estimate.
@@ -185,9 +183,8 @@ pub fn give_notice(edit state: State, edit tx: Tx, id: Str, notice: Notice, base
     }
   }
 
-  Notice { is_withdrawn, reason } = notice
-  solution = solution_to_change(edit state, tx.user_id, id, based_on)
-  if is_withdrawn {
+  solution = own_solution(state, tx.user_id, id, based_on)
+  if notice.is_withdrawn {
     if solution.is_withdrawn { fail solution_withdrawn() }
   } else if not solution.is_withdrawn {
     fail error.conflict("that solution isn't withdrawn", code: "not_withdrawn")
@@ -198,13 +195,7 @@ pub fn give_notice(edit state: State, edit tx: Tx, id: Str, notice: Notice, base
     )
   }
 
-  revision = solution.revision + 1
-  added = Revision { estimate: solution.estimate, received_at: tx.now, notice }
-  state.revisions.insert((id, revision), added)
-  state.solutions.put(id, Solution { ..solution, revision, is_withdrawn })
-  told = Explained { solution: id, revision, reason }
-  action: Action = if is_withdrawn { :withdrawn(told) } else { :reinstated(told) }
-  history.record(edit state, edit tx, solution.event, action)
+  add_revision(edit state, edit tx, id, solution, solution.estimate, notice)
 }
 
 spec fn stands_in(state: State, event: Text, network: Text) -> Bool {
@@ -217,9 +208,9 @@ fn solution_withdrawn() -> error.Error {
   error.conflict("that solution is withdrawn", code: "solution_withdrawn")
 }
 
-// With `based_on`, the change is refused unless that revision is still the latest, so that a
-// delayed request can't undo a newer one.
-fn solution_to_change(edit state: State, network: Str, id: Str, based_on: Int?) -> Solution {
+// The solution, if it's this network's. With `based_on`, that revision also has to be the latest
+// still, so that a delayed request can't undo a newer one.
+fn own_solution(state: State, network: Str, id: Str, based_on: Int?) -> Solution {
   solution = error.found(state.solutions.get(id))
   if solution.network != network {
     fail error.forbidden("that solution is another network's", code: "not_your_solution")
@@ -229,8 +220,30 @@ fn solution_to_change(edit state: State, network: Str, id: Str, based_on: Int?) 
     fail error.conflict("that isn't the latest revision", code: "stale_revision")
   }
 
-  history.settle(edit state, solution.event)
   solution
+}
+
+// Saves the solution's next revision, and tells it in its event's history, after any entry that the
+// event is owed. `was` is the solution as it's stored.
+fn add_revision(
+  edit state: State,
+  edit tx: Tx,
+  id: Str,
+  was: Solution,
+  estimate: Estimate,
+  notice: Notice?,
+) {
+  history.settle(edit state, was.event)
+  (revision, is_withdrawn) = (was.revision + 1, notice?.is_withdrawn else false)
+  state.revisions.insert((id, revision), Revision { estimate, received_at: tx.now, notice })
+  state.solutions.put(id, Solution { ..was, revision, estimate, is_withdrawn })
+  history.record(edit state, edit tx, was.event, action_for(id, revision, notice))
+}
+
+fn action_for(solution: Str, revision: Int, notice: Notice?) -> Action {
+  given = notice else return :revised(Cited { solution, revision })
+  told = Explained { solution, revision, reason: given.reason }
+  if given.is_withdrawn { :withdrawn(told) } else { :reinstated(told) }
 }
 
 // Whether this revision is new, and is the only difference between the two states' revisions.
