@@ -29,5 +29,6 @@ pub type Action =
 
 pub Action is Json { tag = :member("action") }
 
-// `preferred` is the choice just after the action, and none if that retired the event.
+// `preferred` cites the solution that's preferred just after the action. It's none if that retired
+// the event, or left none of its solutions standing.
 pub data Entry { by: Text, at: Moment, action: Action, preferred: Cited? }

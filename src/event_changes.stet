@@ -30,10 +30,10 @@ fn move_solutions(edit state: State, ids: [Text], event: Str) {
 // Moves the duplicates' solutions to the survivor, which keeps its identifier, and retires them.
 pub fn merge(edit state: State, edit tx: Tx, survivor: Str, duplicates: [Text], reason: Reason) {
   claim if succeeds and (old state).is_valid() { state.is_valid() }
-  claim if succeeds { state.is_current(survivor) }
+  claim if succeeds { state.is_unretired(survivor) }
   claim if succeeds {
     every id in duplicates {
-      not state.is_current(id) and is_retired_as(old state, state, id, :merged)
+      not state.is_unretired(id) and is_retired_as(old state, state, id, :merged)
     }
   }
 
@@ -61,10 +61,10 @@ pub fn merge(edit state: State, edit tx: Tx, survivor: Str, duplicates: [Text], 
   var members = unretired_event(state, survivor).solutions
   history.settle(edit state, survivor)
   for at, id in duplicates {
-    invariant state.is_current(survivor)
+    invariant state.is_unretired(survivor)
     invariant history.has_only_grown(old state, state)
     invariant members.size == size_of(old state, survivor) + total_size(old state, duplicates[..at])
-    invariant every earlier in duplicates[..at] { not state.is_current(earlier) }
+    invariant every earlier in duplicates[..at] { not state.is_unretired(earlier) }
     invariant every earlier in duplicates[..at] {
       is_retired_as(old state, state, earlier, :merged)
     }
@@ -95,17 +95,17 @@ spec fn size_of(state: State, event: Text) -> Int {
 
 spec fn total_size(state: State, events: [Text]) -> Int { events.sum(id => size_of(state, id)) }
 
-// Whether these are different current events, whose solutions would fit in one.
+// Whether these are different unretired events, whose solutions would fit in one.
 spec fn can_merge(state: State, survivor: Text, duplicates: [Text]) -> Bool {
-  state.is_current(survivor)
-    and (every id in duplicates { id != survivor and state.is_current(id) })
+  state.is_unretired(survivor)
+    and (every id in duplicates { id != survivor and state.is_unretired(id) })
     and (every j in 0..duplicates.size {
       every i in 0..j { duplicates[i] != duplicates[j] }
     })
     and size_of(state, survivor) + total_size(state, duplicates) <= max_event_size
 }
 
-// Whether the event was current, and now has this status and the same list of solutions.
+// Whether the event wasn't retired, and now has this status and the same list of solutions.
 spec fn is_retired_as(before: State, after: State, id: Text, status: Status) -> Bool {
   before.events.row(id) is some(was)
     and was.status is :current
@@ -127,7 +127,7 @@ spec fn has_moved(before: State, after: State, sources: [Text], target: Text) ->
 spec fn is_valid_but_for(state: State, survivor: Text, members: [Text]) -> Bool {
   every event: Text, solution: Text {
     is_listed = if event == survivor { members.has(solution) } else { state.lists(event, solution) }
-    (state.home(solution) == event) == (state.is_current(event) and is_listed)
+    (state.home(solution) == event) == (state.is_unretired(event) and is_listed)
       and (not is_listed or state.home(solution) is not none)
   }
 }
@@ -144,7 +144,7 @@ fn parts_mismatch() -> error.Error {
 pub fn split(edit state: State, edit tx: Tx, id: Str, parts: [Members], reason: Reason) {
   claim if succeeds and (old state).is_valid() { state.is_valid() }
   claim if succeeds {
-    not state.is_current(id) and is_retired_as(old state, state, id, :split)
+    not state.is_unretired(id) and is_retired_as(old state, state, id, :split)
   }
 
   // A fair split is never refused.
@@ -209,9 +209,9 @@ pub fn split(edit state: State, edit tx: Tx, id: Str, parts: [Members], reason: 
   prove history.has_gained(old state, state, id, :split_into(SplitInto { parts: part_ids, reason }))
 }
 
-// Whether the event is current, and the parts list each of its solutions once, and no others.
+// Whether the event isn't retired, and the parts list each of its solutions once, and no others.
 spec fn can_split(state: State, id: Text, parts: [Members]) -> Bool {
-  state.is_current(id)
+  state.is_unretired(id)
     and parts.sum(part => part.size) == size_of(state, id)
     and (every solution: Text {
       state.lists(id, solution) == any part in parts { part.has(solution) }
@@ -223,7 +223,8 @@ spec fn can_split(state: State, id: Text, parts: [Members]) -> Bool {
     }
 }
 
-// Whether these solutions are now in a current event that didn't exist before, and has no others.
+// Whether these solutions are now in an unretired event that didn't exist before, and has no
+// others.
 spec fn is_new_event(before: State, after: State, part: [Text]) -> Bool {
   part.first() is some(first)
     and after.home(first) is some(id)
@@ -273,7 +274,7 @@ spec fn is_valid_while_leaving(state: State, retired: Text) -> Bool {
       and if event == retired {
         is_listed or not is_home
       } else {
-        is_home == (state.is_current(event) and is_listed)
+        is_home == (state.is_unretired(event) and is_listed)
       }
   }
 }

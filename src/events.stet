@@ -33,7 +33,7 @@ data EventView {
 EventView is Json { writes_null = true }
 
 fn view(state: State, id: Str) -> EventView {
-  // Every identifier that exists resolves, to the current events that have its solutions.
+  // Every identifier that exists resolves, to the unretired events that have its solutions.
   claim succeeds == (state.events.row(id) is not none)
   claim if succeeds {
     not result.current_events.is_empty() and every current: Text {
@@ -54,8 +54,8 @@ fn view(state: State, id: Str) -> EventView {
 
   claim if succeeds {
     match result.status {
-      :current => state.is_current(id) and state.has_standing(id)
-      :withdrawn => state.is_current(id) and not state.has_standing(id)
+      :current => state.is_unretired(id) and state.has_standing(id)
+      :withdrawn => state.is_unretired(id) and not state.has_standing(id)
       :merged => state.events.row(id)?.status == :merged
       :split => state.events.row(id)?.status == :split
     }

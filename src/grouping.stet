@@ -3,8 +3,15 @@ import ./estimate { Estimate }
 import ./preference
 import ./state { max_event_size, State }
 
-const max_time_apart = 16s
-const max_km_apart = 100.0
+// A new solution is *close enough* to join an event within these of its preferred solution.
+const max_time_to_join = 16s
+const max_km_to_join = 100.0
+
+// Two solutions are *near* within these. They're far wider than the limits for joining, so that a
+// poor first estimate can be put right.
+const max_time_if_near = 10m
+const max_km_if_near = 1_000.0
+
 const earth_radius_km = 6_371.0
 
 // The distance between two epicenters along the surface, by the haversine formula.
@@ -18,17 +25,17 @@ fn km_apart(a: Estimate, b: Estimate) -> F64 {
   2.0 * earth_radius_km * min(haversine, 1.0).sqrt().asin()
 }
 
-// How far apart two estimates are, with time and distance each as a share of its limit. It's none
-// if they're too far apart to be one quake.
+// How far apart two estimates are, with time and distance each as a share of its limit for joining.
+// It's none if they aren't close enough.
 fn separation(a: Estimate, b: Estimate) -> F64? {
-  in_time = (a.time - b.time).float_seconds().abs() / max_time_apart.float_seconds()
-  in_space = km_apart(a, b) / max_km_apart
+  in_time = (a.time - b.time).float_seconds().abs() / max_time_to_join.float_seconds()
+  in_space = km_apart(a, b) / max_km_to_join
   if in_time <= 1.0 and in_space <= 1.0 { in_time + in_space } else { none }
 }
 
-// Whether the event is current and has a standing solution, but none of the network's.
+// Whether the event isn't retired and has a standing solution, but none of the network's.
 spec fn is_open_to(state: State, event: Text, network: Text) -> Bool {
-  state.is_current(event) and state.has_standing(event) and every id: Text {
+  state.is_unretired(event) and state.has_standing(event) and every id: Text {
     if state.lists(event, id) and state.stands(id) { state.solutions.row(id)?.network != network }
   }
 }
@@ -42,8 +49,8 @@ pub fn event_for(state: State, network: Str, estimate: Estimate) -> Text? {
   var closest: (F64, Text)? = none, choices = preference.Choices(state)
   around = state.solutions
     .all_by(it => it.time)
-    .from(estimate.time - max_time_apart)
-    .through(estimate.time + max_time_apart)
+    .from(estimate.time - max_time_to_join)
+    .through(estimate.time + max_time_to_join)
 
   for row in around {
     invariant if closest is some((_, event)) and state.is_valid() {
@@ -55,8 +62,9 @@ pub fn event_for(state: State, network: Str, estimate: Estimate) -> Text? {
     apart = separation(estimate, solution.estimate) else continue
     if closest is some((least, _)) and least <= apart { continue }
     if choices.of_event(solution.event).id != row.key() { continue }
-    nearby = state.event(solution.event)
-    if nearby.solutions.size < max_event_size and not state.has_standing_from(nearby, network) {
+    its_event = state.event(solution.event)
+    if its_event.solutions.size < max_event_size
+        and not state.has_standing_from(its_event, network) {
       closest = (apart, solution.event)
     }
   }
@@ -64,9 +72,8 @@ pub fn event_for(state: State, network: Str, estimate: Estimate) -> Text? {
   closest?.1
 }
 
-// These are far wider than the limits for joining, so that a poor first estimate can be put right.
 fn is_near(a: Estimate, b: Estimate) -> Bool {
-  (a.time - b.time).abs() <= 10m and km_apart(a, b) <= 1_000.0
+  (a.time - b.time).abs() <= max_time_if_near and km_apart(a, b) <= max_km_if_near
 }
 
 // Whether the solution, if it had this estimate, would be near another standing one in its event.

@@ -12,7 +12,7 @@ import ./state { Redrawing, State }
 // Whether this cites the latest revision of the event's preferred solution, or nothing if the event
 // is retired or withdrawn.
 spec fn cites_choice(state: State, event: Text, preferred: Cited?) -> Bool {
-  if not state.is_current(event) or not state.has_standing(event) { return preferred is none }
+  if not state.is_unretired(event) or not state.has_standing(event) { return preferred is none }
   preferred is some(cited)
     and state.solutions.row(cited.solution)?.revision == cited.revision
     and any authority: Authority? {

@@ -5,7 +5,8 @@
 // leads only to events that really have one of those solutions.
 import ./state { Event, State }
 
-// For an event that's still current, this is just that event.
+// The unretired events that have this one's solutions. As in a reply's `current_events`, some may
+// be withdrawn. For an event that isn't retired, this is just that event.
 pub fn current_events(state: State, event: Event) -> List<Text> {
   claim every id: Text {
     result.has(id) == any solution in event.solutions { state.home(solution) == id }
@@ -13,7 +14,7 @@ pub fn current_events(state: State, event: Event) -> List<Text> {
 
   claim not result.is_empty()
   claim if state.is_valid() {
-    every id in result { state.is_current(id) }
+    every id in result { state.is_unretired(id) }
   }
 
   var found = Set<Text>()

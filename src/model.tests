@@ -32,8 +32,8 @@ fn Guess.is_near(self, other: Guess) -> Bool {
   (@tens_of_seconds - other.tens_of_seconds).abs() <= 60 and (@place - other.place).abs() <= 17
 }
 
-// A u8 picks one of the solutions or current events. A split deals an event's solutions into piles,
-// going round its array, and may give a reason. A drawing may leave its priority out.
+// A u8 picks one of the solutions or unretired events. A split deals an event's solutions into
+// piles, going round its array, and may give a reason. A drawing may leave its priority out.
 type Step =
   | submit(Network, Close)
   | revise(u8, Close)
@@ -86,7 +86,7 @@ type Model {
   log: List<Due> = [],  // every event's entries, oldest first
   solutions: List<Known> = [],
   bands: List<Band> = [],
-  current: Map<Text, List<Int>> = Map(),    // each unretired event's solutions, by position
+  unretired: Map<Text, List<Int>> = Map(),  // each such event's solutions, by position
   published: Map<Text, List<Int>> = Map(),  // the same for every identifier, as last seen
   entries: Map<Text, List<Text>> = Map(),   // each event's history, as last seen
 }
@@ -117,8 +117,8 @@ fn Model.stands_among(self, network: Network, members: [Int]) -> Bool {
 }
 
 // One step in time is 10 s and one in place is 56 km, so two steps of either are too far.
-fn Model.nearby(self, network: Network, guess: Guess) -> Text? {
-  near = @current.filter_map((event, members) => {
+fn Model.event_to_join(self, network: Network, guess: Guess) -> Text? {
+  close_enough = @unretired.filter_map((event, members) => {
     if @stands_among(network, members) { return none }
     chosen = try @preferred(members)
     in_time = (chosen.guess.tens_of_seconds - guess.tens_of_seconds).abs()
@@ -127,15 +127,15 @@ fn Model.nearby(self, network: Network, guess: Guess) -> Text? {
     (in_time * 625 + in_place * 556, chosen.guess.tens_of_seconds, copy chosen.id, copy event)
   })
 
-  near.min()?.3
+  close_enough.min()?.3
 }
 
 fn Model.pick_event(self, pick: u8) -> Text? {
-  if @current.is_empty() { none } else { @current.keys()[pick % @current.size] }
+  if @unretired.is_empty() { none } else { @unretired.keys()[pick % @unretired.size] }
 }
 
 fn Model.event_of(self, solution: Int) -> Text {
-  @current.keys().first_where(event => @current[event].has(solution)) else panic("none is lost")
+  @unretired.keys().first_where(event => @unretired[event].has(solution)) else panic("none is lost")
 }
 
 fn Model.step_so_far(self) -> Span { Span { from: @step_began, to: checkpoint().at } }
@@ -146,19 +146,19 @@ fn Known.cited(self) -> Text { "\"solution\":\"{@id}\",\"revision\":{@revision}"
 
 // Call this once the model has taken the action. `details` are members of a JSON object.
 fn Model.note(edit self, event: Text, by: Str, action: Str, details: Str) {
-  preferred = @preferred(@current.get(event) else []).map(it => "\{{it.cited()}}") else "null"
+  preferred = @preferred(@unretired.get(event) else []).map(it => "\{{it.cited()}}") else "null"
   says = "\"by\":\"{by}\",\"action\":\"{action}\",{details},\"preferred\":{preferred}"
   @log.push(Due { event, span: @step_so_far(), says })
 }
 
 // Replaces a band, or with none erases it, and notes that in each event whose choice it changes.
 fn Model.redraw(edit self, network: Network, name: Bool, band: Band?) {
-  before = @current.map((event, members) => (copy event, @preferred(members)?.id))
+  before = @unretired.map((event, members) => (copy event, @preferred(members)?.id))
   @bands.retain(other => (other.network, other.name) != (network, name))
   if band is some(new) { @bands.push(new) }
   @drawn.push(Drawn { network, name, band, span: @step_so_far() })
   for (event, chosen) in before.sorted_by(it => copy it.0) {
-    if @preferred(@current[event])?.id == chosen { continue }
+    if @preferred(@unretired[event])?.id == chosen { continue }
     details = "\"network\":\"{network.name}\",\"region\":\"{name}\""
     @note(event, "admin:root", "region_changed", details)
   }
@@ -177,7 +177,7 @@ fn Model.give_notice(edit self, at: Int, withdrawn: Bool, networks: [TestClient]
   refusal = match (withdrawn, was.stands) {
     (true, false) => "solution_withdrawn"
     (false, true) => "not_withdrawn"
-    (false, false) if @stands_among(was.network, @current[event]) => "network_already_in_event"
+    (false, false) if @stands_among(was.network, @unretired[event]) => "network_already_in_event"
     else => ""
   }
 
@@ -207,7 +207,7 @@ fn Model.revise(edit self, pick: u8, guess: Guess, networks: [TestClient]) {
   (was, event) = (@solutions[at], @event_of(at))
   reply = revise(networks[Int(was.network)], was.id, guess.quake())
 
-  others = @current[event].filter(other => other != at and @solutions[other].stands)
+  others = @unretired[event].filter(other => other != at and @solutions[other].stands)
   strays = others.any(other => @solutions[other].guess.is_near(was.guess))
     and not others.any(other => @solutions[other].guess.is_near(guess))
   if not was.stands or strays {
@@ -230,14 +230,14 @@ fn Model.take_step(edit self, step: Step, networks: [TestClient], analyst: TestC
       guess = close.guess()
       reply = submit(networks[Int(network)], "s{@solutions.size}", guess.quake())
       event = reply.text_at("event")
-      nearby = @nearby(network, guess)
-      if nearby is some(near) { expect event == near } else { expect not @published.has(event) }
+      to_join = @event_to_join(network, guess)
+      if to_join is some(due) { expect event == due } else { expect not @published.has(event) }
 
-      @current.get_or_insert(event, []).push(@solutions.size)
+      @unretired.get_or_insert(event, []).push(@solutions.size)
       known = Known { id: reply.text_at("id"), network, guess, revision: 1 }
       @solutions.push(known)
       @sent.push(Sent { solution: known.id, guess, span: @step_so_far() })
-      @note(event, network.name, if nearby is none { "created" } else { "joined" }, known.cited())
+      @note(event, network.name, if to_join is none { "created" } else { "joined" }, known.cited())
     }
     :revise(pick, close) => @revise(pick, close.guess(), networks)
     :leap(pick, close, leap) => @revise(pick, close.guess(leap), networks)
@@ -246,7 +246,7 @@ fn Model.take_step(edit self, step: Step, networks: [TestClient], analyst: TestC
     }
     :withdraw_event(pick) | :reinstate_event(pick) => {
       event = @pick_event(pick) else return
-      for at in copy @current[event] { @give_notice(at, step is :withdraw_event(_), networks) }
+      for at in copy @unretired[event] { @give_notice(at, step is :withdraw_event(_), networks) }
     }
     :merge(first, second, third) => {
       survivor = @pick_event(first) else return
@@ -257,8 +257,8 @@ fn Model.take_step(edit self, step: Step, networks: [TestClient], analyst: TestC
       if is_repeated { return }
 
       for duplicate in duplicates {
-        moved = @current.swap_remove(duplicate) else panic("it was picked")
-        @current[survivor].append(moved)
+        moved = @unretired.swap_remove(duplicate) else panic("it was picked")
+        @unretired[survivor].append(moved)
         @note(duplicate, "ann", "merged_into", "\"survivor\":\"{survivor}\",{no_reason}")
       }
 
@@ -266,7 +266,7 @@ fn Model.take_step(edit self, step: Step, networks: [TestClient], analyst: TestC
     }
     :split(pick, piles, has_reason) => {
       event = @pick_event(pick) else return
-      members = copy (@current.get(event) else panic("it was picked"))
+      members = copy (@unretired.get(event) else panic("it was picked"))
       parts = [0, 1, 2, 3, 4]
         .map(pile => members.filter(at => piles[at % piles.size] == pile))
         .filter(part => not part.is_empty())
@@ -276,12 +276,12 @@ fn Model.take_step(edit self, step: Step, networks: [TestClient], analyst: TestC
       expect reply.status() == if parts.size < 2 { 400 } else { 200 }
       if reply.status() == 400 { return }
 
-      _ = @current.swap_remove(event)
+      _ = @unretired.swap_remove(event)
       part_ids = parts.map(part => scenes.event_of(@solutions[part[0]].id))
       @note(event, "ann", "split_into", "\"parts\":{json.encode(part_ids)},{reason}")
       for i, part_id in part_ids {
-        expect not @published.has(part_id) and not @current.has(part_id)
-        @current[part_id] = parts[i]
+        expect not @published.has(part_id) and not @unretired.has(part_id)
+        @unretired[part_id] = parts[i]
         details = "\"source\":\"{event}\",\"solutions\":{json.encode(named[i])},{reason}"
         @note(part_id, "ann", "split_from", details)
       }
@@ -357,7 +357,9 @@ fn newest_first(events: [(Text, Known)]) -> List<(Text, Known)> {
 
 // A search lists each current event once, by its preferred solution's time.
 fn Model.compare_search(self, page_size: Int) {
-  due = newest_first(@current.filter_map((event, members) => (copy event, try @preferred(members))))
+  due = newest_first(
+    @unretired.filter_map((event, members) => (copy event, try @preferred(members)))
+  )
   items = every_item("/events", page_size)
   expect items.size == due.size
   for i, (event, chosen) in due {
@@ -370,7 +372,7 @@ fn Model.compare_search(self, page_size: Int) {
 }
 
 fn Model.compare_withdrawn_search(self, page_size: Int) {
-  due = newest_first(@current.filter_map((event, members) => {
+  due = newest_first(@unretired.filter_map((event, members) => {
     if @preferred(members) is none { some((copy event, @best(members))) } else { none }
   }))
 
@@ -414,9 +416,9 @@ fn Model.compare_regions_history(self, page_size: Int) {
 }
 
 fn Model.compare(edit self) {
-  for event, members in @current { @published[event] = members }
+  for event, members in @unretired { @published[event] = members }
   for id, had in copy @published {
-    holders = @current.filter_map((event, members) => {
+    holders = @unretired.filter_map((event, members) => {
       if members.any(at => had.has(at)) { some(copy event) } else { none }
     })
 
@@ -428,8 +430,8 @@ fn Model.compare(edit self) {
   @compare_withdrawn_search(page_size: 1_000)
   listed = admin().get("/events")
   expect listed.int_at("items.size")
-    == @current.count((_, members) => @preferred(members) is not none)
-  for event, members in @current {
+    == @unretired.count((_, members) => @preferred(members) is not none)
+  for event, members in @unretired {
     shown = admin().get("/events/{event}")
     expect shown.int_at("solutions.size") == members.size
     for i, at in members {
@@ -498,7 +500,7 @@ test "a split into any number of parts agrees with the model" (guesses: [Close; 
     }
 
     model.compare()
-    while model.current.size > 1 { model.take_step(:merge(0, 1, none), networks, analyst) }
+    while model.unretired.size > 1 { model.take_step(:merge(0, 1, none), networks, analyst) }
     model.compare()
     model.take_step(:split(0, piles, true), networks, analyst)
     model.compare()

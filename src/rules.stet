@@ -90,7 +90,7 @@ pub inline fn for_solutions(before: State, after: State, edit tx: Tx) {
   State { solutions, revisions, .. } = after
   is_network = tx.role == Role.network.number()
   tx.guard_rule(
-    "only its own network submits or revises a solution",
+    "only its own network submits, revises, withdraws or reinstates a solution",
     revisions.all_changes(before.revisions, ((id, _), _, _) => {
       is_network and solutions.get(id)?.network == tx.user_id
     }),
@@ -177,7 +177,7 @@ pub inline fn for_events(before: State, after: State, edit tx: Tx) {
   )
 
   tx.guard_rule(
-    "each solution is in exactly one current event",
+    "each solution is in exactly one unretired event",
     solutions.all_changes(before.solutions, (id, was, now) => {
       is_listed_by(after, id, now?.event)
         and (was?.event == now?.event or not is_listed_by(after, id, was?.event))
@@ -216,7 +216,7 @@ pub inline fn for_events(before: State, after: State, edit tx: Tx) {
   )
 }
 
-// Whether there's such an event, and it's current and lists the solution.
+// Whether there's such an event, and it isn't retired and lists the solution.
 fn is_listed_by(state: State, solution: Str, event: Text?) -> Bool {
   id = event else return false
   state.events.read(id, row => row.status is :current and row.solutions.has(solution)) else false

@@ -96,7 +96,7 @@ test "a name keeps its role, which is never an administrator's" {
   }).contains("keeps its role")
 }
 
-test "only its own network submits or revises a solution" {
+test "only its own network submits, revises, withdraws or reinstates a solution" {
   revision = Revision { estimate: quake, received_at: Moment.epoch() }
   (name, role) = (each("ci", "us"), each(Role.all))
   broken = broken_rule(name, role, state => state.revisions.insert(("ci.a", 3), revision))
@@ -275,7 +275,7 @@ test "only an analyst retires an event" {
   expect broken.contains("retires") == (role is not :analyst)
 }
 
-test "each solution is in exactly one current event" {
+test "each solution is in exactly one unretired event" {
   mistake = each("stranded", "listed twice", "left behind", "unlisted")
   broken = broken_rule("ann", :analyst, state => {
     solution = state.solution("ci.a")

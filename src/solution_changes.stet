@@ -9,7 +9,8 @@ import ./grouping { is_near_another }
 import ./history
 import ./state { Event, Notice, Revision, Solution, State }
 
-// Stores the calling network's new solution in a nearby event or a new one, and returns its id.
+// Stores the calling network's new solution in the event that it joins or a new one, and returns
+// its id.
 pub fn submit(edit state: State, edit tx: Tx, code: Str, estimate: Estimate) -> Text {
   claim if succeeds and (old state).is_valid() { state.is_valid() }
 
@@ -71,12 +72,12 @@ pub fn submit(edit state: State, edit tx: Tx, code: Str, estimate: Estimate) -> 
     fail error.conflict("you've already used that code, so revise its solution", code: "code_taken")
   }
 
-  nearby = grouping.event_for(state, tx.user_id, estimate)
-  event = nearby else tx.new_id()
+  to_join = grouping.event_for(state, tx.user_id, estimate)
+  event = to_join else tx.new_id()
   state.revisions.insert((id, 1), Revision { estimate, received_at: tx.now })
   state.solutions.insert(id, Solution { network: tx.user_id, revision: 1, estimate, event })
   cited = Cited { solution: id, revision: 1 }
-  if nearby is none {
+  if to_join is none {
     state.events.insert(event, Event { solutions: [id] })
     history.record(edit state, edit tx, event, :created(cited))
   } else {

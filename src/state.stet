@@ -64,8 +64,9 @@ pub const max_event_size = 1_000
 
 pub type Members = List<Text> where 1 <= it.size <= max_event_size
 
-// An event that's no longer current is retired. It lists the solutions that it had at the end. An
-// event with no standing solution is still current here, though its view calls it withdrawn.
+// An event that has been merged or split is *retired*, and lists the solutions that it had at the
+// end. Any other is saved as `current`, even if it's withdrawn, since that's worked out from its
+// solutions. So the code calls those *unretired*.
 pub type Status = current | merged | split
 pub data Event { solutions: Members, status: Status = :current }
 pub data EventIndexes { solution: store.Index<Text> }
@@ -157,7 +158,7 @@ pub spec fn State.has_one_role_per_name(self) -> Bool {
 // The event that a solution says it's in.
 pub spec fn State.home(self, solution: Text) -> Text? { @solutions.row(solution)?.event }
 
-pub spec fn State.is_current(self, event: Text) -> Bool {
+pub spec fn State.is_unretired(self, event: Text) -> Bool {
   @events.row(event) is some(row) and row.status is :current
 }
 
@@ -173,11 +174,12 @@ pub spec fn State.lists(self, event: Text, solution: Text) -> Bool {
   @events.row(event) is some(row) and row.solutions.has(solution)
 }
 
-// Each solution is in exactly one current event, which is the one that it names, and every solution
-// that any event lists exists. A new catalog is like this, and `rules` has every change keep it so.
+// Each solution is in exactly one unretired event, which is the one that it names, and every
+// solution that any event lists exists. A new catalog is like this, and `rules` has every change
+// keep it so.
 pub spec fn State.is_valid(self) -> Bool {
   every event: Text, solution: Text {
-    (@home(solution) == event) == (@is_current(event) and @lists(event, solution))
+    (@home(solution) == event) == (@is_unretired(event) and @lists(event, solution))
       and (not @lists(event, solution) or @home(solution) is not none)
   }
 }
