@@ -34,7 +34,7 @@ fn view(change: Str, event: Str, entry: Entry) -> EntryView {
 
 // One page of several events' entries, oldest first. A cursor is "CHANGE.EVENT".
 fn merged_page(state: State, events: [Text], wanted: Wanted) -> Page<EntryView> {
-  limit = paging.page_size(wanted.limit)
+  limit = wanted.size()
   (last_change, last_event) = wanted.cursor.cut('.')
   last_sent: (Text, Text) = (last_change, last_event else "")
 

@@ -147,14 +147,11 @@ fn show(_: Reader, request: Request, network: Str, name: Name) -> RegionView {
 }
 
 fn list(caller: Reader<Wanted>, request: Request) -> Page<RegionView> {
-  wanted = caller.query
   database.read(request, state => {
-    page = state.regions.all().page(
-      wanted.cursor,
-      paging.page_size(wanted.limit),
+    caller.query.page_of(
+      state.regions.all(),
       ((network, name), region) => view(network, name, region),
     )
-    Page(page.items, page.next)
   })
 }
 
@@ -185,10 +182,5 @@ fn redrawing_view(change: Str, redrawing: Redrawing) -> RedrawingView {
 }
 
 fn list_redrawings(caller: Reader<Wanted>, request: Request) -> Page<RedrawingView> {
-  wanted = caller.query
-  database.read(request, state => {
-    page =
-      state.redrawings.all().page(wanted.cursor, paging.page_size(wanted.limit), redrawing_view)
-    Page(page.items, page.next)
-  })
+  database.read(request, state => caller.query.page_of(state.redrawings.all(), redrawing_view))
 }

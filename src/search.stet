@@ -4,7 +4,7 @@ import server/http { Request }
 import server/verbs { Verbs }
 import ./access { Reader }
 import ./estimate { Depth, Latitude, Longitude, Magnitude }
-import ./paging { Page, PageSize }
+import ./paging { Page, PageSize, Wanted }
 import ./preference { Authority, Choices }
 import ./search_parameters { Parameters }
 import ./solutions { SolutionView }
@@ -125,12 +125,8 @@ fn find(state: State, asked: Search) -> Page<Found> {
   if (asked.order else :newest) is :newest { rows = rows.reversed() }
 
   var choices = Choices(state)
-  page = rows.page(
-    asked.cursor,
-    paging.page_size(asked.limit),
-    (id, solution) => asked.item_for(edit choices, id, solution),
-  )
-  Page(page.items, page.next)
+  wanted = Wanted { cursor: asked.cursor, limit: asked.limit }
+  wanted.page_of(rows, (id, solution) => asked.item_for(edit choices, id, solution))
 }
 
 fn search(caller: Reader<Parameters>, request: Request) -> Page<Found> {

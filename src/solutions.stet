@@ -126,17 +126,10 @@ fn revision_view(solution: Str, number: Int, revision: Revision) -> RevisionView
 }
 
 fn list_revisions(caller: Reader<Wanted>, request: Request, id: Str) -> Page<RevisionView> {
-  wanted = caller.query
   database.read(request, state => {
     if not state.solutions.has(id) { fail error.not_found() }
-    page = state.revisions.all()
-      .under(id)
-      .page(
-        wanted.cursor,
-        paging.page_size(wanted.limit),
-        ((_, number), row) => revision_view(id, number, row),
-      )
-    Page(page.items, page.next)
+    rows = state.revisions.all().under(id)
+    caller.query.page_of(rows, ((_, number), row) => revision_view(id, number, row))
   })
 }
 

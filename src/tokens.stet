@@ -60,12 +60,7 @@ fn issue(caller: Administrator, request: Request, new: NewToken) -> Response {
 }
 
 fn list(caller: Administrator<Wanted>, request: Request) -> Page<TokenView> {
-  wanted = caller.query
-  database.read(request, state => {
-    page = state.tokens.all()
-      .page(wanted.cursor, paging.page_size(wanted.limit), (id, token) => view(id, token))
-    Page(page.items, page.next)
-  })
+  database.read(request, state => caller.query.page_of(state.tokens.all(), view))
 }
 
 fn revoke(caller: Administrator, request: Request, id: Str) -> Response {
