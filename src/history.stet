@@ -20,21 +20,26 @@ spec fn cites_choice(state: State, event: Text, preferred: Cited?) -> Bool {
     }
 }
 
-// Whether the event has gained an entry for this action, with the choice as it is afterward.
-pub spec fn is_recorded(before: State, after: State, event: Text, action: Action) -> Bool {
-  any change: Text {
-    before.history.row((event, change)) is none
-      and after.history.row((event, change)) is some(entry)
-      and entry.action == action
-      and cites_choice(after, event, entry.preferred)
+// The entry that the event has gained under this change's id, if any.
+spec fn new_entry(before: State, after: State, event: Text, change: Text) -> Entry? {
+  if before.history.row((event, change)) is none {
+    after.history.row((event, change))
+  } else {
+    none
   }
 }
 
-// The same, whatever choice the entry cites.
+// Whether the event has gained an entry for this action, whatever choice that cites.
 pub spec fn has_gained(before: State, after: State, event: Text, action: Action) -> Bool {
+  any change: Text { new_entry(before, after, event, change)?.action == action }
+}
+
+// Whether it has gained one that also cites the choice as it is afterward.
+pub spec fn is_recorded(before: State, after: State, event: Text, action: Action) -> Bool {
   any change: Text {
-    before.history.row((event, change)) is none
-      and after.history.row((event, change))?.action == action
+    new_entry(before, after, event, change) is some(entry)
+      and entry.action == action
+      and cites_choice(after, event, entry.preferred)
   }
 }
 

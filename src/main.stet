@@ -18,10 +18,8 @@ import ./solutions
 import ./state { database }
 import ./tokens
 
-// No route makes a list, gives any other answer or saves anything until its request has been
-// checked for parts that it would ignore.
-claim before paging.Page.new(_, _) inside http.run_route { requests.check returned _ }
-
+// No route gives any answer but a refusal, or saves anything, until its request has been checked
+// for parts that it would ignore.
 claim before http.route_answers(_, _, answer) inside http.run_route {
   if answer is :passed(_) { requests.check returned _ }
 }
@@ -33,6 +31,11 @@ claim before saved_state.Database.write(_, _, _, _) inside http.run_route {
 claim before saved_state.Database.change(_, _, _) inside http.run_route {
   requests.check returned _
 }
+
+// The claim on `route_answers` doesn't see a reply that's streamed, or the work that's done before
+// an answer. This one adds both for lists: none is even made until the check has passed, and a
+// route that streamed one would leave this unproved.
+claim before paging.Page.new(_, _) inside http.run_route { requests.check returned _ }
 
 fn add_routes(edit router: http.Router<Text>) {
   tokens.add_routes(edit router)

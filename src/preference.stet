@@ -142,14 +142,6 @@ fn choose(state: State, ids: [Text]) -> Candidate {
   require not ids.is_empty()
   claim ids.has(result.id) and result == candidate(state, result.id)
   claim every id in ids { not candidate(state, id).beats(result) }
-  claim every id in ids {
-    if state.solutions.row(id) is some(solution)
-        and not solution.is_withdrawn
-        and has_authority(state, solution) {
-      state.solutions.row(result.id) is some(chosen) and has_authority(state, chosen)
-    }
-  }
-
   claim is_right_choice(state, ids, result.id, result.authority)
 
   best_of(ids.map(id => candidate(state, id)))
@@ -195,12 +187,11 @@ pub fn Choices.of_event(edit self, event: Str) -> Candidate {
 pub fn Choices.new(state: State) -> Choices { Choices { state } }
 
 // The spec's own rule follows from the right choice, however the authorities are ranked.
-pub proof fn authority_is_preferred(state: State, event: Text, id: Text, authority: Authority?) {
-  require is_preferred(state, event, id, authority)
-  claim every other: Text {
-    if state.lists(event, other)
-        and state.stands(other)
-        and state.solutions.row(other) is some(rival)
+pub proof fn authority_is_preferred(state: State, ids: [Text], id: Text, authority: Authority?) {
+  require is_right_choice(state, ids, id, authority)
+  claim every other in ids {
+    if state.solutions.row(other) is some(rival)
+        and not rival.is_withdrawn
         and has_authority(state, rival) {
       state.solutions.row(id) is some(chosen) and has_authority(state, chosen)
     }
